@@ -1,0 +1,93 @@
+// These tests run the real main on a simulated network, disk and clock.
+import server/scenarios { checkpoint, send_sigterm, set_disk_fault, write_bytes }
+
+with scenarios
+
+const tokens = "TOKENS=ann:token-of-sixteen-ann,bo:token-of-sixteen-bo,fay:token-of-sixteen-fay"
+
+// Starts a server for the writers Ann and Bo, and for Fay in finance. Each is signed in on a
+// connection that has their name.
+fn with_server(scenario: fn()) {
+  scenarios.run(main, settings: [tokens, "--listen", "127.0.0.1:8090", "--finance", "fay"], () => {
+    for user in ["ann", "bo", "fay"] { sign_in(user, user) }
+    scenario()
+  })
+}
+
+fn sign_in(connection: Str, user: Str) {
+  expect send(connection, "LOGIN token-of-sixteen-{user}").starts_with("OK user={user}")
+}
+
+// Sends a request on the named connection, which stays open. Returns the reply, which is empty if
+// there wasn't one.
+fn send(connection: Str, request: Str) -> Text {
+  write_bytes(connection, "{request}\n", 10s).bytes().utf8_lossy().trim_end()
+}
+
+// Sends some lines, and expects the server to give just this reply and hang up.
+fn expect_last_reply(connection: Str, lines: Str, expected: Str) {
+  reply = write_bytes(connection, "{lines}\n", 10s)
+  expect reply.bytes().utf8_lossy() == "{expected}\n"
+  expect reply.is_closed()
+}
+
+// ## Connections
+
+test "a client has to sign in first" {
+  with_server(() => {
+    expect send("new", "login token-of-sixteen-fay") == "OK user=fay role=finance"
+    expect_last_reply("rude", "PERSON maya 1 0 0 2027-07\nQUIT", "ERR login begin with LOGIN token")
+    expect_last_reply("thief", "LOGIN guess\nQUIT", "ERR login that token isn't valid")
+  })
+}
+
+test "QUIT, a line that isn't a command and a line that's too long each end the connection" {
+  with_server(() => {
+    expect_last_reply("ann", "\r\nQUIT\r\nQUIT", "OK bye")
+    expect_last_reply("bo", "HELLO\nQUIT", "ERR unknown there's no such command")
+    expect_last_reply("fay", "x".repeat(1_025), "ERR long a line can have 1024 bytes")
+  })
+}
+
+test "a shutdown doesn't wait for an idle client" {
+  with_server(() => {
+    since = checkpoint()
+    send_sigterm()
+    expect since.exit_codes() == [0]
+    expect checkpoint().at - since.at < 1000
+  })
+}
+
+// ## People and funders
+
+test "only finance staff can set pay" {
+  with_server(() => {
+    expect send("ann", "PERSON maya 60000 25 3 2027-07")
+      == "ERR forbidden only finance staff can do that"
+    expect send("fay", "PERSON maya 60000 25 3 2027-07") == "OK"
+  })
+}
+
+test "a malformed command is explained, and the session goes on" {
+  with_server(() => {
+    for (request, reply) in [
+      ("PERSON maya", "ERR usage PERSON name salary benefits% raise% next-raise-month"),
+      ("PERSON Maya 1 0 0 2027-07", "ERR bad expected a name"),
+      ("PERSON maya 1.005 0 0 2027-07", "ERR bad expected a number"),
+      ("PERSON maya 100000000.01 0 0 2027-07", "ERR bad expected an amount"),
+      ("PERSON maya 1 200.01 0 2027-07", "ERR bad expected a rate"),
+      ("PERSON maya 1 0 0 2027-13", "ERR bad expected a month"),
+    ] {
+      expect send("fay", request).starts_with(reply)
+    }
+  })
+}
+
+test "a write that can't be saved says so, and works later" {
+  with_server(() => {
+    set_disk_fault(:full)
+    expect send("fay", "PERSON maya 1 0 0 2027-07") == "ERR unsaved nothing changed, so try later"
+    set_disk_fault(:ok)
+    expect send("fay", "PERSON maya 1 0 0 2027-07") == "OK"
+  })
+}

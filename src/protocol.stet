@@ -1,0 +1,60 @@
+// Parses a line into a request. README.md describes the commands.
+import ./calendar { Month }
+import ./pay { Pay }
+import ./rejection { Rejection }
+import ./units { Amount, Name, Rate }
+
+pub type Request = finance(FinanceCommand) | quit
+
+// The changes that only finance staff may make.
+pub type FinanceCommand = | set_person(name: Name, pay: Pay)
+
+const forms: List<Text> = ["PERSON name salary benefits% raise% next-raise-month", "QUIT"]
+
+// Returns the token in a LOGIN line, or none for any other line.
+pub fn parse_login(line: [u8]) -> Text? {
+  [verb, token] = (try line.utf8()).words().list() else return none
+  if verb.upper_ascii() == "LOGIN" { token } else { none }
+}
+
+pub fn parse(line: [u8]) -> Request {
+  words = (line.utf8() else fail Rejection.unknown).words().list()
+  verb = (words.first() else fail Rejection.unknown).upper_ascii()
+  match (verb[..], words[1..]) {
+    ("PERSON", [name, salary, benefits, raise, next_raise]) => {
+      pay = Pay {
+        salary: parse_amount(salary),
+        benefits: parse_rate(benefits),
+        raise: parse_rate(raise),
+        next_raise: parse_month(next_raise),
+      }
+
+      :finance(:set_person(parse_name(name), pay))
+    }
+    ("QUIT", []) => :quit
+    else => {
+      form = forms.first_where(each => each.cut(' ').0 == verb) else fail Rejection.unknown
+      fail Rejection.usage(form)
+    }
+  }
+}
+
+fn parse_name(word: Str) -> Name {
+  Name.of(word) else fail Rejection.bad("a name of up to 32 of a-z, 0-9, dot, dash and underscore")
+}
+
+fn parse_month(word: Str) -> Month {
+  calendar.read_month(word) else fail Rejection.bad("a month from 2000-01 to 2199-12")
+}
+
+fn parse_hundredths(word: Str) -> Int {
+  units.read_hundredths(word) else fail Rejection.bad("a number with up to two decimal places")
+}
+
+fn parse_amount(word: Str) -> Amount {
+  Amount.of(parse_hundredths(word)) else fail Rejection.bad("an amount of up to 100000000")
+}
+
+fn parse_rate(word: Str) -> Rate {
+  Rate.of(parse_hundredths(word)) else fail Rejection.bad("a rate of up to 200")
+}

@@ -1,0 +1,21 @@
+// Why a request was rejected. A rejected request changes nothing.
+
+pub type Rejection =
+  | unknown
+  | usage(form: Text)
+  | bad(expected: Text)
+  | forbidden(reason: Text)
+  | full(what: Text)
+
+// A code for programs, and then words for people.
+pub Rejection is Shown {
+  fn text(self) -> Text {
+    match self {
+      :unknown => "unknown there's no such command"
+      :usage(form) => "usage {form}"
+      :bad(expected) => "bad expected {expected}"
+      :forbidden(reason) => "forbidden {reason}"
+      :full(what) => "full there's no room for more {what}"
+    }
+  }
+}
