@@ -1,15 +1,31 @@
 // Parses a line into a request. README.md describes the commands.
 import ./calendar { Month }
+import ./cursors { PageSize }
 import ./pay { Pay }
 import ./rejection { Rejection }
 import ./units { Amount, Name, Rate }
 
-pub type Request = finance(FinanceCommand) | quit
+pub type Request =
+  | finance(FinanceCommand)
+  | open_cursor(Report)
+  | fetch(cursor: Int, size: PageSize)
+  | close_cursor(cursor: Int)
+  | quit
 
 // The changes that only finance staff may make.
 pub type FinanceCommand = | set_person(name: Name, pay: Pay)
 
-const forms: List<Text> = ["PERSON name salary benefits% raise% next-raise-month", "QUIT"]
+pub type Report = people
+
+const default_page_size = 100
+
+const forms: List<Text> = [
+  "PERSON name salary benefits% raise% next-raise-month",
+  "PEOPLE",
+  "FETCH cursor [rows]",
+  "CLOSE cursor",
+  "QUIT",
+]
 
 // Returns the token in a LOGIN line, or none for any other line.
 pub fn parse_login(line: [u8]) -> Text? {
@@ -31,6 +47,10 @@ pub fn parse(line: [u8]) -> Request {
 
       :finance(:set_person(parse_name(name), pay))
     }
+    ("PEOPLE", []) => :open_cursor(:people)
+    ("FETCH", [cursor]) => :fetch(parse_count(cursor), default_page_size)
+    ("FETCH", [cursor, size]) => :fetch(parse_count(cursor), parse_page_size(size))
+    ("CLOSE", [cursor]) => :close_cursor(parse_count(cursor))
     ("QUIT", []) => :quit
     else => {
       form = forms.first_where(each => each.cut(' ').0 == verb) else fail Rejection.unknown
@@ -57,4 +77,12 @@ fn parse_amount(word: Str) -> Amount {
 
 fn parse_rate(word: Str) -> Rate {
   Rate.of(parse_hundredths(word)) else fail Rejection.bad("a rate of up to 200")
+}
+
+fn parse_count(word: Str) -> Int {
+  word.parse_digits(10) else fail Rejection.bad("a whole number")
+}
+
+fn parse_page_size(word: Str) -> PageSize {
+  PageSize.of(parse_count(word)) else fail Rejection.bad("from 1 to 1000 rows")
 }

@@ -5,6 +5,7 @@ pub type Rejection =
   | usage(form: Text)
   | bad(expected: Text)
   | forbidden(reason: Text)
+  | missing(what: Text)
   | full(what: Text)
 
 // A code for programs, and then words for people.
@@ -15,6 +16,7 @@ pub Rejection is Shown {
       :usage(form) => "usage {form}"
       :bad(expected) => "bad expected {expected}"
       :forbidden(reason) => "forbidden {reason}"
+      :missing(what) => "missing there's no such {what}"
       :full(what) => "full there's no room for more {what}"
     }
   }

@@ -1,14 +1,17 @@
 // One signed-in connection. A write gets its reply only once it's on disk.
+import server/config
 import server/rules
 import ./commands
+import ./cursors { Cursors, Page }
 import ./protocol { Request }
 import ./rejection { Rejection }
+import ./reports
 import ./state { database }
 import ./units { Name }
 
 pub type Role = writer | finance
 
-pub type Session { user: Name, role: Role }
+pub type Session { user: Name, role: Role, cursors: Cursors = Cursors() }
 
 pub fn Session.new(user: Name, role: Role) -> Session { Session { user, role } }
 
@@ -22,6 +25,23 @@ pub fn Session.respond(edit self, request: Request) -> Text {
         (state, _) => commands.run_for_finance(edit state, command),
       )
     }
+    :open_cursor(report) => {
+      if not config.has_memory_for_growth() { fail Rejection.full("cursors") }
+      rows = reports.rows(database.state(), report)
+      row_count = rows.size
+      "OK cursor={@cursors.open(rows)} rows={row_count}"
+    }
+    :fetch(cursor, size) => page_reply(@cursors.fetch(cursor, size))
+    :close_cursor(cursor) => {
+      @cursors.close(cursor)
+      "OK"
+    }
     :quit => "OK bye"
   }
+}
+
+fn page_reply(page: Page) -> Text {
+  var reply = ""
+  for row in page.rows { reply.add("ROW {row}\n") }
+  reply + "OK left={page.rows_left}"
 }

@@ -40,5 +40,11 @@ start_server
 expect_exit 3 --finance fay
 expect_reply 'PERSON maya 60000 25 3 2027-07' OK
 
+# What was confirmed survives a kill.
+kill -9 "$pid"
+wait "$pid" 2> /dev/null || true
+start_server
+expect_reply PEOPLE 'OK cursor=1 rows=1'
+
 kill "$pid"
 wait "$pid" || { echo "it didn't exit cleanly on SIGTERM"; exit 1; }
