@@ -6,6 +6,7 @@ import ./state { State }
 pub fn run_for_finance(edit state: State, command: FinanceCommand) -> Text {
   match command {
     :set_person(name, pay) => state.set_person(name, pay)
+    :set_funder(name, funder) => state.set_funder(name, funder)
   }
 
   "OK"

@@ -24,6 +24,15 @@ fn send(connection: Str, request: Str) -> Text {
   write_bytes(connection, "{request}\n", 10s).bytes().utf8_lossy().trim_end()
 }
 
+// Opens a cursor, and returns all of its rows.
+fn report(connection: Str, request: Str) -> List<Text> {
+  opened = send(connection, request)
+  cursor = opened.strip_prefix("OK cursor=") else panic("no cursor: {opened}")
+  lines = send(connection, "FETCH {cursor.cut(' ').0} 1000")
+  expect lines.ends_with("OK left=0")
+  lines.lines().filter_map(line => line.strip_prefix("ROW ").map(row => Text(row)))
+}
+
 // Sends some lines, and expects the server to give just this reply and hang up.
 fn expect_last_reply(connection: Str, lines: Str, expected: Str) {
   reply = write_bytes(connection, "{lines}\n", 10s)
@@ -65,6 +74,19 @@ test "only finance staff can set pay" {
     expect send("ann", "PERSON maya 60000 25 3 2027-07")
       == "ERR forbidden only finance staff can do that"
     expect send("fay", "PERSON maya 60000 25 3 2027-07") == "OK"
+  })
+}
+
+test "finance staff set each funder's overhead rate and exclusions" {
+  with_server(() => {
+    expect send("ann", "FUNDER ford 99").starts_with("ERR forbidden")
+    expect send("fay", "FUNDER ford 10 snacks").starts_with("ERR bad expected one of salary, ")
+    expect send("fay", "FUNDER ford 12.5 equipment travel equipment") == "OK"
+    expect send("fay", "FUNDER city 0") == "OK"
+    expect report("ann", "FUNDERS") == [
+      "funder name=city overhead=0.00 excluded=",
+      "funder name=ford overhead=12.50 excluded=travel,equipment",
+    ]
   })
 }
 

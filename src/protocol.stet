@@ -1,6 +1,7 @@
 // Parses a line into a request. README.md describes the commands.
 import ./calendar { Month }
 import ./cursors { PageSize }
+import ./funder { Category, Funder }
 import ./pay { Pay }
 import ./rejection { Rejection }
 import ./units { Amount, Name, Rate }
@@ -13,15 +14,17 @@ pub type Request =
   | quit
 
 // The changes that only finance staff may make.
-pub type FinanceCommand = | set_person(name: Name, pay: Pay)
+pub type FinanceCommand = set_person(name: Name, pay: Pay) | set_funder(name: Name, funder: Funder)
 
-pub type Report = people
+pub type Report = people | funders
 
 const default_page_size = 100
 
 const forms: List<Text> = [
   "PERSON name salary benefits% raise% next-raise-month",
+  "FUNDER name overhead% [excluded-category...]",
   "PEOPLE",
+  "FUNDERS",
   "FETCH cursor [rows]",
   "CLOSE cursor",
   "QUIT",
@@ -47,7 +50,13 @@ pub fn parse(line: [u8]) -> Request {
 
       :finance(:set_person(parse_name(name), pay))
     }
+    ("FUNDER", [name, overhead, ..]) => {
+      named = words[3..].map(word => parse_category(word))
+      excluded = Category.all.filter(category => named.has(category))
+      :finance(:set_funder(parse_name(name), Funder { overhead: parse_rate(overhead), excluded }))
+    }
     ("PEOPLE", []) => :open_cursor(:people)
+    ("FUNDERS", []) => :open_cursor(:funders)
     ("FETCH", [cursor]) => :fetch(parse_count(cursor), default_page_size)
     ("FETCH", [cursor, size]) => :fetch(parse_count(cursor), parse_page_size(size))
     ("CLOSE", [cursor]) => :close_cursor(parse_count(cursor))
@@ -65,6 +74,11 @@ fn parse_name(word: Str) -> Name {
 
 fn parse_month(word: Str) -> Month {
   calendar.read_month(word) else fail Rejection.bad("a month from 2000-01 to 2199-12")
+}
+
+fn parse_category(word: Str) -> Category {
+  Category.from_name(word)
+    else fail Rejection.bad("one of {Category.all.map(category => category.name).join(", ")}")
 }
 
 fn parse_hundredths(word: Str) -> Int {
