@@ -3,6 +3,24 @@ import time
 
 pub type Month = Int where 2000 * 12 <= it < 2200 * 12
 
+const max_period_months = 120
+
+// Both ends are included.
+pub data Period { first: Month, last: Month } where first <= last < first + max_period_months
+
+pub fn period_between(first: Month, last: Month) -> Period? {
+  if first <= last < first + max_period_months { Period { first, last } } else { none }
+}
+
+pub fn Period.has(self, month: Int) -> Bool { @first <= month <= @last }
+
+pub fn Period.months(self) -> List<Month> {
+  claim result.size == @last - @first + 1
+  claim every i, month in result { month == @first + i }
+
+  List.filled_by(@last - @first + 1, i => @first + i)
+}
+
 // Reads a month such as 2027-03.
 pub fn read_month(word: Str) -> Month? {
   parsed = try time.YearMonth.parse(word)

@@ -9,6 +9,12 @@ pub type Name = Text where is_name(it)
 // A yearly salary or a monthly expense, in cents.
 pub type Amount = Int where 0 <= it <= max_amount
 
+// The most that a funder will award, in cents.
+pub type Ceiling = Int where 0 <= it <= 10_000 * max_amount
+
+// A share of one person's time in one month.
+pub type Effort = Int where 0 <= it <= hundred_percent
+
 // A raise, or a rate for benefits or overhead. Some institutions' overhead is over 100%.
 pub type Rate = Int where 0 <= it <= 2 * hundred_percent
 

@@ -1,0 +1,45 @@
+const january = 2027 * 12
+
+fn months(first: Int, last: Int) -> Period {
+  Period { first: january + first, last: january + last }
+}
+
+type Offset = Int where 0 <= it < 6
+
+test "each month has the last effort that was assigned to it" (
+  steps: List<(Bool, Offset, Offset, Effort)>,
+) {
+  var plan = Plan("ford", months(0, 5)), expected = Map<(Name, Int), Effort>()
+  for (is_maya, one_end, other_end, effort) in steps {
+    person: Name = if is_maya { "maya" } else { "lee" }
+    period = months(min(one_end, other_end), max(one_end, other_end))
+    plan.assign(person, period, effort)
+    for month in period.first..=period.last { expected[(person, month)] = effort }
+  }
+
+  person: Name = each("maya", "lee")
+  for month in january - 1..=january + 6 {
+    expect plan.effort(person, month) == (expected.get((person, month)) else 0)
+  }
+
+  expect plan.staff.has(person) == expected.any((key, effort) => key.0 == person and effort > 0)
+}
+
+test "effort and expenses have to be inside the period" {
+  var plan = Plan("ford", months(0, 5))
+  period = each(months(-1, 0), months(5, 6), months(-1, 6))
+  expect plan.assign("maya", period, 1) fails :bad(_)
+  expect plan.set_expense("trip", Expense { category: :travel, period, monthly: 1 }) fails :bad(_)
+}
+
+test "a full plan's lines can still be changed" {
+  var plan = Plan("ford", months(0, 0))
+  expense = Expense { category: :travel, period: plan.period, monthly: 1 }
+  for i in 0..100 { plan.assign("p{i}", plan.period, 1) }
+  for i in 0..500 { plan.set_expense("e{i}", expense) }
+
+  expect plan.assign("another", plan.period, 1) fails :full(_)
+  expect plan.set_expense("another", expense) fails :full(_)
+  plan.assign("p0", plan.period, 2)
+  plan.set_expense("e0", expense)
+}
