@@ -1,7 +1,28 @@
 // The commands that write. Each one edits a copy of the State, which is discarded if the command is
 // rejected, and returns its reply.
-import ./protocol { FinanceCommand }
+import ./plan { Plan }
+import ./proposal { ProposalId }
+import ./protocol { FinanceCommand, WriterCommand }
 import ./state { State }
+
+pub fn run_for_writer(edit state: State, id: ProposalId, command: WriterCommand) -> Text {
+  match command {
+    :create(funder, period) => {
+      _ = state.funder(funder)
+      state.add_draft(id, Plan(funder, period))
+    }
+    :assign(person, months, effort) => {
+      _ = state.pay(person)
+      state.edit_draft(id, plan => plan.assign(person, months, effort))
+    }
+    :set_expense(label, expense) => state.edit_draft(id, plan => plan.set_expense(label, expense))
+    :drop_expense(label) => state.edit_draft(id, plan => plan.drop_expense(label))
+    :set_ceiling(ceiling) => state.edit_draft(id, plan => { plan.ceiling = ceiling })
+    :delete => state.delete_draft(id)
+  }
+
+  "OK"
+}
 
 pub fn run_for_finance(edit state: State, command: FinanceCommand) -> Text {
   match command {

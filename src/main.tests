@@ -24,6 +24,22 @@ fn send(connection: Str, request: Str) -> Text {
   write_bytes(connection, "{request}\n", 10s).bytes().utf8_lossy().trim_end()
 }
 
+fn send_all(connection: Str, requests: [Str]) {
+  for request in requests { expect send(connection, request).starts_with("OK") }
+}
+
+// Starts a server that has two people and a funder.
+fn with_office(scenario: fn()) {
+  with_server(() => {
+    send_all("fay", [
+      "PERSON maya 60000 25 3 2027-07",
+      "PERSON lee 48000 20 0 2027-07",
+      "FUNDER ford 10 equipment",
+    ])
+    scenario()
+  })
+}
+
 // Opens a cursor, and returns all of its rows.
 fn report(connection: Str, request: Str) -> List<Text> {
   opened = send(connection, request)
@@ -134,5 +150,75 @@ test "a cursor belongs to its connection, and keeps the rows that it was opened 
       """
     expect send("ann", "CLOSE 1") == "ERR missing there's no such cursor"
     expect send("ann", "PEOPLE\nCLOSE 2") == "OK cursor=2 rows=2\nOK"
+  })
+}
+
+// ## Drafts
+
+test "a writer builds a draft, and finds it again in their next session" {
+  with_office(() => {
+    send_all("ann", [
+      "NEW reading ford 2027-04 2028-09",
+      "EFFORT reading maya 2027-04 2028-09 50",
+      "EFFORT reading maya 2027-08 2027-08 0",
+      "EFFORT reading maya 2028-04 2028-09 12.5",
+      "EXPENSE reading books supplies 2027-04 2028-09 1",
+      "EXPENSE reading trip travel 2027-05 2027-05 900",
+      "EXPENSE reading books supplies 2027-04 2028-03 100",
+      "DROP reading trip",
+      "CEILING reading 90000",
+      "QUIT",
+    ])
+    sign_in("later", "ann")
+    expect report("later", "SHOW reading") == [
+      "proposal id=ann/reading funder=ford first=2027-04 last=2028-09 ceiling=90000.00",
+      "effort person=maya first=2027-04 last=2027-07 effort=50.00",
+      "effort person=maya first=2027-09 last=2028-03 effort=50.00",
+      "effort person=maya first=2028-04 last=2028-09 effort=12.50",
+      "expense label=books category=supplies first=2027-04 last=2028-03 monthly=100.00",
+    ]
+    expect send("later", "CEILING reading none") == "OK"
+    expect report("later", "PROPOSALS")[0].ends_with("ceiling=none")
+    expect send("later", "DELETE reading") == "OK"
+    expect report("later", "PROPOSALS") == []
+  })
+}
+
+test "an edit that makes no sense is rejected, and leaves the draft as it was" {
+  with_office(() => {
+    send_all("ann", ["NEW a ford 2027-01 2027-12"])
+    before = report("ann", "SHOW a")
+    for (request, reply) in [
+      ("NEW a ford 2027-01 2027-06", "ERR exists"),
+      ("NEW b nobody 2027-01 2027-06", "ERR missing there's no such funder"),
+      ("NEW b ford 2027-02 2027-01", "ERR bad expected a first and a last month"),
+      ("NEW b ford 2027-01 2037-01", "ERR bad expected a first and a last month"),
+      ("EFFORT a nobody 2027-01 2027-12 5", "ERR missing there's no such person"),
+      ("EFFORT b maya 2027-01 2027-12 5", "ERR missing there's no such proposal"),
+      ("EFFORT a maya 2027-01 2027-12 100.01", "ERR bad expected an effort"),
+      ("EFFORT a maya 2027-01 2028-01 5", "ERR bad expected months within"),
+      ("EXPENSE a x salary 2027-01 2027-01 5", "ERR bad expected a category other than"),
+      ("EXPENSE a x benefits 2027-01 2027-01 5", "ERR bad expected a category other than"),
+      ("DROP a x", "ERR missing there's no such expense"),
+    ] {
+      expect send("ann", request).starts_with(reply)
+    }
+
+    expect report("ann", "SHOW a") == before
+  })
+}
+
+test "nobody else can see or change a draft, not even finance" {
+  with_office(() => {
+    send_all("ann", ["NEW secret ford 2027-01 2027-12"])
+    for user in ["bo", "fay"] {
+      expect report(user, "PROPOSALS") == []
+      expect send(user, "SHOW ann/secret") == "ERR missing there's no such proposal"
+      expect send(user, "DELETE secret") == "ERR missing there's no such proposal"
+      expect send(user, "DELETE ann/secret").starts_with("ERR bad")
+      send_all(user, ["NEW secret ford 2030-01 2030-12", "DELETE secret"])
+    }
+
+    expect report("ann", "SHOW ann/secret")[0].contains("first=2027-01")
   })
 }

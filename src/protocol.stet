@@ -1,28 +1,48 @@
 // Parses a line into a request. README.md describes the commands.
-import ./calendar { Month }
+import ./calendar { Month, Period }
 import ./cursors { PageSize }
 import ./funder { Category, Funder }
 import ./pay { Pay }
+import ./plan { Expense }
+import ./proposal { ProposalId }
 import ./rejection { Rejection }
-import ./units { Amount, Name, Rate }
+import ./units { Amount, Ceiling, Effort, Name, Rate }
 
 pub type Request =
+  | write(proposal: Name, command: WriterCommand)
   | finance(FinanceCommand)
   | open_cursor(Report)
   | fetch(cursor: Int, size: PageSize)
   | close_cursor(cursor: Int)
   | quit
 
+// The changes that a writer may make to a proposal of their own.
+pub type WriterCommand =
+  | create(funder: Name, period: Period)
+  | assign(person: Name, months: Period, effort: Effort)
+  | set_expense(label: Name, expense: Expense)
+  | drop_expense(label: Name)
+  | set_ceiling(Ceiling?)
+  | delete
+
 // The changes that only finance staff may make.
 pub type FinanceCommand = set_person(name: Name, pay: Pay) | set_funder(name: Name, funder: Funder)
 
-pub type Report = people | funders
+pub type Report = people | funders | proposals | plan(ProposalId)
 
 const default_page_size = 100
 
 const forms: List<Text> = [
   "PERSON name salary benefits% raise% next-raise-month",
   "FUNDER name overhead% [excluded-category...]",
+  "NEW proposal funder first-month last-month",
+  "EFFORT proposal person first-month last-month effort%",
+  "EXPENSE proposal label category first-month last-month monthly-amount",
+  "DROP proposal label",
+  "CEILING proposal amount|none",
+  "DELETE proposal",
+  "SHOW proposal",
+  "PROPOSALS",
   "PEOPLE",
   "FUNDERS",
   "FETCH cursor [rows]",
@@ -36,7 +56,7 @@ pub fn parse_login(line: [u8]) -> Text? {
   if verb.upper_ascii() == "LOGIN" { token } else { none }
 }
 
-pub fn parse(line: [u8]) -> Request {
+pub fn parse(line: [u8], user: Name) -> Request {
   words = (line.utf8() else fail Rejection.unknown).words().list()
   verb = (words.first() else fail Rejection.unknown).upper_ascii()
   match (verb[..], words[1..]) {
@@ -55,6 +75,27 @@ pub fn parse(line: [u8]) -> Request {
       excluded = Category.all.filter(category => named.has(category))
       :finance(:set_funder(parse_name(name), Funder { overhead: parse_rate(overhead), excluded }))
     }
+    ("NEW", [name, funder, first, last]) =>
+      :write(parse_name(name), :create(parse_name(funder), parse_period(first, last)))
+    ("EFFORT", [name, person, first, last, effort]) => :write(
+      parse_name(name),
+      :assign(parse_name(person), parse_period(first, last), parse_effort(effort)),
+    )
+    ("EXPENSE", [name, label, category, first, last, monthly]) => {
+      expense = Expense {
+        category: parse_category(category),
+        period: parse_period(first, last),
+        monthly: parse_amount(monthly),
+      }
+
+      :write(parse_name(name), :set_expense(parse_name(label), expense))
+    }
+    ("DROP", [name, label]) => :write(parse_name(name), :drop_expense(parse_name(label)))
+    ("CEILING", [name, "none"]) => :write(parse_name(name), :set_ceiling(none))
+    ("CEILING", [name, amount]) => :write(parse_name(name), :set_ceiling(parse_ceiling(amount)))
+    ("DELETE", [name]) => :write(parse_name(name), :delete)
+    ("SHOW", [id]) => :open_cursor(:plan(parse_id(id, user)))
+    ("PROPOSALS", []) => :open_cursor(:proposals)
     ("PEOPLE", []) => :open_cursor(:people)
     ("FUNDERS", []) => :open_cursor(:funders)
     ("FETCH", [cursor]) => :fetch(parse_count(cursor), default_page_size)
@@ -72,8 +113,21 @@ fn parse_name(word: Str) -> Name {
   Name.of(word) else fail Rejection.bad("a name of up to 32 of a-z, 0-9, dot, dash and underscore")
 }
 
+// A proposal is written as writer/name, or just by its name if it's the user's own.
+fn parse_id(word: Str, user: Name) -> ProposalId {
+  match word.cut('/') {
+    (writer, some(name)) => ProposalId { writer: parse_name(writer), name: parse_name(name) }
+    (name, none) => ProposalId { writer: user, name: parse_name(name) }
+  }
+}
+
 fn parse_month(word: Str) -> Month {
   calendar.read_month(word) else fail Rejection.bad("a month from 2000-01 to 2199-12")
+}
+
+fn parse_period(first: Str, last: Str) -> Period {
+  calendar.period_between(parse_month(first), parse_month(last))
+    else fail Rejection.bad("a first and a last month that span from 1 to 120 months")
 }
 
 fn parse_category(word: Str) -> Category {
@@ -87,6 +141,14 @@ fn parse_hundredths(word: Str) -> Int {
 
 fn parse_amount(word: Str) -> Amount {
   Amount.of(parse_hundredths(word)) else fail Rejection.bad("an amount of up to 100000000")
+}
+
+fn parse_ceiling(word: Str) -> Ceiling {
+  Ceiling.of(parse_hundredths(word)) else fail Rejection.bad("a ceiling of up to 1000000000000")
+}
+
+fn parse_effort(word: Str) -> Effort {
+  Effort.of(parse_hundredths(word)) else fail Rejection.bad("an effort of up to 100")
 }
 
 fn parse_rate(word: Str) -> Rate {

@@ -6,6 +6,7 @@ pub type Rejection =
   | bad(expected: Text)
   | forbidden(reason: Text)
   | missing(what: Text)
+  | exists
   | full(what: Text)
 
 // A code for programs, and then words for people.
@@ -17,6 +18,7 @@ pub Rejection is Shown {
       :bad(expected) => "bad expected {expected}"
       :forbidden(reason) => "forbidden {reason}"
       :missing(what) => "missing there's no such {what}"
+      :exists => "exists you already have a proposal with that name"
       :full(what) => "full there's no room for more {what}"
     }
   }

@@ -3,6 +3,7 @@ import server/config
 import server/rules
 import ./commands
 import ./cursors { Cursors, Page }
+import ./proposal { ProposalId }
 import ./protocol { Request }
 import ./rejection { Rejection }
 import ./reports
@@ -11,13 +12,20 @@ import ./units { Name }
 
 pub type Role = writer | finance
 
-pub type Session { user: Name, role: Role, cursors: Cursors = Cursors() }
+pub type Session { pub readonly user: Name, role: Role, cursors: Cursors = Cursors() }
 
 pub fn Session.new(user: Name, role: Role) -> Session { Session { user, role } }
 
 // Returns the reply, without its last newline.
 pub fn Session.respond(edit self, request: Request) -> Text {
   match request {
+    :write(name, command) => {
+      id = ProposalId { writer: @user, name }
+      database.change(
+        rules.no_caller(),
+        (state, _) => commands.run_for_writer(edit state, id, command),
+      )
+    }
     :finance(command) => {
       if @role is not :finance { fail Rejection.forbidden("only finance staff can do that") }
       database.change(
@@ -27,7 +35,7 @@ pub fn Session.respond(edit self, request: Request) -> Text {
     }
     :open_cursor(report) => {
       if not config.has_memory_for_growth() { fail Rejection.full("cursors") }
-      rows = reports.rows(database.state(), report)
+      rows = reports.rows(database.state(), @user, report)
       row_count = rows.size
       "OK cursor={@cursors.open(rows)} rows={row_count}"
     }

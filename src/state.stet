@@ -3,15 +3,20 @@ import server/saved_state
 import server/store
 import ./funder { Funder }
 import ./pay { Pay }
+import ./plan { Plan }
+import ./proposal { Proposal, ProposalId, can_see }
 import ./rejection { Rejection }
 import ./units { Name }
 
 const max_people = 2_000
 const max_funders = 10_000
+const max_proposals = 10_000
+const max_proposals_per_writer = 1_000
 
 pub type State {
   pub readonly people: store.Table<Name, Pay> = store.Table(),
   pub readonly funders: store.Table<Name, Funder> = store.Table(),
+  proposals: store.Table<ProposalId, Proposal> = store.Table(),
 }
 
 pub State is store.Tables
@@ -24,6 +29,16 @@ pub State is saved_state.Stored {
   fn rules(_before: State, _after: State, edit _tx: saved_state.Tx) {}
 }
 
+// ## People and funders
+
+pub fn State.pay(self, person: Name) -> Pay {
+  @people.get(person) else fail Rejection.missing("person")
+}
+
+pub fn State.funder(self, name: Name) -> Funder {
+  @funders.get(name) else fail Rejection.missing("funder")
+}
+
 pub fn State.set_person(edit self, name: Name, pay: Pay) {
   if @people.size() >= max_people and not @people.has(name) { fail Rejection.full("people") }
   @people.put(name, pay)
@@ -33,3 +48,40 @@ pub fn State.set_funder(edit self, name: Name, funder: Funder) {
   if @funders.size() >= max_funders and not @funders.has(name) { fail Rejection.full("funders") }
   @funders.put(name, funder)
 }
+
+// ## Reading proposals
+
+// Someone else's draft gets the same answer as a proposal that doesn't exist.
+pub fn State.proposal(self, user: Name, id: ProposalId) -> Proposal {
+  if @proposals.get(id) is some(found) and can_see(user, id) { return found }
+  fail Rejection.missing("proposal")
+}
+
+pub fn State.visible_ids(self, user: Name) -> List<ProposalId> {
+  @proposals.all().keys().filter(id => can_see(user, id))
+}
+
+// ## Drafts
+
+pub fn State.add_draft(edit self, id: ProposalId, take plan: Plan) {
+  if @proposals.has(id) { fail Rejection.exists }
+  owned = @proposals.all().keys().count(each => each.writer == id.writer)
+  if @proposals.size() >= max_proposals or owned >= max_proposals_per_writer {
+    fail Rejection.full("proposals")
+  }
+
+  @proposals.insert(id, Proposal { plan })
+}
+
+pub fn State.edit_draft(edit self, id: ProposalId, make_edit: fn(edit Plan) fails Rejection) {
+  var plan = @draft(id)
+  make_edit(edit plan)
+  @proposals.put(id, Proposal { plan })
+}
+
+pub fn State.delete_draft(edit self, id: ProposalId) {
+  _ = @draft(id)
+  @proposals.remove(id)
+}
+
+fn State.draft(self, id: ProposalId) -> Plan { @proposal(id.writer, id).plan }

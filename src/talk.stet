@@ -60,7 +60,7 @@ fn sign_in(edit connection: listener.Connection, users: Users) -> Session? {
 // Returns the reply, and whether to close the connection after it.
 fn answer(edit session: Session, line: [u8]) -> (Text, Bool) {
   {
-    request = protocol.parse(line)
+    request = protocol.parse(line, session.user)
     (session.respond(request), request is :quit)
   } catch e {
     match e {
