@@ -14,6 +14,10 @@ pub fn period_between(first: Month, last: Month) -> Period? {
 
 pub fn Period.has(self, month: Int) -> Bool { @first <= month <= @last }
 
+pub fn Period.months_in_common(self, other: Period) -> Int {
+  max(min(@last, other.last) - max(@first, other.first) + 1, 0)
+}
+
 pub fn Period.months(self) -> List<Month> {
   claim result.size == @last - @first + 1
   claim every i, month in result { month == @first + i }

@@ -7,6 +7,7 @@ pub type Rejection =
   | forbidden(reason: Text)
   | missing(what: Text)
   | exists
+  | range
   | full(what: Text)
 
 // A code for programs, and then words for people.
@@ -19,6 +20,7 @@ pub Rejection is Shown {
       :forbidden(reason) => "forbidden {reason}"
       :missing(what) => "missing there's no such {what}"
       :exists => "exists you already have a proposal with that name"
+      :range => "range raises would take a salary over 100000000"
       :full(what) => "full there's no room for more {what}"
     }
   }

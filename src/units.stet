@@ -22,6 +22,16 @@ fn is_name(text: Str) -> Bool {
   1 <= text.size <= 32 and text.bytes.all(c => c is 'a'..='z' | '0'..='9' | '-' | '_' | '.')
 }
 
+// A half is rounded up.
+pub fn divide_to_nearest(number: Int, divisor: Int) -> Int {
+  require divisor > 0
+
+  (2 * number + divisor).floor_div(2 * divisor)
+}
+
+// A percentage of an amount, to the nearest cent.
+pub fn share(cents: Int, rate: Rate) -> Int { divide_to_nearest(cents * rate, hundred_percent) }
+
 type Hundredths = Decimal(2)
 
 // Reads money as cents, or a percentage as hundredths. It never rounds.

@@ -1,0 +1,50 @@
+// What some months cost, in cents: the direct costs by category, and the overhead on them.
+import ./funder { Category, Funder }
+import ./units { hundred_percent, share }
+
+// An amount for each category, at the category's position.
+pub type Direct = [Int; 8]
+
+pub type Costs { pub readonly direct: Direct, pub readonly overhead: Int, pub readonly total: Int }
+  claim @total == @direct.sum() + @overhead
+
+pub Costs is Equal
+
+pub fn zero() -> Costs { Costs { direct: [0; 8], overhead: 0, total: 0 } }
+
+pub fn Costs.of(self, category: Category) -> Int { @direct[Int(category)] }
+
+// The direct costs that are left when the excluded categories are taken away.
+pub spec fn allowed(direct: Direct, funder: Funder) -> Int {
+  direct.sum()
+    - Category.all.sum(each => if funder.excluded.has(each) { direct[Int(each)] } else { 0 })
+}
+
+// Whether the overhead is the funder's rate on just the allowed costs, to the nearest cent.
+pub spec fn Costs.has_exact_overhead(self, funder: Funder) -> Bool {
+  error = @overhead * hundred_percent - allowed(@direct, funder) * funder.overhead
+  -hundred_percent < 2 * error <= hundred_percent
+}
+
+// The direct costs that the funder pays overhead on.
+pub fn eligible(direct: Direct, funder: Funder) -> Int {
+  claim result == allowed(direct, funder)
+
+  Category.all.sum(each => if funder.excluded.has(each) { 0 } else { direct[Int(each)] })
+}
+
+pub fn with_overhead(direct: Direct, funder: Funder) -> Costs {
+  claim result.direct == direct and result.has_exact_overhead(funder)
+
+  overhead = share(eligible(direct, funder), funder.overhead)
+  Costs { direct, overhead, total: direct.sum() + overhead }
+}
+
+// Someone who spends more in a category that's excluded is charged no more overhead.
+pub proof fn excluded_costs_bear_no_overhead(one: Direct, other: Direct, funder: Funder) {
+  require every each: Category {
+    funder.excluded.has(each) or one[Int(each)] == other[Int(each)]
+  }
+
+  claim with_overhead(one, funder).overhead == with_overhead(other, funder).overhead
+}
