@@ -25,6 +25,21 @@ pub fn Period.months(self) -> List<Month> {
   List.filled_by(@last - @first + 1, i => @first + i)
 }
 
+// Splits a proposal's period into years that count from its own first month. The last may be short.
+pub fn Period.grant_years(self) -> List<Period> {
+  // They follow one another with no gap, from the first month to the last.
+  claim result.size > 0 and result[0].first == @first and result[result.size - 1].last == @last
+  claim every i in 1..result.size { result[i].first == result[i - 1].last + 1 }
+  claim every i, year in result {
+    year.first == @first + 12 * i and year.last < year.first + 12
+  }
+
+  List.filled_by((@last - @first) / 12 + 1, i => {
+    first = @first + 12 * i
+    Period { first, last: min(first + 11, @last) }
+  })
+}
+
 // Reads a month such as 2027-03.
 pub fn read_month(word: Str) -> Month? {
   parsed = try time.YearMonth.parse(word)

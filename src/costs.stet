@@ -1,4 +1,5 @@
 // What some months cost, in cents: the direct costs by category, and the overhead on them.
+import arrays
 import ./funder { Category, Funder }
 import ./units { hundred_percent, share }
 
@@ -14,16 +15,38 @@ pub fn zero() -> Costs { Costs { direct: [0; 8], overhead: 0, total: 0 } }
 
 pub fn Costs.of(self, category: Category) -> Int { @direct[Int(category)] }
 
+pub fn Costs.plus(self, other: Costs) -> Costs {
+  direct: Direct = arrays.filled_by(i => @direct[i] + other.direct[i])
+  Costs { direct, overhead: @overhead + other.overhead, total: @total + other.total }
+}
+
+pub fn Costs.minus(self, other: Costs) -> Costs {
+  direct: Direct = arrays.filled_by(i => @direct[i] - other.direct[i])
+  Costs { direct, overhead: @overhead - other.overhead, total: @total - other.total }
+}
+
+// ## Overhead
+
 // The direct costs that are left when the excluded categories are taken away.
 pub spec fn allowed(direct: Direct, funder: Funder) -> Int {
   direct.sum()
     - Category.all.sum(each => if funder.excluded.has(each) { direct[Int(each)] } else { 0 })
 }
 
-// Whether the overhead is the funder's rate on just the allowed costs, to the nearest cent.
+// How far the overhead is from the funder's rate on the allowed costs, in ten-thousandths of a
+// cent.
+pub spec fn Costs.overhead_error(self, funder: Funder) -> Int {
+  @overhead * hundred_percent - allowed(@direct, funder) * funder.overhead
+}
+
+// It's right to the nearest cent.
 pub spec fn Costs.has_exact_overhead(self, funder: Funder) -> Bool {
-  error = @overhead * hundred_percent - allowed(@direct, funder) * funder.overhead
-  -hundred_percent < 2 * error <= hundred_percent
+  -hundred_percent < 2 * @overhead_error(funder) <= hundred_percent
+}
+
+// It's less than a cent out.
+pub spec fn Costs.has_close_overhead(self, funder: Funder) -> Bool {
+  -hundred_percent < @overhead_error(funder) < hundred_percent
 }
 
 // The direct costs that the funder pays overhead on.
@@ -38,6 +61,21 @@ pub fn with_overhead(direct: Direct, funder: Funder) -> Costs {
 
   overhead = share(eligible(direct, funder), funder.overhead)
   Costs { direct, overhead, total: direct.sum() + overhead }
+}
+
+pub proof fn errors_add_up(first: Costs, second: Costs, both: Costs, funder: Funder) {
+  require every i in 0..8 { both.direct[i] == first.direct[i] + second.direct[i] }
+  require both.overhead == first.overhead + second.overhead
+
+  claim both.overhead_error(funder) == first.overhead_error(funder) + second.overhead_error(funder)
+
+  allowed_costs_add_up(first.direct, second.direct, both.direct, funder)
+}
+
+proof fn allowed_costs_add_up(first: Direct, second: Direct, both: Direct, funder: Funder) {
+  require every i in 0..8 { both[i] == first[i] + second[i] }
+
+  claim allowed(both, funder) == allowed(first, funder) + allowed(second, funder)
 }
 
 // Someone who spends more in a category that's excluded is charged no more overhead.

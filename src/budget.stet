@@ -1,0 +1,65 @@
+// A plan's costs by month, by grant year and in all.
+import ./calendar { Period }
+import ./costs { Costs }
+import ./funder { Category, Funder }
+import ./plan { Plan }
+import ./pricing { Rates, price }
+
+pub type Year {
+  pub readonly period: Period,
+  pub readonly months: List<Costs>,
+  pub readonly costs: Costs,
+}
+  claim @months.size == @period.last - @period.first + 1
+  claim every category: Category {
+    @months.sum(month => month.of(category)) == @costs.of(category)
+  }
+  claim @months.sum(month => month.overhead) == @costs.overhead
+  claim @months.sum(month => month.total) == @costs.total
+
+pub type Budget { pub readonly years: List<Year>, pub readonly costs: Costs }
+  claim every category: Category {
+    @years.sum(year => year.costs.of(category)) == @costs.of(category)
+  }
+  claim @years.sum(year => year.costs.overhead) == @costs.overhead
+  claim @years.sum(year => year.costs.total) == @costs.total
+
+// A month's overhead may be a cent's rounding away from the rate, but the year's is exact.
+spec fn Year.follows(self, funder: Funder) -> Bool {
+  @costs.has_exact_overhead(funder) and every month in @months { month.has_close_overhead(funder) }
+}
+
+pub fn Budget.new(plan: Plan, rates: Rates) -> Budget {
+  claim if succeeds {
+    every year in result.years { year.follows(rates.funder) }
+  }
+
+  var years = List<Year>(), total = costs.zero()
+  for period in plan.period.grant_years() {
+    year = price_year(plan, rates, period)
+    total = total.plus(year.costs)
+    years.push(year)
+  }
+
+  Budget { years, costs: total }
+}
+
+// A month costs what it adds to the year so far. So the months add up to the year, and their
+// rounding errors don't pile up.
+fn price_year(plan: Plan, rates: Rates, period: Period) -> Year {
+  claim if succeeds { result.follows(rates.funder) }
+
+  var months = List<Costs>(), so_far = costs.zero()
+  for last in period.months() {
+    invariant so_far.has_exact_overhead(rates.funder)
+    invariant every month in months { month.has_close_overhead(rates.funder) }
+
+    to_date = price(plan, rates, Period { first: period.first, last })
+    added = to_date.minus(so_far)
+    proof costs.errors_add_up(so_far, added, to_date, rates.funder)
+    months.push(added)
+    so_far = to_date
+  }
+
+  Year { period, months, costs: so_far }
+}
