@@ -24,7 +24,7 @@ fn send(connection: Str, request: Str) -> Text {
   write_bytes(connection, "{request}\n", 10s).bytes().utf8_lossy().trim_end()
 }
 
-fn send_all(connection: Str, requests: [Str]) {
+fn send_all(connection: Str, requests: List<Text>) {
   for request in requests { expect send(connection, request).starts_with("OK") }
 }
 
@@ -214,11 +214,74 @@ test "nobody else can see or change a draft, not even finance" {
     for user in ["bo", "fay"] {
       expect report(user, "PROPOSALS") == []
       expect send(user, "SHOW ann/secret") == "ERR missing there's no such proposal"
+      expect send(user, "BUDGET ann/secret") == "ERR missing there's no such proposal"
       expect send(user, "DELETE secret") == "ERR missing there's no such proposal"
       expect send(user, "DELETE ann/secret").starts_with("ERR bad")
       send_all(user, ["NEW secret ford 2030-01 2030-12", "DELETE secret"])
     }
 
     expect report("ann", "SHOW ann/secret")[0].contains("first=2027-01")
+  })
+}
+
+// ## Budgets
+
+// Its grant years begin in April, and Maya's raises come in July.
+const reading_draft: List<Text> = [
+  "NEW reading ford 2027-04 2028-09",
+  "EFFORT reading maya 2027-04 2028-09 50",
+  "EXPENSE reading van equipment 2027-05 2027-05 20000",
+  "EXPENSE reading books supplies 2028-01 2028-06 100",
+]
+
+test "a budget is shown by the proposal's own grant years" {
+  with_office(() => {
+    send_all("ann", reading_draft)
+    expect report("ann", "BUDGET reading") == [
+      "year year=1 first=2027-04 last=2028-03 salary=30675.00 benefits=7668.75 equipment=20000.00"
+        + " supplies=300.00 eligible=38643.75 overhead=3864.38 total=62508.13",
+      "year year=2 first=2028-04 last=2028-09 salary=15681.75 benefits=3920.44"
+        + " supplies=300.00 eligible=19902.19 overhead=1990.22 total=21892.41",
+      "total first=2027-04 last=2028-09 salary=46356.75 benefits=11589.19 equipment=20000.00"
+        + " supplies=600.00 eligible=58545.94 overhead=5854.60 total=84400.54",
+    ]
+    expect report("ann", "BUDGET reading months")[1]
+      == "month year=1 month=2027-05 salary=2500.00 benefits=625.00 equipment=20000.00"
+        + " eligible=3125.00 overhead=312.50 total=23437.50"
+  })
+}
+
+// Adds up a field over the rows of one kind, as a reader with a calculator would.
+fn column_sum(rows: [Text], kind: Str, field: Str) -> Int {
+  words = rows.filter(row => row.starts_with(kind)).join(" ")
+  words.words().list().sum(word => {
+    amount = word.strip_prefix("{field}=") else return 0
+    amount.replace(".", "").to_int() else panic("that's an amount")
+  })
+}
+
+test "the figures that are sent agree to the cent" {
+  with_office(() => {
+    send_all("fay", ["PERSON lee 47123.45 21.37 2.71 2027-09", "FUNDER ford 13.33 equipment"])
+    send_all("ann", reading_draft + ["EFFORT reading lee 2027-06 2028-08 33.33"])
+    months = report("ann", "BUDGET reading months")
+    for field in ["salary", "benefits", "equipment", "supplies", "eligible", "overhead", "total"] {
+      expect column_sum(months, "month", field) == column_sum(months, "total", field)
+      expect column_sum(months, "year", field) == column_sum(months, "total", field)
+    }
+
+    staff = report("ann", "BUDGET reading staff")
+    for field in ["salary", "benefits"] {
+      expect column_sum(staff, "staff", field) == column_sum(months, "total", field)
+    }
+  })
+}
+
+test "a draft follows changes to pay and to its funder's terms" {
+  with_office(() => {
+    send_all("ann", ["NEW a ford 2027-01 2027-01", "EFFORT a lee 2027-01 2027-01 100"])
+    expect report("ann", "BUDGET a")[1].ends_with("eligible=4800.00 overhead=480.00 total=5280.00")
+    send_all("fay", ["PERSON lee 12000 20 0 2027-07", "FUNDER ford 50 benefits"])
+    expect report("ann", "BUDGET a")[1].ends_with("eligible=1000.00 overhead=500.00 total=1700.00")
   })
 }

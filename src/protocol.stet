@@ -28,7 +28,8 @@ pub type WriterCommand =
 // The changes that only finance staff may make.
 pub type FinanceCommand = set_person(name: Name, pay: Pay) | set_funder(name: Name, funder: Funder)
 
-pub type Report = people | funders | proposals | plan(ProposalId)
+pub type Report = people | funders | proposals | plan(ProposalId) | budget(ProposalId, View)
+pub type View = years | months | staff
 
 const default_page_size = 100
 
@@ -42,6 +43,7 @@ const forms: List<Text> = [
   "CEILING proposal amount|none",
   "DELETE proposal",
   "SHOW proposal",
+  "BUDGET proposal [years|months|staff]",
   "PROPOSALS",
   "PEOPLE",
   "FUNDERS",
@@ -95,6 +97,8 @@ pub fn parse(line: [u8], user: Name) -> Request {
     ("CEILING", [name, amount]) => :write(parse_name(name), :set_ceiling(parse_ceiling(amount)))
     ("DELETE", [name]) => :write(parse_name(name), :delete)
     ("SHOW", [id]) => :open_cursor(:plan(parse_id(id, user)))
+    ("BUDGET", [id]) => :open_cursor(:budget(parse_id(id, user), :years))
+    ("BUDGET", [id, view]) => :open_cursor(:budget(parse_id(id, user), parse_view(view)))
     ("PROPOSALS", []) => :open_cursor(:proposals)
     ("PEOPLE", []) => :open_cursor(:people)
     ("FUNDERS", []) => :open_cursor(:funders)
@@ -133,6 +137,10 @@ fn parse_period(first: Str, last: Str) -> Period {
 fn parse_category(word: Str) -> Category {
   Category.from_name(word)
     else fail Rejection.bad("one of {Category.all.map(category => category.name).join(", ")}")
+}
+
+fn parse_view(word: Str) -> View {
+  View.from_name(word.lower_ascii()) else fail Rejection.bad("years, months or staff")
 }
 
 fn parse_hundredths(word: Str) -> Int {

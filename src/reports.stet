@@ -1,10 +1,13 @@
 // The rows of each report. A row is a word for its kind, and then fields in the form name=value.
+import ./budget { Budget }
 import ./calendar { Period, month_text }
-import ./funder { Funder }
+import ./costs { Costs }
+import ./funder { Category, Funder }
 import ./pay { Pay }
 import ./plan { Plan }
+import ./pricing { Rates }
 import ./proposal { Proposal, ProposalId }
-import ./protocol { Report }
+import ./protocol { Report, View }
 import ./state { State }
 import ./units { Name, two_places }
 
@@ -16,6 +19,10 @@ pub fn rows(state: State, user: Name, report: Report) -> List<Text> {
     :plan(id) => {
       proposal = state.proposal(user, id)
       [proposal_row(id, proposal)] + plan_rows(proposal.plan)
+    }
+    :budget(id, view) => {
+      plan = state.proposal(user, id).plan
+      budget_rows(plan, state.current_rates(plan), view)
     }
   }
 }
@@ -56,6 +63,50 @@ fn plan_rows(plan: Plan) -> List<Text> {
   }
 
   lines
+}
+
+// Every view has a row for each grant year, after that year's details, and ends with the total.
+fn budget_rows(plan: Plan, rates: Rates, view: View) -> List<Text> {
+  budget = Budget(plan, rates)
+  var lines = List<Text>()
+  for index, year in budget.years {
+    number = index + 1
+    match view {
+      :years => {}
+      :months => for i, month in year.period.months() {
+        lines.push(
+          "month year={number} month={month_text(month)} {cost_fields(year.months[i], rates.funder)}"
+        )
+      }
+      :staff => for person, assignment in plan.staff {
+        cost = pricing.staff_cost(rates.pay_of(person), assignment, year.period)
+        lines.push(
+          "staff year={number} person={person} salary={two_places(cost.salary)}"
+            + " benefits={two_places(cost.benefits)}"
+        )
+      }
+    }
+
+    lines.push(
+      "year year={number} {period_fields(year.period)} {cost_fields(year.costs, rates.funder)}"
+    )
+  }
+
+  lines.push("total {period_fields(plan.period)} {cost_fields(budget.costs, rates.funder)}")
+  lines
+}
+
+// A category with no costs is left out.
+fn cost_fields(amounts: Costs, funder: Funder) -> Text {
+  var fields = ""
+  for category in Category.all {
+    cents = amounts.of(category)
+    if cents != 0 { fields.add("{category.name}={two_places(cents)} ") }
+  }
+
+  fields
+    + "eligible={two_places(costs.eligible(amounts.direct, funder))}"
+    + " overhead={two_places(amounts.overhead)} total={two_places(amounts.total)}"
 }
 
 fn period_fields(period: Period) -> Text {

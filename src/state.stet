@@ -4,6 +4,7 @@ import server/store
 import ./funder { Funder }
 import ./pay { Pay }
 import ./plan { Plan }
+import ./pricing { Rates }
 import ./proposal { Proposal, ProposalId, can_see }
 import ./rejection { Rejection }
 import ./units { Name }
@@ -37,6 +38,12 @@ pub fn State.pay(self, person: Name) -> Pay {
 
 pub fn State.funder(self, name: Name) -> Funder {
   @funders.get(name) else fail Rejection.missing("funder")
+}
+
+pub fn State.current_rates(self, plan: Plan) -> Rates {
+  var pay = Map<Name, Pay>()
+  for person, _ in plan.staff { pay[person] = @pay(person) }
+  Rates { funder: @funder(plan.funder), pay }
 }
 
 pub fn State.set_person(edit self, name: Name, pay: Pay) {
