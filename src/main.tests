@@ -285,3 +285,28 @@ test "a draft follows changes to pay and to its funder's terms" {
     expect report("ann", "BUDGET a")[1].ends_with("eligible=1000.00 overhead=500.00 total=1700.00")
   })
 }
+
+// ## Solving
+
+test "the effort that's solved for fills the ceiling, and the draft is left to its writer" {
+  with_office(() => {
+    send_all("ann", reading_draft)
+    solve = "SOLVE reading lee 2027-04 2028-03"
+    expect send("ann", solve) == "ERR missing there's no such ceiling"
+
+    // A year of Lee costs 48,000 * 1.2 * 1.1 = 63,360, and 15,599.46 is left.
+    send_all("ann", ["CEILING reading 100000"])
+    expect send("ann", solve) == "OK effort=24.62 total=99999.77"
+    expect report("ann", "BUDGET reading")[2].ends_with("total=84400.54")
+    send_all("ann", ["EFFORT reading lee 2027-04 2028-03 24.62"])
+    expect report("ann", "BUDGET reading")[2].ends_with("total=99999.77")
+    expect send("ann", solve) == "OK effort=24.62 total=99999.77"
+
+    send_all("ann", ["CEILING reading 1000000"])
+    expect send("ann", solve) == "OK effort=100.00 total=147760.54"
+    send_all("ann", ["CEILING reading 84400.54"])
+    expect send("ann", solve) == "OK effort=0.00 total=84400.54"
+    send_all("ann", ["CEILING reading 84400.53"])
+    expect send("ann", solve) == "ERR ceiling total=84400.54 ceiling=84400.53"
+  })
+}

@@ -11,6 +11,7 @@ import ./units { Amount, Ceiling, Effort, Name, Rate }
 pub type Request =
   | write(proposal: Name, command: WriterCommand)
   | finance(FinanceCommand)
+  | solve(proposal: Name, person: Name, months: Period)
   | open_cursor(Report)
   | fetch(cursor: Int, size: PageSize)
   | close_cursor(cursor: Int)
@@ -42,6 +43,7 @@ const forms: List<Text> = [
   "DROP proposal label",
   "CEILING proposal amount|none",
   "DELETE proposal",
+  "SOLVE proposal person first-month last-month",
   "SHOW proposal",
   "BUDGET proposal [years|months|staff]",
   "PROPOSALS",
@@ -96,6 +98,8 @@ pub fn parse(line: [u8], user: Name) -> Request {
     ("CEILING", [name, "none"]) => :write(parse_name(name), :set_ceiling(none))
     ("CEILING", [name, amount]) => :write(parse_name(name), :set_ceiling(parse_ceiling(amount)))
     ("DELETE", [name]) => :write(parse_name(name), :delete)
+    ("SOLVE", [name, person, first, last]) =>
+      :solve(parse_name(name), parse_name(person), parse_period(first, last))
     ("SHOW", [id]) => :open_cursor(:plan(parse_id(id, user)))
     ("BUDGET", [id]) => :open_cursor(:budget(parse_id(id, user), :years))
     ("BUDGET", [id, view]) => :open_cursor(:budget(parse_id(id, user), parse_view(view)))

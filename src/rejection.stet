@@ -1,4 +1,5 @@
 // Why a request was rejected. A rejected request changes nothing.
+import ./units { two_places }
 
 pub type Rejection =
   | unknown
@@ -8,6 +9,7 @@ pub type Rejection =
   | missing(what: Text)
   | exists
   | range
+  | over_ceiling(total: Int, ceiling: Int)
   | full(what: Text)
 
 // A code for programs, and then words for people.
@@ -21,6 +23,8 @@ pub Rejection is Shown {
       :missing(what) => "missing there's no such {what}"
       :exists => "exists you already have a proposal with that name"
       :range => "range raises would take a salary over 100000000"
+      :over_ceiling(total, ceiling) =>
+        "ceiling total={two_places(total)} ceiling={two_places(ceiling)}"
       :full(what) => "full there's no room for more {what}"
     }
   }

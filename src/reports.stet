@@ -1,4 +1,4 @@
-// The rows of each report. A row is a word for its kind, and then fields in the form name=value.
+// The requests that only read. A report's row is a word for its kind, and then name=value fields.
 import ./budget { Budget }
 import ./calendar { Period, month_text }
 import ./costs { Costs }
@@ -8,6 +8,8 @@ import ./plan { Plan }
 import ./pricing { Rates }
 import ./proposal { Proposal, ProposalId }
 import ./protocol { Report, View }
+import ./rejection { Rejection }
+import ./solver { Unknown }
 import ./state { State }
 import ./units { Name, two_places }
 
@@ -25,6 +27,19 @@ pub fn rows(state: State, user: Name, report: Report) -> List<Text> {
       budget_rows(plan, state.current_rates(plan), view)
     }
   }
+}
+
+// Returns the reply to SOLVE.
+pub fn solve(state: State, id: ProposalId, person: Name, months: Period) -> Text {
+  plan = state.draft(id)
+  ceiling = plan.ceiling else fail Rejection.missing("ceiling")
+  var rates = state.current_rates(plan)
+  rates.pay[person] = state.pay(person)
+
+  unknown = Unknown { plan, rates, person, months }
+  effort =
+    unknown.most_effort(ceiling) else fail Rejection.over_ceiling(unknown.total_at(0), ceiling)
+  "OK effort={two_places(effort)} total={two_places(unknown.total_at(effort))}"
 }
 
 fn person_row(name: Name, pay: Pay) -> Text {

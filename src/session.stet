@@ -33,6 +33,8 @@ pub fn Session.respond(edit self, request: Request) -> Text {
         (state, _) => commands.run_for_finance(edit state, command),
       )
     }
+    :solve(name, person, months) =>
+      reports.solve(database.state(), ProposalId { writer: @user, name }, person, months)
     :open_cursor(report) => {
       if not config.has_memory_for_growth() { fail Rejection.full("cursors") }
       rows = reports.rows(database.state(), @user, report)

@@ -91,4 +91,4 @@ pub fn State.delete_draft(edit self, id: ProposalId) {
   @proposals.remove(id)
 }
 
-fn State.draft(self, id: ProposalId) -> Plan { @proposal(id.writer, id).plan }
+pub fn State.draft(self, id: ProposalId) -> Plan { @proposal(id.writer, id).plan }

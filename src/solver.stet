@@ -1,0 +1,39 @@
+// Finds the most effort that fits a ceiling.
+import ./budget { Budget }
+import ./calendar { Period }
+import ./plan { Plan }
+import ./pricing { Rates }
+import ./units { Ceiling, Effort, Name, hundred_percent }
+
+// One person's effort in some months of a plan, which is to be the same in each of them.
+pub data Unknown { plan: Plan, rates: Rates, person: Name, months: Period }
+
+// It prices the whole budget, so the answer allows for raises, exclusions and rounding.
+pub fn Unknown.total_at(self, effort: Effort) -> Int {
+  var trial = copy @plan
+  trial.assign(@person, @months, effort)
+  Budget(trial, @rates).costs.total
+}
+
+// Returns none if the plan is over the ceiling even without this effort. More effort never costs
+// less, which is what lets this halve the range.
+pub fn Unknown.most_effort(self, ceiling: Ceiling) -> Effort? {
+  claim if succeeds { (result is none) == (@total_at(0) > ceiling) }
+  claim if succeeds and result is some(effort) {
+    @total_at(effort) <= ceiling and (effort == hundred_percent or @total_at(effort + 1) > ceiling)
+  }
+
+  if @total_at(0) > ceiling { return none }
+
+  var fits: Effort = 0, too_much = hundred_percent + 1
+  while too_much - fits > 1 {
+    invariant fits < too_much <= hundred_percent + 1
+    invariant @total_at(fits) <= ceiling
+    invariant too_much > hundred_percent or @total_at(too_much) > ceiling
+
+    middle = (fits + too_much) / 2
+    if @total_at(middle) <= ceiling { fits = middle } else { too_much = middle }
+  }
+
+  fits
+}

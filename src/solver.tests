@@ -1,0 +1,36 @@
+import ./funder { Funder }
+import ./pay { Pay }
+import ./units { Rate }
+
+const january = 2027 * 12
+
+type Salary = Int where 0 <= it <= 300_000_00
+type Offset = Int where 0 <= it < 15
+
+// Maya works a tenth of her time for 15 months, and her effort from `from` on is to be found.
+fn unknown(salary: Salary, benefits: Rate, funder: Funder, from: Offset) -> Unknown {
+  var plan = Plan("ford", Period { first: january, last: january + 14 })
+  plan.assign("maya", plan.period, 10_00)
+  pay = Pay { salary, benefits, raise: 3_00, next_raise: january + 6 }
+  rates = Rates { funder, pay: Map.of_pairs([("maya", pay)]) }
+  Unknown { plan, rates, person: "maya", months: Period { ..plan.period, first: january + from } }
+}
+
+test "no effort that fits is more than the answer" (
+  salary: Salary,
+  benefits: Rate,
+  funder: Funder,
+  from: Offset,
+  effort: Effort,
+) {
+  question = unknown(salary, benefits, funder, from)
+  total = question.total_at(effort)
+  expect question.most_effort(total) is some(most) and most >= effort
+  if total > 0 { expect (question.most_effort(total - 1) else -1) < effort }
+}
+
+// With a tiny salary, rounding decides most of each step.
+test "more effort never costs less" {
+  question = unknown(each(7_77, 47_123_45), 21_37, Funder { overhead: 13_33, excluded: [] }, 4)
+  expect List.filled_by(10_001, effort => question.total_at(effort)).is_sorted()
+}
