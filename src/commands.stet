@@ -4,6 +4,7 @@ import ./plan { Plan }
 import ./proposal { ProposalId }
 import ./protocol { FinanceCommand, WriterCommand }
 import ./state { State }
+import ./units { Name, two_places }
 
 pub fn run_for_writer(edit state: State, id: ProposalId, command: WriterCommand) -> Text {
   match command {
@@ -19,15 +20,18 @@ pub fn run_for_writer(edit state: State, id: ProposalId, command: WriterCommand)
     :drop_expense(label) => state.edit_draft(id, plan => plan.drop_expense(label))
     :set_ceiling(ceiling) => state.edit_draft(id, plan => { plan.ceiling = ceiling })
     :delete => state.delete_draft(id)
+    :submit => return "OK total={two_places(state.submit(id))}"
+    :withdraw => state.return_to_draft(id.writer, id)
   }
 
   "OK"
 }
 
-pub fn run_for_finance(edit state: State, command: FinanceCommand) -> Text {
+pub fn run_for_finance(edit state: State, user: Name, command: FinanceCommand) -> Text {
   match command {
     :set_person(name, pay) => state.set_person(name, pay)
     :set_funder(name, funder) => state.set_funder(name, funder)
+    :decline(id) => state.return_to_draft(user, id)
   }
 
   "OK"

@@ -171,7 +171,7 @@ test "a writer builds a draft, and finds it again in their next session" {
     ])
     sign_in("later", "ann")
     expect report("later", "SHOW reading") == [
-      "proposal id=ann/reading funder=ford first=2027-04 last=2028-09 ceiling=90000.00",
+      "proposal id=ann/reading status=draft funder=ford first=2027-04 last=2028-09 ceiling=90000.00",
       "effort person=maya first=2027-04 last=2027-07 effort=50.00",
       "effort person=maya first=2027-09 last=2028-03 effort=50.00",
       "effort person=maya first=2028-04 last=2028-09 effort=12.50",
@@ -216,10 +216,12 @@ test "nobody else can see or change a draft, not even finance" {
       expect send(user, "SHOW ann/secret") == "ERR missing there's no such proposal"
       expect send(user, "BUDGET ann/secret") == "ERR missing there's no such proposal"
       expect send(user, "DELETE secret") == "ERR missing there's no such proposal"
+      expect send(user, "SUBMIT secret") == "ERR missing there's no such proposal"
       expect send(user, "DELETE ann/secret").starts_with("ERR bad")
       send_all(user, ["NEW secret ford 2030-01 2030-12", "DELETE secret"])
     }
 
+    expect send("fay", "DECLINE ann/secret") == "ERR missing there's no such proposal"
     expect report("ann", "SHOW ann/secret")[0].contains("first=2027-01")
   })
 }
@@ -308,5 +310,49 @@ test "the effort that's solved for fills the ceiling, and the draft is left to i
     expect send("ann", solve) == "OK effort=0.00 total=84400.54"
     send_all("ann", ["CEILING reading 84400.53"])
     expect send("ann", solve) == "ERR ceiling total=84400.54 ceiling=84400.53"
+  })
+}
+
+// ## Submitting
+
+test "a submitted proposal is seen by everyone, and its budget stays as it was sent" {
+  with_office(() => {
+    send_all("ann", reading_draft)
+    sent = report("ann", "BUDGET reading months")
+    expect send("ann", "SUBMIT reading") == "OK total=84400.54"
+    send_all("fay", ["PERSON maya 90000 30 5 2027-01", "FUNDER ford 50"])
+    for request in [
+      "EFFORT reading maya 2027-04 2027-04 1",
+      "DROP reading van",
+      "CEILING reading 1",
+      "DELETE reading",
+      "SUBMIT reading",
+    ] {
+      expect send("ann", request) == "ERR status the proposal's status is pending"
+    }
+
+    expect report("bo", "BUDGET ann/reading months") == sent
+    expect report("bo", "PROPOSALS")[0].starts_with("proposal id=ann/reading status=pending")
+  })
+}
+
+test "a proposal that's withdrawn or declined is its writer's draft again" {
+  (user, request) = each(("ann", "WITHDRAW reading"), ("fay", "DECLINE ann/reading"))
+  with_office(() => {
+    send_all("ann", reading_draft + ["SUBMIT reading"])
+    expect send("bo", "DECLINE ann/reading").starts_with("ERR forbidden")
+    expect send("bo", "WITHDRAW reading").starts_with("ERR missing")
+    expect send(user, request) == "OK"
+    expect report("bo", "PROPOSALS") == []
+    expect send("ann", "WITHDRAW reading") == "ERR status the proposal's status is draft"
+    expect send("ann", "DROP reading van") == "OK"
+  })
+}
+
+test "a proposal can't be submitted over its ceiling" {
+  with_office(() => {
+    send_all("ann", reading_draft + ["CEILING reading 84400.53"])
+    expect send("ann", "SUBMIT reading") == "ERR ceiling total=84400.54 ceiling=84400.53"
+    send_all("ann", ["CEILING reading 84400.54", "SUBMIT reading"])
   })
 }

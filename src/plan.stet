@@ -26,7 +26,7 @@ pub type Plan {
   pub readonly expenses: Map<Name, Expense> = Map(),  // by label
 }
 
-pub Plan is store.Row
+pub Plan is store.Row, Equal
 
 pub fn Plan.new(funder: Name, period: Period) -> Plan { Plan { funder, period } }
 

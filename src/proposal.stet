@@ -1,5 +1,6 @@
 // A proposal, and who may see it.
 import ./plan { Plan }
+import ./pricing { Rates }
 import ./units { Name }
 
 // Each writer has their own names for proposals, so trying a name reveals nobody else's drafts.
@@ -9,6 +10,24 @@ pub ProposalId is Ordered
 
 pub fn ProposalId.text(self) -> Text { "{@writer}/{@name}" }
 
-pub data Proposal { plan: Plan }
+// A proposal keeps the rates that it was submitted with, so that its budget stays as it was sent.
+pub type Status = draft | pending(Rates)
 
-pub fn can_see(user: Name, id: ProposalId) -> Bool { id.writer == user }
+pub table Status.word(self) -> Str {
+  :draft      => "draft"
+  :pending(_) => "pending"
+}
+
+pub data Proposal { plan: Plan, status: Status = :draft }
+
+// Returns none for a draft.
+pub fn Proposal.submitted_rates(self) -> Rates? {
+  match @status {
+    :draft => none
+    :pending(rates) => rates
+  }
+}
+
+pub fn can_see(user: Name, id: ProposalId, proposal: Proposal) -> Bool {
+  id.writer == user or proposal.status is not :draft
+}

@@ -25,9 +25,14 @@ pub type WriterCommand =
   | drop_expense(label: Name)
   | set_ceiling(Ceiling?)
   | delete
+  | submit
+  | withdraw
 
 // The changes that only finance staff may make.
-pub type FinanceCommand = set_person(name: Name, pay: Pay) | set_funder(name: Name, funder: Funder)
+pub type FinanceCommand =
+  | set_person(name: Name, pay: Pay)
+  | set_funder(name: Name, funder: Funder)
+  | decline(ProposalId)
 
 pub type Report = people | funders | proposals | plan(ProposalId) | budget(ProposalId, View)
 pub type View = years | months | staff
@@ -44,6 +49,9 @@ const forms: List<Text> = [
   "CEILING proposal amount|none",
   "DELETE proposal",
   "SOLVE proposal person first-month last-month",
+  "SUBMIT proposal",
+  "WITHDRAW proposal",
+  "DECLINE writer/proposal",
   "SHOW proposal",
   "BUDGET proposal [years|months|staff]",
   "PROPOSALS",
@@ -100,6 +108,9 @@ pub fn parse(line: [u8], user: Name) -> Request {
     ("DELETE", [name]) => :write(parse_name(name), :delete)
     ("SOLVE", [name, person, first, last]) =>
       :solve(parse_name(name), parse_name(person), parse_period(first, last))
+    ("SUBMIT", [name]) => :write(parse_name(name), :submit)
+    ("WITHDRAW", [name]) => :write(parse_name(name), :withdraw)
+    ("DECLINE", [id]) => :finance(:decline(parse_id(id, user)))
     ("SHOW", [id]) => :open_cursor(:plan(parse_id(id, user)))
     ("BUDGET", [id]) => :open_cursor(:budget(parse_id(id, user), :years))
     ("BUDGET", [id, view]) => :open_cursor(:budget(parse_id(id, user), parse_view(view)))

@@ -10,6 +10,7 @@ pub type Rejection =
   | exists
   | range
   | over_ceiling(total: Int, ceiling: Int)
+  | status(is_now: Text)
   | full(what: Text)
 
 // A code for programs, and then words for people.
@@ -25,6 +26,7 @@ pub Rejection is Shown {
       :range => "range raises would take a salary over 100000000"
       :over_ceiling(total, ceiling) =>
         "ceiling total={two_places(total)} ceiling={two_places(ceiling)}"
+      :status(is_now) => "status the proposal's status is {is_now}"
       :full(what) => "full there's no room for more {what}"
     }
   }

@@ -23,8 +23,9 @@ pub fn rows(state: State, user: Name, report: Report) -> List<Text> {
       [proposal_row(id, proposal)] + plan_rows(proposal.plan)
     }
     :budget(id, view) => {
-      plan = state.proposal(user, id).plan
-      budget_rows(plan, state.current_rates(plan), view)
+      proposal = state.proposal(user, id)
+      rates = proposal.submitted_rates() else state.current_rates(proposal.plan)
+      budget_rows(proposal.plan, rates, view)
     }
   }
 }
@@ -55,7 +56,8 @@ fn funder_row(name: Name, funder: Funder) -> Text {
 fn proposal_row(id: ProposalId, proposal: Proposal) -> Text {
   plan = proposal.plan
   ceiling = plan.ceiling.map(cents => two_places(cents)) else "none"
-  "proposal id={id.text()} funder={plan.funder} {period_fields(plan.period)} ceiling={ceiling}"
+  "proposal id={id.text()} status={proposal.status.word()} funder={plan.funder}"
+    + " {period_fields(plan.period)} ceiling={ceiling}"
 }
 
 fn plan_rows(plan: Plan) -> List<Text> {

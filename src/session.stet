@@ -30,7 +30,7 @@ pub fn Session.respond(edit self, request: Request) -> Text {
       if @role is not :finance { fail Rejection.forbidden("only finance staff can do that") }
       database.change(
         rules.no_caller(),
-        (state, _) => commands.run_for_finance(edit state, command),
+        (state, _) => commands.run_for_finance(edit state, @user, command),
       )
     }
     :solve(name, person, months) =>

@@ -1,6 +1,7 @@
 // The stored data, and the rules that every change to it has to follow.
 import server/saved_state
 import server/store
+import ./budget { Budget }
 import ./funder { Funder }
 import ./pay { Pay }
 import ./plan { Plan }
@@ -27,7 +28,19 @@ pub const database = saved_state.Database<State>.new()
 pub fn State.new() -> State { State {} }
 
 pub State is saved_state.Stored {
-  fn rules(_before: State, _after: State, edit _tx: saved_state.Tx) {}
+  // This runs after every change, and nothing is saved if a rule is broken.
+  fn rules(before: State, after: State, edit tx: saved_state.Tx) {
+    are_kept =
+      after.proposals.all_changes(before.proposals, (_, was, now) => keeps_budget(was, now))
+    tx.guard_rule("a submitted proposal has to be a draft again before it can change", are_kept)
+  }
+}
+
+fn keeps_budget(was: Proposal?, now: Proposal?) -> Bool {
+  if was is not some(earlier) or earlier.status is :draft { return true }
+  now is some(later)
+    and later.plan == earlier.plan
+    and (later.status is :draft or later.submitted_rates() == earlier.submitted_rates())
 }
 
 // ## People and funders
@@ -60,12 +73,19 @@ pub fn State.set_funder(edit self, name: Name, funder: Funder) {
 
 // Someone else's draft gets the same answer as a proposal that doesn't exist.
 pub fn State.proposal(self, user: Name, id: ProposalId) -> Proposal {
-  if @proposals.get(id) is some(found) and can_see(user, id) { return found }
+  claim if succeeds and result.status is :draft { id.writer == user }
+
+  if @proposals.get(id) is some(found) and can_see(user, id, found) { return found }
   fail Rejection.missing("proposal")
 }
 
 pub fn State.visible_ids(self, user: Name) -> List<ProposalId> {
-  @proposals.all().keys().filter(id => can_see(user, id))
+  var ids = List<ProposalId>()
+  for row in @proposals.all() {
+    if can_see(user, row.key(), row.value()) { ids.push(row.key()) }
+  }
+
+  ids
 }
 
 // ## Drafts
@@ -91,4 +111,29 @@ pub fn State.delete_draft(edit self, id: ProposalId) {
   @proposals.remove(id)
 }
 
-pub fn State.draft(self, id: ProposalId) -> Plan { @proposal(id.writer, id).plan }
+pub fn State.draft(self, id: ProposalId) -> Plan {
+  found = @proposal(id.writer, id)
+  if found.status is not :draft { fail Rejection.status(found.status.word()) }
+  found.plan
+}
+
+// ## Submitted proposals
+
+// Returns the total that's asked for.
+pub fn State.submit(edit self, id: ProposalId) -> Int {
+  plan = @draft(id)
+  rates = @current_rates(plan)
+  total = Budget(plan, rates).costs.total
+  if plan.ceiling is some(ceiling) and total > ceiling {
+    fail Rejection.over_ceiling(total, ceiling)
+  }
+
+  @proposals.put(id, Proposal { plan, status: :pending(rates) })
+  total
+}
+
+pub fn State.return_to_draft(edit self, user: Name, id: ProposalId) {
+  found = @proposal(user, id)
+  if found.status is not :pending(_) { fail Rejection.status(found.status.word()) }
+  @proposals.put(id, Proposal { plan: found.plan })
+}
