@@ -32,6 +32,8 @@ pub fn run_for_finance(edit state: State, user: Name, command: FinanceCommand) -
     :set_person(name, pay) => state.set_person(name, pay)
     :set_funder(name, funder) => state.set_funder(name, funder)
     :decline(id) => state.return_to_draft(user, id)
+    :award(id) => state.award(user, id)
+    :revoke(id) => state.revoke(user, id)
   }
 
   "OK"

@@ -1,4 +1,5 @@
 // These tests run the real main on a simulated network, disk and clock.
+import tasks
 import server/scenarios { checkpoint, send_sigterm, set_disk_fault, write_bytes }
 
 with scenarios
@@ -354,5 +355,79 @@ test "a proposal can't be submitted over its ceiling" {
     send_all("ann", reading_draft + ["CEILING reading 84400.53"])
     expect send("ann", "SUBMIT reading") == "ERR ceiling total=84400.54 ceiling=84400.53"
     send_all("ann", ["CEILING reading 84400.54", "SUBMIT reading"])
+  })
+}
+
+// ## Awards
+
+// Submits a proposal that takes some of Maya's time. `months` is the first and the last.
+fn propose(writer: Str, name: Str, months: Str, effort: Str) {
+  send_all(writer, [
+    "NEW {name} ford {months}",
+    "EFFORT {name} maya {months} {effort}",
+    "SUBMIT {name}",
+  ])
+}
+
+test "awards can fill a person's time, but not pass it, even for one month" {
+  with_office(() => {
+    propose("ann", "a", "2027-01 2027-12", "60")
+    propose("bo", "fits", "2027-07 2028-06", "40")
+    propose("bo", "over", "2027-12 2028-11", "0.01")
+    propose("bo", "later", "2028-07 2029-06", "100")
+    expect send("ann", "AWARD ann/a").starts_with("ERR forbidden")
+    send_all("fay", ["AWARD ann/a", "AWARD bo/fits", "AWARD bo/later"])
+    expect send("fay", "AWARD bo/over")
+      == "ERR overcommitted person=maya month=2027-12 awarded=100.00 wanted=0.01"
+
+    send_all("fay", ["REVOKE ann/a"])
+    expect send("fay", "AWARD bo/over").starts_with("ERR overcommitted person=maya month=2028-07")
+    send_all("fay", ["REVOKE bo/later", "AWARD bo/over"])
+  })
+}
+
+test "an award can't be repeated, edited or withdrawn" {
+  with_office(() => {
+    propose("ann", "a", "2027-01 2027-12", "10")
+    expect send("fay", "REVOKE ann/a") == "ERR status the proposal's status is pending"
+    expect send("fay", "AWARD ann/a") == "OK"
+    for (user, request) in [
+      ("fay", "AWARD ann/a"),
+      ("fay", "DECLINE ann/a"),
+      ("ann", "WITHDRAW a"),
+      ("ann", "DELETE a"),
+      ("ann", "EFFORT a maya 2027-01 2027-12 100"),
+    ] {
+      expect send(user, request) == "ERR status the proposal's status is awarded"
+    }
+  })
+}
+
+test "overhead on a category that has been excluded since has to go before the award" {
+  with_office(() => {
+    send_all("ann", reading_draft + ["SUBMIT reading"])
+    propose("bo", "no-supplies", "2027-01 2027-12", "10")
+    send_all("fay", ["FUNDER ford 10 equipment supplies", "AWARD bo/no-supplies"])
+    expect send("fay", "AWARD ann/reading")
+      == "ERR stale the funder has excluded supplies since this was submitted"
+    expect send("ann", "WITHDRAW reading") == "OK"
+    expect send("ann", "SUBMIT reading") == "OK total=84340.54"
+    expect send("fay", "AWARD ann/reading") == "OK"
+  })
+}
+
+test "when two awards want the same time at once, only one gets it" {
+  with_office(() => {
+    for writer in ["ann", "bo"] {
+      propose(writer, "a", "2027-01 2027-12", "60")
+      sign_in("for-{writer}", "fay")
+    }
+
+    replies = simulate(only: [], () => {
+      tasks.map(["ann", "bo"], writer => send("for-{writer}", "AWARD {writer}/a"))
+    })
+
+    expect replies.sorted()
+      == ["ERR overcommitted person=maya month=2027-01 awarded=60.00 wanted=60.00", "OK"]
   })
 }

@@ -11,11 +11,12 @@ pub ProposalId is Ordered
 pub fn ProposalId.text(self) -> Text { "{@writer}/{@name}" }
 
 // A proposal keeps the rates that it was submitted with, so that its budget stays as it was sent.
-pub type Status = draft | pending(Rates)
+pub type Status = draft | pending(Rates) | awarded(Rates)
 
 pub table Status.word(self) -> Str {
   :draft      => "draft"
   :pending(_) => "pending"
+  :awarded(_) => "awarded"
 }
 
 pub data Proposal { plan: Plan, status: Status = :draft }
@@ -24,7 +25,7 @@ pub data Proposal { plan: Plan, status: Status = :draft }
 pub fn Proposal.submitted_rates(self) -> Rates? {
   match @status {
     :draft => none
-    :pending(rates) => rates
+    :pending(rates) | :awarded(rates) => rates
   }
 }
 

@@ -33,6 +33,8 @@ pub type FinanceCommand =
   | set_person(name: Name, pay: Pay)
   | set_funder(name: Name, funder: Funder)
   | decline(ProposalId)
+  | award(ProposalId)
+  | revoke(ProposalId)
 
 pub type Report = people | funders | proposals | plan(ProposalId) | budget(ProposalId, View)
 pub type View = years | months | staff
@@ -52,6 +54,8 @@ const forms: List<Text> = [
   "SUBMIT proposal",
   "WITHDRAW proposal",
   "DECLINE writer/proposal",
+  "AWARD writer/proposal",
+  "REVOKE writer/proposal",
   "SHOW proposal",
   "BUDGET proposal [years|months|staff]",
   "PROPOSALS",
@@ -111,6 +115,8 @@ pub fn parse(line: [u8], user: Name) -> Request {
     ("SUBMIT", [name]) => :write(parse_name(name), :submit)
     ("WITHDRAW", [name]) => :write(parse_name(name), :withdraw)
     ("DECLINE", [id]) => :finance(:decline(parse_id(id, user)))
+    ("AWARD", [id]) => :finance(:award(parse_id(id, user)))
+    ("REVOKE", [id]) => :finance(:revoke(parse_id(id, user)))
     ("SHOW", [id]) => :open_cursor(:plan(parse_id(id, user)))
     ("BUDGET", [id]) => :open_cursor(:budget(parse_id(id, user), :years))
     ("BUDGET", [id, view]) => :open_cursor(:budget(parse_id(id, user), parse_view(view)))

@@ -1,4 +1,5 @@
 // Why a request was rejected. A rejected request changes nothing.
+import ./calendar { Month, month_text }
 import ./units { two_places }
 
 pub type Rejection =
@@ -11,6 +12,8 @@ pub type Rejection =
   | range
   | over_ceiling(total: Int, ceiling: Int)
   | status(is_now: Text)
+  | overcommitted(person: Text, month: Month, awarded: Int, wanted: Int)
+  | stale(category: Text)
   | full(what: Text)
 
 // A code for programs, and then words for people.
@@ -27,6 +30,10 @@ pub Rejection is Shown {
       :over_ceiling(total, ceiling) =>
         "ceiling total={two_places(total)} ceiling={two_places(ceiling)}"
       :status(is_now) => "status the proposal's status is {is_now}"
+      :overcommitted(person, month, awarded, wanted) =>
+        "overcommitted person={person} month={month_text(month)} awarded={two_places(awarded)}"
+          + " wanted={two_places(wanted)}"
+      :stale(category) => "stale the funder has excluded {category} since this was submitted"
       :full(what) => "full there's no room for more {what}"
     }
   }

@@ -2,13 +2,15 @@
 import server/saved_state
 import server/store
 import ./budget { Budget }
+import ./calendar { Month }
 import ./funder { Funder }
 import ./pay { Pay }
 import ./plan { Plan }
 import ./pricing { Rates }
 import ./proposal { Proposal, ProposalId, can_see }
 import ./rejection { Rejection }
-import ./units { Name }
+import ./units { Name, hundred_percent }
+import ./workload { awarded_effort, check_has_time }
 
 const max_people = 2_000
 const max_funders = 10_000
@@ -18,7 +20,8 @@ const max_proposals_per_writer = 1_000
 pub type State {
   pub readonly people: store.Table<Name, Pay> = store.Table(),
   pub readonly funders: store.Table<Name, Funder> = store.Table(),
-  proposals: store.Table<ProposalId, Proposal> = store.Table(),
+  // These are frozen so that listing them all copies no plans.
+  proposals: store.Table<ProposalId, Frozen<Proposal>> = store.Table(),
 }
 
 pub State is store.Tables
@@ -33,10 +36,26 @@ pub State is saved_state.Stored {
     are_kept =
       after.proposals.all_changes(before.proposals, (_, was, now) => keeps_budget(was, now))
     tx.guard_rule("a submitted proposal has to be a draft again before it can change", are_kept)
+
+    // Every change that the server can make has to be proved to keep this true.
+    if not tx.skips_proof {
+      proved require if before.nobody_is_overbooked() { after.nobody_is_overbooked() }
+    }
   }
 }
 
-fn keeps_budget(was: Proposal?, now: Proposal?) -> Bool {
+// Awarded work never takes more than all of a person's time in any month.
+spec fn State.nobody_is_overbooked(self) -> Bool {
+  every person: Name {
+    every month: Month {
+      awarded_effort(@proposals.entries(), person, month) <= hundred_percent
+    }
+  }
+}
+
+pub proof fn nobody_starts_overbooked() { claim State {}.nobody_is_overbooked() }
+
+fn keeps_budget(was: Frozen<Proposal>?, now: Frozen<Proposal>?) -> Bool {
   if was is not some(earlier) or earlier.status is :draft { return true }
   now is some(later)
     and later.plan == earlier.plan
@@ -72,7 +91,7 @@ pub fn State.set_funder(edit self, name: Name, funder: Funder) {
 // ## Reading proposals
 
 // Someone else's draft gets the same answer as a proposal that doesn't exist.
-pub fn State.proposal(self, user: Name, id: ProposalId) -> Proposal {
+pub fn State.proposal(self, user: Name, id: ProposalId) -> Frozen<Proposal> {
   claim if succeeds and result.status is :draft { id.writer == user }
 
   if @proposals.get(id) is some(found) and can_see(user, id, found) { return found }
@@ -97,13 +116,13 @@ pub fn State.add_draft(edit self, id: ProposalId, take plan: Plan) {
     fail Rejection.full("proposals")
   }
 
-  @proposals.insert(id, Proposal { plan })
+  @proposals.insert(id, Frozen.of(Proposal { plan }))
 }
 
 pub fn State.edit_draft(edit self, id: ProposalId, make_edit: fn(edit Plan) fails Rejection) {
   var plan = @draft(id)
   make_edit(edit plan)
-  @proposals.put(id, Proposal { plan })
+  @proposals.put(id, Frozen.of(Proposal { plan }))
 }
 
 pub fn State.delete_draft(edit self, id: ProposalId) {
@@ -128,12 +147,43 @@ pub fn State.submit(edit self, id: ProposalId) -> Int {
     fail Rejection.over_ceiling(total, ceiling)
   }
 
-  @proposals.put(id, Proposal { plan, status: :pending(rates) })
+  @proposals.put(id, Frozen.of(Proposal { plan, status: :pending(rates) }))
   total
 }
 
 pub fn State.return_to_draft(edit self, user: Name, id: ProposalId) {
   found = @proposal(user, id)
   if found.status is not :pending(_) { fail Rejection.status(found.status.word()) }
-  @proposals.put(id, Proposal { plan: found.plan })
+  @proposals.put(id, Frozen.of(Proposal { plan: found.plan }))
+}
+
+// ## Awards
+
+pub fn State.award(edit self, user: Name, id: ProposalId) {
+  claim if old @nobody_is_overbooked() { @nobody_is_overbooked() }
+
+  found = @proposal(user, id)
+  :pending(rates) = found.status else fail Rejection.status(found.status.word())
+  @check_exclusions(found.plan, rates)
+  entries = @proposals.all().to_list()
+  for person, assignment in found.plan.staff { check_has_time(entries, person, assignment) }
+  @proposals.put(id, Frozen.of(Proposal { plan: found.plan, status: :awarded(rates) }))
+}
+
+// Takes back an award, which frees its staff's time and leaves the proposal pending.
+pub fn State.revoke(edit self, user: Name, id: ProposalId) {
+  found = @proposal(user, id)
+  :awarded(rates) = found.status else fail Rejection.status(found.status.word())
+  @proposals.put(id, Frozen.of(Proposal { plan: found.plan, status: :pending(rates) }))
+}
+
+// The funder may have excluded a category since the proposal was priced.
+fn State.check_exclusions(self, plan: Plan, rates: Rates) {
+  submitted = Budget(plan, rates).costs
+  for category in @funder(plan.funder).excluded {
+    is_charged = submitted.overhead > 0
+      and submitted.of(category) > 0
+      and not rates.funder.excluded.has(category)
+    if is_charged { fail Rejection.stale(category.name) }
+  }
 }

@@ -29,12 +29,14 @@ test "the store refuses a change to a submitted budget" {
   expect is_allowed(state => state.return_to_draft("ann", reading))
   expect not is_allowed(state => state.proposals.remove(reading))
   expect not is_allowed(state => {
-    _ = state.proposals.update(reading, found => { found.plan.ceiling = 5 })
+    _ = state.proposals.update(reading, row => row.edit_value(found => { found.plan.ceiling = 5 }))
   })
 
   expect not is_allowed(state => {
     rates = Rates { funder: Funder { overhead: 0, excluded: [] }, pay: Map() }
-    _ = state.proposals.update(reading, found => { found.status = :pending(rates) })
+    _ = state.proposals.update(reading, row => row.edit_value(found => {
+      found.status = :pending(rates)
+    }))
   })
 }
 
