@@ -216,6 +216,7 @@ test "nobody else can see or change a draft, not even finance" {
       expect report(user, "PROPOSALS") == []
       expect send(user, "SHOW ann/secret") == "ERR missing there's no such proposal"
       expect send(user, "BUDGET ann/secret") == "ERR missing there's no such proposal"
+      expect send(user, "CHECK ann/secret") == "ERR missing there's no such proposal"
       expect send(user, "DELETE secret") == "ERR missing there's no such proposal"
       expect send(user, "SUBMIT secret") == "ERR missing there's no such proposal"
       expect send(user, "DELETE ann/secret").starts_with("ERR bad")
@@ -299,16 +300,16 @@ test "the effort that's solved for fills the ceiling, and the draft is left to i
 
     // A year of Lee costs 48,000 * 1.2 * 1.1 = 63,360, and 15,599.46 is left.
     send_all("ann", ["CEILING reading 100000"])
-    expect send("ann", solve) == "OK effort=24.62 total=99999.77"
+    expect send("ann", solve) == "OK effort=24.62 total=99999.77 free=100.00"
     expect report("ann", "BUDGET reading")[2].ends_with("total=84400.54")
     send_all("ann", ["EFFORT reading lee 2027-04 2028-03 24.62"])
     expect report("ann", "BUDGET reading")[2].ends_with("total=99999.77")
-    expect send("ann", solve) == "OK effort=24.62 total=99999.77"
+    expect send("ann", solve) == "OK effort=24.62 total=99999.77 free=100.00"
 
     send_all("ann", ["CEILING reading 1000000"])
-    expect send("ann", solve) == "OK effort=100.00 total=147760.54"
+    expect send("ann", solve) == "OK effort=100.00 total=147760.54 free=100.00"
     send_all("ann", ["CEILING reading 84400.54"])
-    expect send("ann", solve) == "OK effort=0.00 total=84400.54"
+    expect send("ann", solve) == "OK effort=0.00 total=84400.54 free=100.00"
     send_all("ann", ["CEILING reading 84400.53"])
     expect send("ann", solve) == "ERR ceiling total=84400.54 ceiling=84400.53"
   })
@@ -429,5 +430,55 @@ test "when two awards want the same time at once, only one gets it" {
 
     expect replies.sorted()
       == ["ERR overcommitted person=maya month=2027-01 awarded=60.00 wanted=60.00", "OK"]
+  })
+}
+
+// ## Conflicts
+
+test "conflicts are the months in which pending proposals could take more than all of someone" {
+  with_office(() => {
+    propose("ann", "won", "2027-01 2027-12", "50")
+    send_all("fay", ["AWARD ann/won"])
+    propose("ann", "exact", "2027-06 2028-01", "50")
+    expect report("bo", "CONFLICTS 2027-01 2036-12") == []
+
+    propose("bo", "more", "2027-12 2028-11", "50.01")
+    december = "conflict person=maya month=2027-12 awarded=50.00 pending=100.01 total=150.01"
+      + " proposals=ann/exact,ann/won,bo/more"
+    january = "conflict person=maya month=2028-01 awarded=0.00 pending=100.01 total=100.01"
+      + " proposals=ann/exact,bo/more"
+    expect report("bo", "CONFLICTS 2027-01 2036-12") == [december, january]
+    expect report("bo", "CONFLICTS 2028-01 2028-01 maya") == [january]
+    expect report("bo", "CONFLICTS 2027-01 2036-12 lee") == []
+    expect send("bo", "CONFLICTS 2027-01 2036-12 nobody") == "ERR missing there's no such person"
+
+    send_all("fay", ["DECLINE bo/more"])
+    expect report("bo", "CONFLICTS 2027-01 2036-12") == []
+  })
+}
+
+test "a writer can check a draft before submitting it, and nobody else sees it counted" {
+  with_office(() => {
+    propose("bo", "a", "2027-01 2027-02", "60")
+    propose("bo", "b", "2027-01 2027-01", "60")
+    send_all("ann", ["NEW mine ford 2027-01 2027-12", "EFFORT mine maya 2027-02 2027-12 41"])
+    expect report("ann", "CHECK mine") == [
+      "conflict person=maya month=2027-02 awarded=0.00 pending=101.00 total=101.00 proposals=ann/mine,bo/a",
+    ]
+    expect report("bo", "CHECK a") == [
+      "conflict person=maya month=2027-01 awarded=0.00 pending=120.00 total=120.00 proposals=bo/a,bo/b",
+    ]
+  })
+}
+
+test "solving says how much of the person's time awards have left" {
+  with_office(() => {
+    propose("bo", "won", "2027-12 2028-06", "70")
+    propose("bo", "hoped", "2027-01 2027-12", "20")
+    send_all("fay", ["AWARD bo/won"])
+    send_all("ann", ["NEW a ford 2027-01 2027-12", "CEILING a 1000000"])
+    expect send("ann", "SOLVE a maya 2027-01 2027-12")
+      == "OK effort=100.00 total=83737.50 free=30.00"
+    expect send("ann", "SOLVE a maya 2027-01 2027-11").ends_with("free=100.00")
   })
 }

@@ -36,7 +36,15 @@ pub type FinanceCommand =
   | award(ProposalId)
   | revoke(ProposalId)
 
-pub type Report = people | funders | proposals | plan(ProposalId) | budget(ProposalId, View)
+pub type Report =
+  | people
+  | funders
+  | proposals
+  | plan(ProposalId)
+  | budget(ProposalId, View)
+  | conflicts(months: Period, person: Name?)
+  | check(ProposalId)
+
 pub type View = years | months | staff
 
 const default_page_size = 100
@@ -58,6 +66,8 @@ const forms: List<Text> = [
   "REVOKE writer/proposal",
   "SHOW proposal",
   "BUDGET proposal [years|months|staff]",
+  "CONFLICTS first-month last-month [person]",
+  "CHECK proposal",
   "PROPOSALS",
   "PEOPLE",
   "FUNDERS",
@@ -120,6 +130,10 @@ pub fn parse(line: [u8], user: Name) -> Request {
     ("SHOW", [id]) => :open_cursor(:plan(parse_id(id, user)))
     ("BUDGET", [id]) => :open_cursor(:budget(parse_id(id, user), :years))
     ("BUDGET", [id, view]) => :open_cursor(:budget(parse_id(id, user), parse_view(view)))
+    ("CONFLICTS", [first, last]) => :open_cursor(:conflicts(parse_period(first, last), none))
+    ("CONFLICTS", [first, last, person]) =>
+      :open_cursor(:conflicts(parse_period(first, last), parse_name(person)))
+    ("CHECK", [id]) => :open_cursor(:check(parse_id(id, user)))
     ("PROPOSALS", []) => :open_cursor(:proposals)
     ("PEOPLE", []) => :open_cursor(:people)
     ("FUNDERS", []) => :open_cursor(:funders)

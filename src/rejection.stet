@@ -14,6 +14,7 @@ pub type Rejection =
   | status(is_now: Text)
   | overcommitted(person: Text, month: Month, awarded: Int, wanted: Int)
   | stale(category: Text)
+  | long
   | full(what: Text)
 
 // A code for programs, and then words for people.
@@ -34,6 +35,7 @@ pub Rejection is Shown {
         "overcommitted person={person} month={month_text(month)} awarded={two_places(awarded)}"
           + " wanted={two_places(wanted)}"
       :stale(category) => "stale the funder has excluded {category} since this was submitted"
+      :long => "long the report is too long, so ask CONFLICTS about one person or fewer months"
       :full(what) => "full there's no room for more {what}"
     }
   }

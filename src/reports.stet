@@ -1,6 +1,7 @@
 // The requests that only read. A report's row is a word for its kind, and then name=value fields.
 import ./budget { Budget }
 import ./calendar { Period, month_text }
+import ./conflicts
 import ./costs { Costs }
 import ./funder { Category, Funder }
 import ./pay { Pay }
@@ -12,12 +13,13 @@ import ./rejection { Rejection }
 import ./solver { Unknown }
 import ./state { State }
 import ./units { Name, two_places }
+import ./workload { Workload }
 
 pub fn rows(state: State, user: Name, report: Report) -> List<Text> {
   match report {
     :people => state.people.all().map(row => person_row(row.key(), row.value()))
     :funders => state.funders.all().map(row => funder_row(row.key(), row.value()))
-    :proposals => state.visible_ids(user).map(id => proposal_row(id, state.proposal(user, id)))
+    :proposals => state.visible_to(user).map(((id, proposal)) => proposal_row(id, proposal))
     :plan(id) => {
       proposal = state.proposal(user, id)
       [proposal_row(id, proposal)] + plan_rows(proposal.plan)
@@ -27,6 +29,8 @@ pub fn rows(state: State, user: Name, report: Report) -> List<Text> {
       rates = proposal.submitted_rates() else state.current_rates(proposal.plan)
       budget_rows(proposal.plan, rates, view)
     }
+    :conflicts(months, person) => conflicts.in_months(state, user, months, person)
+    :check(id) => conflicts.of_proposal(state, user, id)
   }
 }
 
@@ -40,7 +44,8 @@ pub fn solve(state: State, id: ProposalId, person: Name, months: Period) -> Text
   unknown = Unknown { plan, rates, person, months }
   effort =
     unknown.most_effort(ceiling) else fail Rejection.over_ceiling(unknown.total_at(0), ceiling)
-  "OK effort={two_places(effort)} total={two_places(unknown.total_at(effort))}"
+  free = Workload(state.visible_to(id.writer), person).free_throughout(months)
+  "OK effort={two_places(effort)} total={two_places(unknown.total_at(effort))} free={two_places(free)}"
 }
 
 fn person_row(name: Name, pay: Pay) -> Text {

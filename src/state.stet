@@ -10,7 +10,7 @@ import ./pricing { Rates }
 import ./proposal { Proposal, ProposalId, can_see }
 import ./rejection { Rejection }
 import ./units { Name, hundred_percent }
-import ./workload { awarded_effort, check_has_time }
+import ./workload { Entry, awarded_effort, check_has_time }
 
 const max_people = 2_000
 const max_funders = 10_000
@@ -98,13 +98,10 @@ pub fn State.proposal(self, user: Name, id: ProposalId) -> Frozen<Proposal> {
   fail Rejection.missing("proposal")
 }
 
-pub fn State.visible_ids(self, user: Name) -> List<ProposalId> {
-  var ids = List<ProposalId>()
-  for row in @proposals.all() {
-    if can_see(user, row.key(), row.value()) { ids.push(row.key()) }
-  }
+pub fn State.visible_to(self, user: Name) -> List<Entry> {
+  claim every (id, each) in result { id.writer == user or each.status is not :draft }
 
-  ids
+  @proposals.all().to_list().filter(((id, each)) => can_see(user, id, each))
 }
 
 // ## Drafts

@@ -1,4 +1,5 @@
 // How much of one person's time is spoken for.
+import ./calendar { Month, Period }
 import ./plan { Assignment }
 import ./proposal { Proposal, ProposalId }
 import ./rejection { Rejection }
@@ -15,19 +16,35 @@ pub spec fn awarded_effort(entries: [Entry], person: Name, month: Int) -> Int {
   })
 }
 
+// The most that a person could be asked for, which is if everything that's submitted is awarded,
+// and the draft `also` too.
+pub spec fn possible_effort(entries: [Entry], person: Name, month: Int, also: ProposalId?) -> Int {
+  entries.sum(((id, each)) => if each.status is :draft and also != id {
+    0
+  } else {
+    each.plan.effort(person, month)
+  })
+}
+
 // A person's part in one proposal.
 data Commitment { id: ProposalId, is_awarded: Bool, assignment: Assignment }
 
 pub type Workload { commitments: List<Commitment> }
 
-pub fn Workload.new(entries: [Entry], person: Name) -> Workload {
+// Drafts are left out, apart from `also`, which counts as pending.
+pub fn Workload.new(entries: [Entry], person: Name, also: ProposalId? = none) -> Workload {
   claim every month: Int {
     result.awarded(month) == awarded_effort(entries, person, month)
   }
 
+  claim every month: Int {
+    result.possible(month) == possible_effort(entries, person, month, also)
+  }
+
   var commitments = List<Commitment>()
   for (id, each) in entries {
-    if each.status is not :draft and each.plan.staff.get(person) is some(assignment) {
+    if (each.status is not :draft or also == id)
+        and each.plan.staff.get(person) is some(assignment) {
       commitments.push(Commitment { id, is_awarded: each.status is :awarded(_), assignment })
     }
   }
@@ -37,6 +54,32 @@ pub fn Workload.new(entries: [Entry], person: Name) -> Workload {
 
 pub fn Workload.awarded(self, month: Int) -> Int {
   @commitments.sum(each => if each.is_awarded { each.assignment.effort(month) } else { 0 })
+}
+
+pub fn Workload.possible(self, month: Int) -> Int {
+  @commitments.sum(each => each.assignment.effort(month))
+}
+
+pub fn Workload.proposals_in(self, month: Month) -> List<ProposalId> {
+  @commitments.filter_map(each => if each.assignment.effort(month) > 0 { each.id } else { none })
+}
+
+// The months in which winning everything that's pending would overcommit the person.
+pub fn Workload.months_at_risk(self, months: Period) -> List<Month> {
+  claim every month: Month {
+    result.has(month)
+      == (months.first <= month <= months.last and @possible(month) > hundred_percent)
+  }
+
+  candidates = months.months()
+  prove every month in months.first..=months.last { candidates[month - months.first] == month }
+  candidates.filter(month => @possible(month) > hundred_percent)
+}
+
+// The share of the person's time that awards leave free in every one of these months.
+pub fn Workload.free_throughout(self, months: Period) -> Int {
+  busiest = months.months().map(month => @awarded(month)).max() else panic("a period has a month")
+  hundred_percent - busiest
 }
 
 // Fails if awarding this assignment would take more than all of the person's time in some month.
