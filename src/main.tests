@@ -1,6 +1,6 @@
 // These tests run the real main on a simulated network, disk and clock.
 import tasks
-import server/scenarios { checkpoint, send_sigterm, set_disk_fault, write_bytes }
+import server/scenarios { checkpoint, power_loss, send_sigterm, set_disk_fault, start, write_bytes }
 
 with scenarios
 
@@ -480,5 +480,57 @@ test "solving says how much of the person's time awards have left" {
     expect send("ann", "SOLVE a maya 2027-01 2027-12")
       == "OK effort=100.00 total=83737.50 free=30.00"
     expect send("ann", "SOLVE a maya 2027-01 2027-11").ends_with("free=100.00")
+  })
+}
+
+// ## Failures
+
+test "drafts, submitted rates and awards survive a power failure" {
+  with_office(() => {
+    send_all("ann", reading_draft + ["SUBMIT reading", "NEW next ford 2029-01 2029-12"])
+    propose("bo", "rival", "2028-09 2029-08", "51")
+    send_all("fay", ["AWARD ann/reading", "PERSON maya 1 0 0 2027-07"])
+    requests = ["PEOPLE", "FUNDERS", "PROPOSALS", "SHOW reading", "BUDGET reading months"]
+    before = requests.map(request => report("ann", request))
+
+    power_loss()
+    start([])
+    sign_in("ann-again", "ann")
+    sign_in("fay-again", "fay")
+    expect requests.map(request => report("ann-again", request)) == before
+    expect send("fay-again", "AWARD bo/rival").starts_with("ERR overcommitted")
+  })
+}
+
+// This runs many times, each with a different fault inside `simulate`: a crash, a power loss, a
+// full disk or a failed sync.
+test "whatever fails, a confirmed award is kept, and its time isn't awarded again" {
+  with_office(() => {
+    for writer in ["ann", "bo"] { propose(writer, "a", "2027-01 2027-12", "60") }
+    reply = simulate(() => send("fay", "AWARD ann/a"))
+
+    sign_in("later", "fay")
+    was_saved = report("later", "SHOW ann/a")[0].contains("status=awarded")
+    if reply == "OK" { expect was_saved }
+    if reply.starts_with("ERR unsaved") { expect not was_saved }
+    expect send("later", "AWARD bo/a")
+      == if was_saved {
+        "ERR overcommitted person=maya month=2027-01 awarded=60.00 wanted=60.00"
+      } else {
+        "OK"
+      }
+  })
+}
+
+test "two sessions that edit one draft at once both keep their edits" {
+  with_office(() => {
+    send_all("ann", ["NEW a ford 2027-01 2027-12"])
+    for person in ["maya", "lee"] { sign_in(person, "ann") }
+    replies = simulate(only: [], () => {
+      tasks.map(["maya", "lee"], person => send(person, "EFFORT a {person} 2027-01 2027-12 5"))
+    })
+
+    expect replies == ["OK", "OK"]
+    expect report("ann", "SHOW a").count(row => row.starts_with("effort")) == 2
   })
 }

@@ -205,3 +205,10 @@ fn parse_count(word: Str) -> Int {
 fn parse_page_size(word: Str) -> PageSize {
   PageSize.of(parse_count(word)) else fail Rejection.bad("from 1 to 1000 rows")
 }
+
+test "any line is parsed or rejected" (form: Size, arguments: List<Text>) {
+  verb = forms[form % forms.size].cut(' ').0
+  _ = parse("{verb} {arguments.join(" ")}", "ann") catch e {
+    expect e is :usage(_) | :bad(_) | :unknown
+  }
+}
