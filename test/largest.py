@@ -1,0 +1,126 @@
+#!/usr/bin/env python3
+"""Runs the largest proposal and a crowd of clients through the built server.
+
+The test runner sets PROGRAM and PORT. RIVALS is how many other proposals want the same staff.
+"""
+import os
+import socket
+import subprocess
+import time
+from concurrent.futures import ThreadPoolExecutor
+
+PORT = int(os.environ["PORT"])
+RIVALS = int(os.environ.get("RIVALS", 200))
+WRITERS = [f"writer-{i}" for i in range(20)]
+STAFF = [f"person-{i}" for i in range(100)]
+DECADE = "2190-01 2199-12"
+
+
+class Client:
+    def __init__(self, user):
+        self.socket = socket.create_connection(("127.0.0.1", PORT), timeout=120)
+        self.lines = self.socket.makefile()
+        self.run([f"LOGIN token-of-sixteen-{user}"])
+
+    def ask(self, request):
+        self.socket.sendall(f"{request}\n".encode())
+        return self.lines.readline().strip()
+
+    def run(self, requests):
+        for request in requests:
+            reply = self.ask(request)
+            assert reply.startswith("OK"), (request, reply)
+
+    def report(self, request):
+        line = self.timed(request)
+        cursor = fields(line)["cursor"]
+        rows = []
+        while line != "OK left=0":
+            line = self.ask(f"FETCH {cursor} 1000")
+            while line.startswith("ROW "):
+                rows.append(line[4:])
+                line = self.lines.readline().strip()
+            assert line.startswith("OK"), line
+        return rows
+
+    def timed(self, request):
+        start = time.monotonic()
+        reply = self.ask(request)
+        print(f"{time.monotonic() - start:6.2f} s  {request}  ->  {reply}")
+        return reply
+
+
+def fields(line):
+    return dict(word.split("=") for word in line.split()[1:])
+
+
+def cents(row, field):
+    return int(fields(row).get(field, "0").replace(".", ""))
+
+
+def check_largest_budget(finance, writer):
+    """Everything is at its limit: the months, the lines, the amounts and the count of raises."""
+    finance.run(["FUNDER ford 200 equipment"])
+    finance.run(f"PERSON person-{i} 98000000 200 0.01 2000-01" for i in range(2000))
+    assert finance.ask("PERSON another 1 0 0 2000-01").startswith("ERR full")
+    writer.run([f"NEW big ford {DECADE}"])
+    writer.run(f"EFFORT big {person} {DECADE} 100" for person in STAFF)
+    writer.run(f"EXPENSE big e{i} travel {DECADE} 100000000" for i in range(500))
+
+    *rows, total = writer.report("BUDGET big months")
+    assert cents(total, "travel") == 500 * 120 * 100_000_000_00
+    for field in ["salary", "benefits", "travel", "overhead", "total"]:
+        for kind in ["month", "year"]:
+            assert sum(cents(row, field) for row in rows if row.startswith(kind)) == cents(total, field)
+    assert len(writer.report("BUDGET big staff")) == 10 * 100 + 10 + 1
+    assert len(writer.report("SHOW big")) == 1 + 100 + 500
+
+    writer.run(f"EXPENSE big e{i} travel {DECADE} 0" for i in range(500))
+    ceiling = cents(writer.report("BUDGET big")[-1], "total") - 1
+    writer.run([f"CEILING big {ceiling // 100}.{ceiling % 100:02}"])
+    assert writer.timed(f"SOLVE big person-0 {DECADE}").startswith("OK effort=99.99 ")
+    writer.run(["CEILING big none"])
+    assert writer.timed("SUBMIT big").startswith("OK")
+
+
+def submit_rivals(writer):
+    client = Client(writer)
+    for i in range(RIVALS // len(WRITERS)):
+        name = f"a-proposal-with-a-long-name-{i}"
+        client.run([f"NEW {name} ford {DECADE}"])
+        client.run(f"EFFORT {name} {person} {DECADE} 30" for person in STAFF[:10])
+        client.run([f"SUBMIT {name}"])
+
+
+def check_crowd(finance):
+    with ThreadPoolExecutor(len(WRITERS)) as pool:
+        list(pool.map(submit_rivals, WRITERS))
+        assert len(finance.report("PROPOSALS")) == RIVALS + 1
+        assert finance.timed(f"CONFLICTS {DECADE}").startswith("ERR long")
+        assert finance.timed("CHECK fay/big").startswith("ERR long")
+        assert len(finance.report("CONFLICTS 2190-01 2190-01 person-0")) == 1
+        assert finance.report("CONFLICTS 2180-01 2189-12") == []
+        assert finance.timed("AWARD fay/big") == "OK"
+        finance.run(["REVOKE fay/big"])
+
+        # Each takes 30% of the same people, so just three can win.
+        awards = [f"AWARD {writer}/a-proposal-with-a-long-name-0" for writer in WRITERS]
+        replies = list(pool.map(lambda award: Client("fay").ask(award), awards))
+        assert replies.count("OK") == 3, replies
+        assert all(reply == "OK" or reply.startswith("ERR overcommitted") for reply in replies)
+
+
+tokens = ",".join(f"{user}:token-of-sixteen-{user}" for user in ["fay", *WRITERS])
+server = subprocess.Popen(
+    [os.environ["PROGRAM"], "--listen", f"127.0.0.1:{PORT}", "--finance", "fay"],
+    env={**os.environ, "TOKENS": tokens},
+    stdout=subprocess.PIPE,
+)
+try:
+    assert server.stdout.readline().startswith(b"listening")
+    check_largest_budget(Client("fay"), Client("fay"))
+    check_crowd(Client("fay"))
+    server.terminate()
+    assert server.wait(20) == 0
+finally:
+    server.kill()
