@@ -15,6 +15,7 @@ pub type Rejection =
   | overcommitted(person: Text, month: Month, awarded: Int, wanted: Int)
   | stale(category: Text)
   | long
+  | busy
   | full(what: Text)
 
 // A code for programs, and then words for people.
@@ -36,6 +37,7 @@ pub Rejection is Shown {
           + " wanted={two_places(wanted)}"
       :stale(category) => "stale the funder has excluded {category} since this was submitted"
       :long => "long the report is too long, so ask CONFLICTS about one person or fewer months"
+      :busy => "busy the server had to stop work on that, so try later"
       :full(what) => "full there's no room for more {what}"
     }
   }

@@ -1,4 +1,5 @@
 // One signed-in connection. A write gets its reply only once it's on disk.
+import cores
 import server/config
 import server/rules
 import ./commands
@@ -7,7 +8,7 @@ import ./proposal { ProposalId }
 import ./protocol { Request }
 import ./rejection { Rejection }
 import ./reports
-import ./state { database }
+import ./state { State, database }
 import ./units { Name }
 
 pub type Role = writer | finance
@@ -33,11 +34,13 @@ pub fn Session.respond(edit self, request: Request) -> Text {
         (state, _) => commands.run_for_finance(edit state, @user, command),
       )
     }
-    :solve(name, person, months) =>
-      reports.solve(database.state(), ProposalId { writer: @user, name }, person, months)
+    :solve(name, person, months) => {
+      id = ProposalId { writer: @user, name }
+      read_state(state => reports.solve(state, id, person, months))
+    }
     :open_cursor(report) => {
       if not config.has_memory_for_growth() { fail Rejection.full("cursors") }
-      rows = reports.rows(database.state(), @user, report)
+      rows = read_state(state => reports.rows(state, @user, report))
       row_count = rows.size
       "OK cursor={@cursors.open(rows)} rows={row_count}"
     }
@@ -48,6 +51,12 @@ pub fn Session.respond(edit self, request: Request) -> Text {
     }
     :quit => "OK bye"
   }
+}
+
+// Reads the State at one moment. That can take seconds, so other sessions are served meanwhile.
+fn read_state<T: Copy + Owned>(look: pure fn(State) -> T fails Rejection) -> T {
+  state = database.state()
+  cores.compute(() => look(state)) else fail Rejection.busy
 }
 
 fn page_reply(page: Page) -> Text {

@@ -17,11 +17,18 @@ const max_funders = 10_000
 const max_proposals = 10_000
 const max_proposals_per_writer = 1_000
 
+data ProposalIndexes { writer: store.Index<Text> }
+
+ProposalIndexes is store.Indexes<ProposalId, Frozen<Proposal>> {
+  fn add_keys(edit self, id: ProposalId, _proposal: Frozen<Proposal>) { @writer.add(id.writer) }
+}
+
 pub type State {
   pub readonly people: store.Table<Name, Pay> = store.Table(),
   pub readonly funders: store.Table<Name, Funder> = store.Table(),
   // These are frozen so that listing them all copies no plans.
-  proposals: store.Table<ProposalId, Frozen<Proposal>> = store.Table(),
+  proposals: store.Table<ProposalId, Frozen<Proposal>, store.InMemory, ProposalIndexes> =
+    store.Table(),
 }
 
 pub State is store.Tables
@@ -108,7 +115,7 @@ pub fn State.visible_to(self, user: Name) -> List<Entry> {
 
 pub fn State.add_draft(edit self, id: ProposalId, take plan: Plan) {
   if @proposals.has(id) { fail Rejection.exists }
-  owned = @proposals.all().keys().count(each => each.writer == id.writer)
+  owned = @proposals.count_by(it => it.writer, id.writer)
   if @proposals.size() >= max_proposals or owned >= max_proposals_per_writer {
     fail Rejection.full("proposals")
   }

@@ -78,7 +78,11 @@ def check_largest_budget(finance, writer):
     writer.run(f"EXPENSE big e{i} travel {DECADE} 0" for i in range(500))
     ceiling = cents(writer.report("BUDGET big")[-1], "total") - 1
     writer.run([f"CEILING big {ceiling // 100}.{ceiling % 100:02}"])
-    assert writer.timed(f"SOLVE big person-0 {DECADE}").startswith("OK effort=99.99 ")
+    with ThreadPoolExecutor(1) as pool:
+        solving = pool.submit(writer.timed, f"SOLVE big person-0 {DECADE}")
+        time.sleep(0.1)
+        assert len(finance.report("FUNDERS")) == 1
+        assert solving.result().startswith("OK effort=99.99 ")
     writer.run(["CEILING big none"])
     assert writer.timed("SUBMIT big").startswith("OK")
 
