@@ -20,3 +20,25 @@
 5. I'm shown every month in which pending proposals could overcommit someone.
 6. Nobody else can see or change my draft.
 7. What the server has confirmed isn't lost, and a submitted budget doesn't change.
+
+## Other rules
+- A person's salary and benefits, and the overhead, are rounded once for each grant year, to the
+  nearest cent with a half going up. A month gets what it adds to the year so far, so two like
+  months can differ by a cent or so. Each raise is rounded to the cent too.
+- A person has one salary, which applies to every month before their next raise, however early.
+- A draft is priced at today's rates, so it can come to be over its ceiling.
+- A conflict doesn't stop a proposal from being submitted, only from being awarded.
+- An award is for the proposal as it stands, even if it was resubmitted after finance last read it.
+- To change an award, finance revokes it, and its writer withdraws, edits and resubmits it.
+- A draft's funder and period are fixed. People and funders can be changed, but not removed.
+- Commands can be in either case, and blank lines after LOGIN are ignored. Names have up to 32 of
+  a-z, 0-9, dot, dash and underscore.
+- The server hangs up after a failed sign-in, an unknown command, a line of over 1,024 bytes,
+  `ERR down`, or an hour's silence (a minute's before sign-in).
+- Months run from 2000-01 to 2199-12, and a proposal or a CONFLICTS request spans up to 120.
+- A yearly salary, even after raises, or a monthly expense is at most 100,000,000. A ceiling is at
+  most 1,000,000,000,000, and a rate 200%.
+- There's room for 2,000 people, 10,000 funders and 10,000 proposals, of which one writer may have
+  1,000. A proposal has up to 100 people and 500 expenses.
+- A session has up to 8 open cursors. A report of over 4 MiB of conflicts is refused, and has to be
+  asked for by person or in fewer months.
