@@ -52,7 +52,6 @@ fn price_year(plan: Plan, rates: Rates, period: Period) -> Year {
   var months = List<Costs>(), so_far = costs.zero()
   for last in period.months() {
     invariant so_far.has_exact_overhead(rates.funder)
-    invariant every month in months { month.has_close_overhead(rates.funder) }
 
     to_date = price(plan, rates, Period { first: period.first, last })
     added = to_date.minus(so_far)

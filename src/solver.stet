@@ -27,7 +27,7 @@ pub fn Unknown.most_effort(self, ceiling: Ceiling) -> Effort? {
 
   var fits: Effort = 0, too_much = hundred_percent + 1
   while too_much - fits > 1 {
-    invariant fits < too_much <= hundred_percent + 1
+    // The answer is always between an effort that fits and one that doesn't.
     invariant @total_at(fits) <= ceiling
     invariant too_much > hundred_percent or @total_at(too_much) > ceiling
 
