@@ -1,5 +1,4 @@
 // What some months cost, in cents: the direct costs by category, and the overhead on them.
-import arrays
 import ./funder { Category, Funder }
 import ./units { hundred_percent, share }
 
@@ -16,12 +15,14 @@ pub fn zero() -> Costs { Costs { direct: [0; 8], overhead: 0, total: 0 } }
 pub fn Costs.of(self, category: Category) -> Int { @direct[Int(category)] }
 
 pub fn Costs.plus(self, other: Costs) -> Costs {
-  direct: Direct = arrays.filled_by(i => @direct[i] + other.direct[i])
+  var direct = @direct
+  for i, cents in other.direct { direct[i] += cents }
   Costs { direct, overhead: @overhead + other.overhead, total: @total + other.total }
 }
 
 pub fn Costs.minus(self, other: Costs) -> Costs {
-  direct: Direct = arrays.filled_by(i => @direct[i] - other.direct[i])
+  var direct = @direct
+  for i, cents in other.direct { direct[i] -= cents }
   Costs { direct, overhead: @overhead - other.overhead, total: @total - other.total }
 }
 
