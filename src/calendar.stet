@@ -15,6 +15,13 @@ pub fn period_between(first: Month, last: Month) -> Period? {
 pub fn Period.has(self, month: Int) -> Bool { @first <= month <= @last }
 
 pub fn Period.months_in_common(self, other: Period) -> Int {
+  claim result == range_list(@first, @last + 1).count(month => other.first <= month <= other.last)
+
+  prove every end in @first..=@last + 1 {
+    range_list(@first, end).count(month => other.first <= month <= other.last)
+      == max(min(end, other.last + 1) - max(@first, other.first), 0)
+  }
+
   max(min(@last, other.last) - max(@first, other.first) + 1, 0)
 }
 

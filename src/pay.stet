@@ -1,7 +1,7 @@
 // What a person costs.
 import ./calendar { Month }
 import ./rejection { Rejection }
-import ./units { Amount, Rate, share }
+import ./units { Amount, Rate, hundred_percent, nearest, share }
 
 pub data Pay {
   salary: Amount,  // For a year at full time, until `next_raise`.
@@ -11,9 +11,27 @@ pub data Pay {
 }
 
 // The yearly salary that's in force in a month. Each raise is rounded to the cent.
+pub spec fn Pay.salary_due(self, month: Int) -> Int {
+  claim result >= 0
+
+  @after_raises((month - @next_raise).floor_div(12) + 1)
+}
+
+spec fn Pay.after_raises(self, count: Int) -> Int {
+  claim result >= 0
+
+  if count <= 0 { return @salary }
+  before = @after_raises(count - 1)
+  before + nearest(before * @raise, hundred_percent)
+}
+
 pub fn Pay.salary_in(self, month: Month) -> Amount {
+  claim if succeeds { result == @salary_due(month) }
+
   var salary = @salary
-  for _ in @next_raise..=month by 12 {
+  for due in @next_raise..=month by 12 {
+    invariant salary == @after_raises((due - @next_raise) / 12)
+
     salary = Amount.of(salary + share(salary, @raise)) else fail Rejection.range
   }
 

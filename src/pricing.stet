@@ -4,8 +4,8 @@ import ./calendar { Period }
 import ./costs { Costs, Direct }
 import ./funder { Category, Funder }
 import ./pay { Pay }
-import ./plan { Assignment, Plan }
-import ./units { Name, divide_to_nearest, hundred_percent, share }
+import ./plan { Assignment, Expense, Plan }
+import ./units { Name, divide_to_nearest, hundred_percent, nearest, share }
 
 // The funder's terms, and the pay of everyone in a plan.
 pub data Rates { funder: Funder, pay: Map<Name, Pay> }
@@ -14,11 +14,70 @@ pub fn Rates.pay_of(self, person: Name) -> Pay {
   @pay.get(person) else panic("the rates cover everyone in the plan")
 }
 
+// ## What the costs should be
+
+// Each month earns a twelfth of the salary that's then in force, times the effort.
+pub spec fn salary_for(pay: Pay, assignment: Assignment, months: Period) -> Int {
+  earned = range_list(months.first, months.last + 1)
+    .sum(month => pay.salary_due(month) * assignment.effort(month))
+  nearest(earned, 12 * hundred_percent)
+}
+
+// What one person adds to a category.
+pub spec fn person_cost(
+  rates: Rates,
+  person: Name,
+  assignment: Assignment,
+  months: Period,
+  category: Category,
+) -> Int {
+  pay = rates.pay.get(person) else return 0
+  match category {
+    :salary => salary_for(pay, assignment, months)
+    :benefits => nearest(salary_for(pay, assignment, months) * pay.benefits, hundred_percent)
+    else => 0
+  }
+}
+
+pub spec fn staff_costs(plan: Plan, rates: Rates, months: Period, category: Category) -> Int {
+  plan.staff.entry_list().sum(each => person_cost(rates, each.key, each.value, months, category))
+}
+
+spec fn expense_cost(expense: Expense, months: Period, category: Category) -> Int {
+  if expense.category == category {
+    expense.monthly * expense.period.months_in_common(months)
+  } else {
+    0
+  }
+}
+
+pub spec fn direct_cost(plan: Plan, rates: Rates, months: Period, category: Category) -> Int {
+  staff_costs(plan, rates, months, category)
+    + plan.expenses.entry_list().sum(each => expense_cost(each.value, months, category))
+}
+
+// Whether these are the plan's costs for those months. It leaves just one value for each figure.
+pub spec fn is_price_of(amounts: Costs, plan: Plan, rates: Rates, months: Period) -> Bool {
+  amounts.has_exact_overhead(rates.funder) and every category: Category {
+    amounts.of(category) == direct_cost(plan, rates, months, category)
+  }
+}
+
+// ## Working them out
+
 pub data StaffCost { salary: Int, benefits: Int }
 
 pub fn staff_cost(pay: Pay, assignment: Assignment, months: Period) -> StaffCost {
+  claim if succeeds { result.salary == salary_for(pay, assignment, months) }
+  claim if succeeds {
+    result.benefits == nearest(result.salary * pay.benefits, hundred_percent)
+  }
+
   var weighted = 0
   for month in months.first..=months.last {
+    invariant weighted
+      == range_list(months.first, month).sum(each => pay.salary_due(each) * assignment.effort(each))
+
     effort = assignment.effort(month)
     if effort > 0 { weighted += pay.salary_in(month) * effort }
   }
@@ -28,12 +87,18 @@ pub fn staff_cost(pay: Pay, assignment: Assignment, months: Period) -> StaffCost
 }
 
 pub fn price(plan: Plan, rates: Rates, months: Period) -> Costs {
-  claim if succeeds { result.has_exact_overhead(rates.funder) }
+  claim if succeeds { is_price_of(result, plan, rates, months) }
 
   costs.with_overhead(direct_costs(plan, rates, months), rates.funder)
 }
 
 fn direct_costs(plan: Plan, rates: Rates, months: Period) -> Direct {
+  claim if succeeds {
+    every category: Category {
+      result[Int(category)] == direct_cost(plan, rates, months, category)
+    }
+  }
+
   var direct: Direct = [0; 8]
   for person, assignment in plan.staff {
     cost = staff_cost(rates.pay_of(person), assignment, months)

@@ -1,5 +1,4 @@
 import ./calendar { Month }
-import ./plan { Expense }
 
 fn month(text: Str) -> Month { calendar.read_month(text) else panic("that's a month") }
 

@@ -22,9 +22,19 @@ fn is_name(text: Str) -> Bool {
   1 <= text.size <= 32 and text.bytes.all(c => c is 'a'..='z' | '0'..='9' | '-' | '_' | '.')
 }
 
-// A half is rounded up.
+// The whole number that's nearest to a fraction, with a half going up.
+pub spec fn nearest(number: Int, divisor: Int) -> Int {
+  require divisor > 0
+
+  claim -divisor < 2 * (result * divisor - number) <= divisor
+
+  number.floor_div(divisor) + if 2 * number.floor_mod(divisor) >= divisor { 1 } else { 0 }
+}
+
 pub fn divide_to_nearest(number: Int, divisor: Int) -> Int {
   require divisor > 0
+
+  claim result == nearest(number, divisor)
 
   (2 * number + divisor).floor_div(2 * divisor)
 }
