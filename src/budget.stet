@@ -3,7 +3,7 @@ import ./calendar { Period }
 import ./costs { Costs }
 import ./funder { Category, Funder }
 import ./plan { Plan }
-import ./pricing { Rates, price }
+import ./pricing { Rates, can_be_priced, direct_cost, is_price_of, price }
 
 pub type Year {
   pub readonly period: Period,
@@ -29,7 +29,28 @@ spec fn Year.follows(self, funder: Funder) -> Bool {
   @costs.has_exact_overhead(funder) and every month in @months { month.has_close_overhead(funder) }
 }
 
+// The year costs what the plan says, and so do its first month, its first two, and so on.
+pub spec fn Year.is_priced_from(self, plan: Plan, rates: Rates) -> Bool {
+  is_price_of(@costs, plan, rates, @period) and every last in @period.first..=@period.last {
+    every category: Category {
+      @months[..last - @period.first + 1].sum(month => month.of(category))
+        == direct_cost(plan, rates, Period { first: @period.first, last }, category)
+    }
+  }
+}
+
 pub fn Budget.new(plan: Plan, rates: Rates) -> Budget {
+  claim if can_be_priced(plan, rates) { succeeds }
+
+  // It has each of the plan's grant years, in order, with the plan's costs.
+  claim if succeeds {
+    result.years.map(year => year.period) == plan.period.grant_years()
+  }
+
+  claim if succeeds {
+    every year in result.years { year.is_priced_from(plan, rates) }
+  }
+
   claim if succeeds {
     every year in result.years { year.follows(rates.funder) }
   }
@@ -47,11 +68,31 @@ pub fn Budget.new(plan: Plan, rates: Rates) -> Budget {
 // A month costs what it adds to the year so far. So the months add up to the year, and their
 // rounding errors don't pile up.
 fn price_year(plan: Plan, rates: Rates, period: Period) -> Year {
+  claim if can_be_priced(plan, rates) { succeeds }
   claim if succeeds { result.follows(rates.funder) }
+  claim if succeeds {
+    result.period == period and result.is_priced_from(plan, rates)
+  }
 
   var months = List<Costs>(), so_far = costs.zero()
-  for last in period.months() {
+  for done, last in period.months() {
     invariant so_far.has_exact_overhead(rates.funder)
+    invariant months.size == done
+    invariant every category: Category {
+      months.sum(month => month.of(category)) == so_far.of(category)
+    }
+
+    invariant done == 0 or is_price_of(so_far, plan, rates, Period {
+      first: period.first,
+      last: period.first + done - 1,
+    })
+
+    invariant every end in period.first..period.first + done {
+      every category: Category {
+        months[..end - period.first + 1].sum(month => month.of(category))
+          == direct_cost(plan, rates, Period { first: period.first, last: end }, category)
+      }
+    }
 
     to_date = price(plan, rates, Period { first: period.first, last })
     added = to_date.minus(so_far)

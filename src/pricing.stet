@@ -1,11 +1,11 @@
 // Prices a run of months. Each person's salary and benefits, and the overhead, are rounded once for
 // the whole run, so that a year at full time costs exactly a year's salary.
-import ./calendar { Period }
+import ./calendar { Month, Period }
 import ./costs { Costs, Direct }
 import ./funder { Category, Funder }
 import ./pay { Pay }
 import ./plan { Assignment, Expense, Plan }
-import ./units { Name, divide_to_nearest, hundred_percent, nearest, share }
+import ./units { Name, divide_to_nearest, hundred_percent, max_amount, nearest, share }
 
 // The funder's terms, and the pay of everyone in a plan.
 pub data Rates { funder: Funder, pay: Map<Name, Pay> }
@@ -63,11 +63,25 @@ pub spec fn is_price_of(amounts: Costs, plan: Plan, rates: Rates, months: Period
   }
 }
 
+// Raises don't take the salary over the limit in any month that's worked.
+pub spec fn stays_in_range(pay: Pay, assignment: Assignment) -> Bool {
+  every month: Month {
+    assignment.effort(month) == 0 or pay.salary_due(month) <= max_amount
+  }
+}
+
+pub spec fn can_be_priced(plan: Plan, rates: Rates) -> Bool {
+  every person, assignment in plan.staff {
+    if rates.pay.get(person) is some(pay) { stays_in_range(pay, assignment) }
+  }
+}
+
 // ## Working them out
 
 pub data StaffCost { salary: Int, benefits: Int }
 
 pub fn staff_cost(pay: Pay, assignment: Assignment, months: Period) -> StaffCost {
+  claim if stays_in_range(pay, assignment) { succeeds }
   claim if succeeds { result.salary == salary_for(pay, assignment, months) }
   claim if succeeds {
     result.benefits == nearest(result.salary * pay.benefits, hundred_percent)
@@ -87,12 +101,14 @@ pub fn staff_cost(pay: Pay, assignment: Assignment, months: Period) -> StaffCost
 }
 
 pub fn price(plan: Plan, rates: Rates, months: Period) -> Costs {
+  claim if can_be_priced(plan, rates) { succeeds }
   claim if succeeds { is_price_of(result, plan, rates, months) }
 
   costs.with_overhead(direct_costs(plan, rates, months), rates.funder)
 }
 
 fn direct_costs(plan: Plan, rates: Rates, months: Period) -> Direct {
+  claim if can_be_priced(plan, rates) { succeeds }
   claim if succeeds {
     every category: Category {
       result[Int(category)] == direct_cost(plan, rates, months, category)

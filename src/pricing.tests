@@ -1,5 +1,3 @@
-import ./calendar { Month }
-
 fn month(text: Str) -> Month { calendar.read_month(text) else panic("that's a month") }
 
 fn period(first: Str, last: Str) -> Period { Period { first: month(first), last: month(last) } }
