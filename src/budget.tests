@@ -1,43 +1,6 @@
 import ./pay { Pay }
 import ./plan { Expense }
-import ./units { Amount, Effort, Name, Rate }
-
-// Random plans run for 30 months from April 2027, so their last grant year is short.
-const start = 2027 * 12 + 3
-const length = 30
-
-type Offset = Int where 0 <= it < length
-type Salary = Int where 0 <= it <= 900_000_00  // Raises can't take this out of range.
-data Person { salary: Salary, benefits: Rate, raise: Rate, next_raise: Offset }
-type Line = work(is_maya: Bool, effort: Effort) | spend(category: Category, monthly: Amount)
-data Sample { maya: Person, lee: Person, funder: Funder, lines: List<(Line, Offset, Offset)> }
-
-fn Person.pay(self) -> Pay {
-  Pay { salary: @salary, benefits: @benefits, raise: @raise, next_raise: start - 6 + @next_raise }
-}
-
-fn Sample.rates(self) -> Rates {
-  Rates { funder: @funder, pay: Map.of_pairs([("maya", @maya.pay()), ("lee", @lee.pay())]) }
-}
-
-fn Sample.plan(self) -> Plan {
-  var plan = Plan("ford", Period { first: start, last: start + length - 1 })
-  for i, (line, one_end, other_end) in @lines {
-    period = Period {
-      first: start + min(one_end, other_end),
-      last: start + max(one_end, other_end),
-    }
-
-    match line {
-      :work(is_maya, effort) => plan.assign(if is_maya { "maya" } else { "lee" }, period, effort)
-      :spend(category, monthly) => if category.is_expense() {
-        plan.set_expense("line-{i}", Expense { category, period, monthly })
-      }
-    }
-  }
-
-  plan
-}
+import ./samples { Sample, length, start }
 
 // A plain model of one month's cost in a category. It works in floats, and rounds only salaries.
 fn modeled(plan: Plan, rates: Rates, month: Int, category: Category) -> F64 {

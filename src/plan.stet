@@ -34,18 +34,64 @@ pub fn Plan.effort(self, person: Name, month: Int) -> Effort {
   if @staff.get(person) is some(assignment) { assignment.effort(month) } else { 0 }
 }
 
+pub spec fn Plan.staff_besides(self, person: Name) -> List<MapEntry<Name, Assignment>> {
+  @staff.entry_list().filter(each => each.key != person)
+}
+
+// The plans are the same, apart from one person's effort.
+pub spec fn Plan.differs_only_for(self, other: Plan, person: Name) -> Bool {
+  @funder == other.funder
+    and @period == other.period
+    and @ceiling == other.ceiling
+    and identical(@expenses, other.expenses)
+    and identical(@staff_besides(person), other.staff_besides(person))
+}
+
 // Replaces a person's effort in some months. Someone who is left with none drops out of the plan.
 pub fn Plan.assign(edit self, person: Name, months: Period, effort: Effort) {
+  claim @differs_only_for(old self, person)
+  claim if succeeds {
+    every month: Int {
+      @effort(person, month)
+        == if months.first <= month <= months.last {
+          effort
+        } else if @period.has(month) {
+          (old self).effort(person, month)
+        } else {
+          0
+        }
+    }
+  }
+
   @check_covers(months)
   efforts =
     @period.months().map(month => if months.has(month) { effort } else { @effort(person, month) })
+  prove every month in @period.first..=@period.last {
+    efforts[month - @period.first]
+      == if months.has(month) { effort } else { @effort(person, month) }
+  }
+
   if efforts.all(each => each == 0) {
     @staff.retain((name, _) => name != person)
+    prove not @staff.has(person)
     return
   }
 
   if @staff.size >= max_staff and not @staff.has(person) { fail Rejection.full("staff") }
-  @staff[person] = Assignment { first: @period.first, efforts }
+  assignment = Assignment { first: @period.first, efforts }
+  proof others_keep_their_places(@staff.entry_list(), person, assignment)
+  @staff[person] = assignment
+}
+
+proof fn others_keep_their_places(
+  staff: [MapEntry<Name, Assignment>],
+  person: Name,
+  assignment: Assignment,
+) {
+  claim identical(
+    map_with_entry(staff, person, assignment).filter(each => each.key != person),
+    staff.filter(each => each.key != person),
+  )
 }
 
 pub fn Plan.set_expense(edit self, label: Name, expense: Expense) {

@@ -1,18 +1,27 @@
 // Finds the most effort that fits a ceiling.
+part proofs/solver
+
 import ./budget { Budget }
 import ./calendar { Period }
-import ./plan { Plan }
-import ./pricing { Rates }
-import ./units { Ceiling, Effort, Name, hundred_percent }
+import ./costs { Costs, allowed }
+import ./funder { Category }
+import ./pay { Pay }
+import ./plan { Assignment, Plan }
+import ./pricing { Rates, direct_cost, is_price_of, person_cost, salary_for, staff_costs }
+import ./units { Ceiling, Effort, Name, hundred_percent, nearest }
 
 // One person's effort in some months of a plan, which is to be the same in each of them.
 pub data Unknown { plan: Plan, rates: Rates, person: Name, months: Period }
 
-// It prices the whole budget, so the answer allows for raises, exclusions and rounding.
-pub fn Unknown.total_at(self, effort: Effort) -> Int {
+fn Unknown.plan_at(self, effort: Effort) -> Plan {
   var trial = copy @plan
   trial.assign(@person, @months, effort)
-  Budget(trial, @rates).costs.total
+  trial
+}
+
+// It prices the whole budget, so the answer allows for raises, exclusions and rounding.
+pub fn Unknown.total_at(self, effort: Effort) -> Int {
+  Budget(@plan_at(effort), @rates).costs.total
 }
 
 // Returns none if the plan is over the ceiling even without this effort. More effort never costs
@@ -21,6 +30,25 @@ pub fn Unknown.most_effort(self, ceiling: Ceiling) -> Effort? {
   claim if succeeds { (result is none) == (@total_at(0) > ceiling) }
   claim if succeeds and result is some(effort) {
     @total_at(effort) <= ceiling and (effort == hundred_percent or @total_at(effort + 1) > ceiling)
+  }
+
+  // No effort that fits is more than the answer.
+  claim if succeeds {
+    every other: Effort {
+      if @total_at(other) returns total and total <= ceiling {
+        result is some(most) and other <= most
+      }
+    }
+  }
+
+  prove every less: Effort {
+    every more: Effort {
+      if less <= more and @total_at(less) returns low and @total_at(more) returns high {
+        low <= high
+      }
+    }
+  } by {
+    more_effort_never_costs_less(self, less, more)
   }
 
   if @total_at(0) > ceiling { return none }

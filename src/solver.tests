@@ -1,5 +1,5 @@
 import ./funder { Funder }
-import ./pay { Pay }
+import ./samples { Sample }
 import ./units { Rate }
 
 const january = 2027 * 12
@@ -27,6 +27,21 @@ test "no effort that fits is more than the answer" (
   total = question.total_at(effort)
   expect question.most_effort(total) is some(most) and most >= effort
   if total > 0 { expect (question.most_effort(total - 1) else -1) < effort }
+}
+
+test "the answer is the most that fits beside other people and expenses" (
+  sample: Sample,
+  one_end: samples.Offset,
+  other_end: samples.Offset,
+  effort: Effort,
+) {
+  months = samples.between(one_end, other_end)
+  question = Unknown { plan: sample.plan(), rates: sample.rates(), person: "lee", months }
+  ceiling = question.total_at(effort)
+  most = question.most_effort(ceiling) else panic("that effort fits")
+  expect most >= effort and question.total_at(most) == ceiling
+  if most < 100_00 { expect question.total_at(most + 1) > ceiling }
+  if ceiling > 0 { expect (question.most_effort(ceiling - 1) else -1) < effort }
 }
 
 // With a tiny salary, rounding decides most of each step.
