@@ -16,6 +16,17 @@ import ./units { Name, two_places }
 import ./workload { Workload }
 
 pub fn rows(state: State, user: Name, report: Report) -> List<Text> {
+  // A draft is priced at today's rates, and anything else at those that it was submitted with.
+  claim before Budget.new(plan, rates) {
+    report is :budget(id, _)
+      and state.stored(id) is some(asked)
+      and identical(plan, asked.plan)
+      and match asked.status {
+        :draft => state.are_current(rates, plan)
+        :pending(sent) | :awarded(sent) => identical(rates, sent)
+      }
+  }
+
   match report {
     :people => state.people.all().map(row => person_row(row.key(), row.value()))
     :funders => state.funders.all().map(row => funder_row(row.key(), row.value()))
@@ -36,6 +47,17 @@ pub fn rows(state: State, user: Name, report: Report) -> List<Text> {
 
 // Returns the reply to SOLVE.
 pub fn solve(state: State, id: ProposalId, person: Name, months: Period) -> Text {
+  // It solves what was asked, for the draft's own ceiling and at today's rates.
+  claim before Unknown.most_effort(asked, limit) {
+    state.stored(id) is some(draft)
+      and identical(asked.plan, draft.plan)
+      and draft.plan.ceiling == limit
+      and asked.person == person
+      and asked.months == months
+      and state.are_current(asked.rates, draft.plan)
+      and asked.rates.pay.get(person) == state.people.row(person)
+  }
+
   plan = state.draft(id)
   ceiling = plan.ceiling else fail Rejection.missing("ceiling")
   var rates = state.current_rates(plan)

@@ -44,9 +44,10 @@ pub State is saved_state.Stored {
       after.proposals.all_changes(before.proposals, (_, was, now) => keeps_budget(was, now))
     tx.guard_rule("a submitted proposal has to be a draft again before it can change", are_kept)
 
-    // Every change that the server can make has to be proved to keep this true.
+    // Every change that the server can make has to be proved to keep these true.
     if not tx.skips_proof {
       proved require if before.nobody_is_overbooked() { after.nobody_is_overbooked() }
+      proved require every id: ProposalId { submits_at_current_rates(before, after, id) }
     }
   }
 }
@@ -61,6 +62,15 @@ spec fn State.nobody_is_overbooked(self) -> Bool {
 }
 
 pub proof fn nobody_starts_overbooked() { claim State {}.nobody_is_overbooked() }
+
+spec fn submits_at_current_rates(before: State, after: State, id: ProposalId) -> Bool {
+  if before.stored(id) is some(was) and was.status is not :draft { return true }
+  now = after.stored(id) else return true
+  match now.status {
+    :draft => true
+    :pending(rates) | :awarded(rates) => before.are_current(rates, now.plan)
+  }
+}
 
 fn keeps_budget(was: Frozen<Proposal>?, now: Frozen<Proposal>?) -> Bool {
   if was is not some(earlier) or earlier.status is :draft { return true }
@@ -79,7 +89,19 @@ pub fn State.funder(self, name: Name) -> Funder {
   @funders.get(name) else fail Rejection.missing("funder")
 }
 
+// Whether these are today's terms for the plan's funder, and today's pay for all of its staff.
+pub spec fn State.are_current(self, rates: Rates, plan: Plan) -> Bool {
+  @funders.row(plan.funder) == rates.funder and every person, _ in plan.staff {
+    rates.pay.has(person) and rates.pay.get(person) == @people.row(person)
+  }
+}
+
 pub fn State.current_rates(self, plan: Plan) -> Rates {
+  claim succeeds
+    == (@funders.row(plan.funder) is not none
+      and every person, _ in plan.staff { @people.row(person) is not none })
+  claim if succeeds { @are_current(result, plan) }
+
   var pay = Map<Name, Pay>()
   for person, _ in plan.staff { pay[person] = @pay(person) }
   Rates { funder: @funder(plan.funder), pay }
@@ -96,6 +118,9 @@ pub fn State.set_funder(edit self, name: Name, funder: Funder) {
 }
 
 // ## Reading proposals
+
+// Any proposal, whoever may see it. Only claims can call this.
+pub spec fn State.stored(self, id: ProposalId) -> Frozen<Proposal>? { @proposals.row(id) }
 
 // Someone else's draft gets the same answer as a proposal that doesn't exist.
 pub fn State.proposal(self, user: Name, id: ProposalId) -> Frozen<Proposal> {
@@ -144,6 +169,15 @@ pub fn State.draft(self, id: ProposalId) -> Plan {
 
 // Returns the total that's asked for.
 pub fn State.submit(edit self, id: ProposalId) -> Int {
+  claim if succeeds {
+    @stored(id) is some(sent)
+      and sent.status is :pending(rates)
+      and (old self).stored(id) is some(draft)
+      and identical(sent.plan, draft.plan)
+      and result == Budget(sent.plan, rates).costs.total
+      and result <= (sent.plan.ceiling else result)
+  }
+
   plan = @draft(id)
   rates = @current_rates(plan)
   total = Budget(plan, rates).costs.total
