@@ -4,6 +4,7 @@ import ./costs { Costs }
 import ./funder { Category, Funder }
 import ./plan { Plan }
 import ./pricing { Rates, can_be_priced, direct_cost, is_price_of, price }
+import ./units { hundred_percent }
 
 pub type Year {
   pub readonly period: Period,
@@ -102,4 +103,42 @@ fn price_year(plan: Plan, rates: Rates, period: Period) -> Year {
   }
 
   Year { period, months, costs: so_far }
+}
+
+// ## Exclusions that come later
+
+// `terms` are those that the budget was priced with.
+pub spec fn Budget.charges_overhead_on(self, category: Category, terms: Funder) -> Bool {
+  @costs.overhead > 0 and @costs.of(category) > 0 and not terms.excluded.has(category)
+}
+
+// That test only looks at the totals. But if it finds nothing, no grant year has more overhead than
+// the agreed rate on the categories that are still allowed.
+pub proof fn later_exclusions_are_honored(plan: Plan, rates: Rates, excluded: List<Category>) {
+  claim if Budget(plan, rates) returns budget
+      and every category in excluded { not budget.charges_overhead_on(category, rates.funder) } {
+    every year in budget.years {
+      2 * year.costs.overhead_error(Funder { ..rates.funder, excluded }) <= hundred_percent
+    }
+  }
+
+  if Budget(plan, rates) returns budget
+      and every category in excluded { not budget.charges_overhead_on(category, rates.funder) } {
+    prove every year in budget.years {
+      year.costs.overhead >= 0 and every category: Category { year.costs.of(category) >= 0 }
+    } by {
+      pricing.no_price_is_negative(year.costs, plan, rates, year.period)
+    }
+
+    prove every year in budget.years {
+      2 * year.costs.overhead_error(Funder { ..rates.funder, excluded }) <= hundred_percent
+    } by {
+      prove year.costs.overhead <= budget.costs.overhead
+      prove every category: Category { year.costs.of(category) <= budget.costs.of(category) }
+      costs.uncharged_costs_can_be_excluded(year.costs, rates.funder, Funder {
+        ..rates.funder,
+        excluded,
+      })
+    }
+  }
 }

@@ -87,3 +87,16 @@ pub proof fn excluded_costs_bear_no_overhead(one: Direct, other: Direct, funder:
 
   claim with_overhead(one, funder).overhead == with_overhead(other, funder).overhead
 }
+
+pub proof fn uncharged_costs_can_be_excluded(amounts: Costs, earlier: Funder, later: Funder) {
+  require amounts.has_exact_overhead(earlier) and later.overhead == earlier.overhead
+  require every each: Category { amounts.of(each) >= 0 }
+  require amounts.overhead == 0 or every each: Category {
+    if later.excluded.has(each) { earlier.excluded.has(each) or amounts.of(each) == 0 }
+  }
+
+  claim 2 * amounts.overhead_error(later) <= hundred_percent
+
+  prove allowed(amounts.direct, later) >= 0
+  prove amounts.overhead == 0 or allowed(amounts.direct, later) >= allowed(amounts.direct, earlier)
+}

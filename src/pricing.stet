@@ -18,6 +18,8 @@ pub fn Rates.pay_of(self, person: Name) -> Pay {
 
 // Each month earns a twelfth of the salary that's then in force, times the effort.
 pub spec fn salary_for(pay: Pay, assignment: Assignment, months: Period) -> Int {
+  claim result >= 0
+
   earned = range_list(months.first, months.last + 1)
     .sum(month => pay.salary_due(month) * assignment.effort(month))
   nearest(earned, 12 * hundred_percent)
@@ -31,6 +33,8 @@ pub spec fn person_cost(
   months: Period,
   category: Category,
 ) -> Int {
+  claim result >= 0
+
   pay = rates.pay.get(person) else return 0
   match category {
     :salary => salary_for(pay, assignment, months)
@@ -40,10 +44,14 @@ pub spec fn person_cost(
 }
 
 pub spec fn staff_costs(plan: Plan, rates: Rates, months: Period, category: Category) -> Int {
+  claim result >= 0
+
   plan.staff.entry_list().sum(each => person_cost(rates, each.key, each.value, months, category))
 }
 
 spec fn expense_cost(expense: Expense, months: Period, category: Category) -> Int {
+  claim result >= 0
+
   if expense.category == category {
     expense.monthly * expense.period.months_in_common(months)
   } else {
@@ -52,6 +60,8 @@ spec fn expense_cost(expense: Expense, months: Period, category: Category) -> In
 }
 
 pub spec fn direct_cost(plan: Plan, rates: Rates, months: Period, category: Category) -> Int {
+  claim result >= 0
+
   staff_costs(plan, rates, months, category)
     + plan.expenses.entry_list().sum(each => expense_cost(each.value, months, category))
 }
@@ -127,4 +137,14 @@ fn direct_costs(plan: Plan, rates: Rates, months: Period) -> Direct {
   }
 
   direct
+}
+
+pub proof fn no_price_is_negative(amounts: Costs, plan: Plan, rates: Rates, months: Period) {
+  require is_price_of(amounts, plan, rates, months)
+
+  claim every category: Category { amounts.of(category) >= 0 }
+  claim amounts.overhead >= 0
+
+  prove every category: Category { amounts.of(category) >= 0 }
+  prove costs.allowed(amounts.direct, rates.funder) >= 0
 }

@@ -10,7 +10,7 @@ import ./pricing { Rates }
 import ./proposal { Proposal, ProposalId, can_see }
 import ./rejection { Rejection }
 import ./units { Name, hundred_percent }
-import ./workload { Entry, awarded_effort, check_has_time }
+import ./workload { Entry, awarded_effort, check_has_time, has_time }
 
 const max_people = 2_000
 const max_funders = 10_000
@@ -48,6 +48,7 @@ pub State is saved_state.Stored {
     if not tx.skips_proof {
       proved require if before.nobody_is_overbooked() { after.nobody_is_overbooked() }
       proved require every id: ProposalId { submits_at_current_rates(before, after, id) }
+      proved require every id: ProposalId { awards_within_exclusions(before, after, id) }
     }
   }
 }
@@ -70,6 +71,19 @@ spec fn submits_at_current_rates(before: State, after: State, id: ProposalId) ->
     :draft => true
     :pending(rates) | :awarded(rates) => before.are_current(rates, now.plan)
   }
+}
+
+spec fn awards_within_exclusions(before: State, after: State, id: ProposalId) -> Bool {
+  if before.stored(id)?.status is some(:awarded(_)) { return true }
+  now = after.stored(id) else return true
+  if now.status is :awarded(rates) { before.suits_exclusions(now.plan, rates) } else { true }
+}
+
+// At these rates, the plan has no overhead on anything that its funder excludes today.
+spec fn State.suits_exclusions(self, plan: Plan, rates: Rates) -> Bool {
+  @funders.row(plan.funder) is some(today)
+    and Budget(plan, rates) returns budget
+    and every category in today.excluded { not budget.charges_overhead_on(category, rates.funder) }
 }
 
 fn keeps_budget(was: Frozen<Proposal>?, now: Frozen<Proposal>?) -> Bool {
@@ -197,8 +211,18 @@ pub fn State.return_to_draft(edit self, user: Name, id: ProposalId) {
 
 // ## Awards
 
+spec fn State.can_award(self, id: ProposalId) -> Bool {
+  @stored(id) is some(found)
+    and found.status is :pending(rates)
+    and @suits_exclusions(found.plan, rates)
+    and every person, assignment in found.plan.staff {
+      has_time(@proposals.entries(), person, assignment)
+    }
+}
+
 pub fn State.award(edit self, user: Name, id: ProposalId) {
   claim if old @nobody_is_overbooked() { @nobody_is_overbooked() }
+  claim succeeds == (old self).can_award(id)
 
   found = @proposal(user, id)
   :pending(rates) = found.status else fail Rejection.status(found.status.word())
@@ -217,6 +241,8 @@ pub fn State.revoke(edit self, user: Name, id: ProposalId) {
 
 // The funder may have excluded a category since the proposal was priced.
 fn State.check_exclusions(self, plan: Plan, rates: Rates) {
+  claim succeeds == @suits_exclusions(plan, rates)
+
   submitted = Budget(plan, rates).costs
   for category in @funder(plan.funder).excluded {
     is_charged = submitted.overhead > 0

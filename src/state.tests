@@ -1,4 +1,6 @@
 import ./calendar { Period }
+import ./funder { Category }
+import ./plan { Expense }
 
 const january = 2027 * 12
 const half_year = Period { first: january, last: january + 5 }
@@ -49,4 +51,64 @@ test "one writer can't use up the room for proposals" {
 
   expect state.add_draft(reading, plan) fails :full(_)
   state.add_draft(ProposalId { writer: "bo", name: "reading" }, plan)
+}
+
+// ## Exclusions that come after a proposal is submitted
+
+// Submits `reading` on these terms, with a cost in every category but `unused`.
+fn submitted_on(terms: Funder, unused: Category?) -> State {
+  var state = office(), plan = Plan("ford", half_year)
+  benefits = if unused == Category.benefits { 0 } else { 25_00 }
+  state.set_person("maya", Pay { salary: 60_000_00, benefits, raise: 0, next_raise: january })
+  state.set_funder("ford", terms)
+  if unused != Category.salary { plan.assign("maya", half_year, 10_00) }
+  for category in Category.all.filter(each => each.is_expense()) {
+    monthly = if unused == category { 0 } else { 1 }
+    plan.set_expense(category.name, Expense { category, period: half_year, monthly })
+  }
+
+  state.add_draft(reading, plan)
+  _ = state.submit(reading)
+  state
+}
+
+test "excluding any category that bears overhead holds up the award until it's resubmitted" {
+  category = each(Category.all)
+  var state = submitted_on(Funder { overhead: 100_00, excluded: [] }, none)
+  state.set_funder("ford", Funder { overhead: 100_00, excluded: [category] })
+  expect state.award("fay", reading) fails :stale(named) and named == category.name
+
+  state.return_to_draft("ann", reading)
+  direct = 3_000_00 + 750_00 + 6 * 6
+  excluded = match category {
+    :salary => 3_000_00
+    :benefits => 750_00
+    else => 6
+  }
+
+  expect state.submit(reading) == 2 * direct - excluded
+  expect state.award("fay", reading) succeeds
+}
+
+test "an exclusion that the proposal charges no overhead on doesn't hold up the award" {
+  category = each(Category.all)
+  var state = match each(0..3) {
+    0 => submitted_on(Funder { overhead: 100_00, excluded: [category] }, none)
+    1 => submitted_on(Funder { overhead: 100_00, excluded: [] }, category)
+    else => submitted_on(Funder { overhead: 0, excluded: [] }, none)
+  }
+
+  sent = state.proposal("ann", reading).submitted_rates()
+  state.set_funder("ford", Funder { overhead: 5_00, excluded: [category] })
+  state.set_funder("city", Funder { overhead: 5_00, excluded: Category.all.map(each => each) })
+  state.award("fay", reading)
+  expect state.proposal("ann", reading).submitted_rates() == sent
+}
+
+test "an award that's revoked has to suit the exclusions again" {
+  var state = submitted_on(Funder { overhead: 10_00, excluded: [:travel] }, none)
+  state.award("fay", reading)
+  state.set_funder("ford", Funder { overhead: 0, excluded: [:travel, :other] })
+  state.revoke("fay", reading)
+  expect state.award("fay", reading) fails :stale("other")
 }

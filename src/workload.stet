@@ -82,11 +82,15 @@ pub fn Workload.free_throughout(self, months: Period) -> Int {
   hundred_percent - busiest
 }
 
-// Fails if awarding this assignment would take more than all of the person's time in some month.
-pub fn check_has_time(entries: [Entry], person: Name, assignment: Assignment) {
-  claim succeeds == every i, wanted in assignment.efforts {
+pub spec fn has_time(entries: [Entry], person: Name, assignment: Assignment) -> Bool {
+  every i, wanted in assignment.efforts {
     awarded_effort(entries, person, assignment.first + i) + wanted <= hundred_percent
   }
+}
+
+// Fails if awarding this assignment would take more than all of the person's time in some month.
+pub fn check_has_time(entries: [Entry], person: Name, assignment: Assignment) {
+  claim succeeds == has_time(entries, person, assignment)
 
   workload = Workload(entries, person)
   for i, wanted in assignment.efforts {
