@@ -3,20 +3,68 @@ import ./calendar { Month, Period, month_text }
 import ./proposal { ProposalId }
 import ./rejection { Rejection }
 import ./state { State }
-import ./units { Name, two_places }
+import ./units { Name, hundred_percent, two_places }
 import ./workload { Workload }
 
 // One person's row for one month always fits, even if it names every proposal.
 const max_report_bytes = 4 << 20
 
+spec fn is_at_risk(state: State, person: Name, month: Int, also: ProposalId?) -> Bool {
+  state.possible(person, month, also) > hundred_percent
+}
+
+// The workload's figures for this month count every proposal that's been submitted.
+spec fn is_complete(
+  workload: Workload,
+  state: State,
+  person: Name,
+  month: Int,
+  also: ProposalId?,
+) -> Bool {
+  workload.awarded(month) == state.awarded(person, month)
+    and workload.possible(month) == state.possible(person, month, also)
+}
+
 pub fn in_months(state: State, user: Name, months: Period, only: Name?) -> List<Text> {
+  // Each person and month that's asked about has a row if it's at risk.
+  claim if succeeds {
+    every person: Name {
+      every month: Month {
+        if state.people.row(person) is not none
+            and (only is none or only == person)
+            and months.has(month)
+            and is_at_risk(state, person, month, none) {
+          result.has(row(person, month, Workload(state.visible_to(user), person)))
+        }
+      }
+    }
+  }
+
+  // No other row is added.
+  claim before Rows.add(_, person, month, workload) {
+    (only is none or only == person)
+      and months.has(month)
+      and is_at_risk(state, person, month, none)
+      and is_complete(workload, state, person, month, none)
+  }
+
+  claim succeeds or fails :long or (only is some(person) and state.people.row(person) is none)
+
   if only is some(person) { _ = state.pay(person) }
   people = if only is some(person) { [person] } else { state.people.all().keys() }
   entries = state.visible_to(user)
   var report = Rows {}
-  for person in people {
+  for done, person in people {
+    invariant every i in 0..done {
+      every month: Month {
+        if months.has(month) and is_at_risk(state, people[i], month, none) {
+          report.lines.has(row(people[i], month, Workload(entries, people[i])))
+        }
+      }
+    }
+
     workload = Workload(entries, person)
-    for month in workload.months_at_risk(months) { report.add(person, month, workload) }
+    report.add_all(person, workload.months_at_risk(months), workload)
   }
 
   report.lines
@@ -24,26 +72,83 @@ pub fn in_months(state: State, user: Name, months: Period, only: Name?) -> List<
 
 // The conflicts that one proposal has a part in. A draft is counted as if it had been submitted.
 pub fn of_proposal(state: State, user: Name, id: ProposalId) -> List<Text> {
+  // Each person and month in which it has some effort has a row if it's at risk.
+  claim if succeeds and state.stored(id) is some(asked) {
+    every person: Name {
+      every month: Month {
+        if asked.plan.period.has(month)
+            and asked.plan.effort(person, month) > 0
+            and is_at_risk(state, person, month, id) {
+          result.has(row(person, month, Workload(state.visible_to(user), person, id)))
+        }
+      }
+    }
+  }
+
+  // No other row is added.
+  claim before Rows.add(_, person, month, workload) {
+    state.stored(id) is some(asked)
+      and asked.plan.effort(person, month) > 0
+      and is_at_risk(state, person, month, id)
+      and is_complete(workload, state, person, month, id)
+  }
+
+  claim succeeds or fails :long or state.stored(id) is none or state.is_hidden_from(user, id)
+
   plan = state.proposal(user, id).plan
   entries = state.visible_to(user)
   var report = Rows {}
-  for person in plan.staff.keys().sorted() {
-    workload = Workload(entries, person, also: id)
-    for month in workload.months_at_risk(plan.period) {
-      if plan.effort(person, month) > 0 { report.add(person, month, workload) }
+  people = plan.staff.keys().sorted()
+  prove every person: Name {
+    if plan.staff.has(person) { people.has(person) }
+  }
+
+  for done, person in people {
+    invariant every i in 0..done {
+      every month: Month {
+        if plan.period.has(month)
+            and plan.effort(people[i], month) > 0
+            and is_at_risk(state, people[i], month, id) {
+          report.lines.has(row(people[i], month, Workload(entries, people[i], id)))
+        }
+      }
     }
+
+    workload = Workload(entries, person, also: id)
+    worked = workload.months_at_risk(plan.period).filter(month => plan.effort(person, month) > 0)
+    report.add_all(person, worked, workload)
   }
 
   report.lines
 }
 
-type Rows { lines: List<Text> = [], bytes: Int = 0 }
-
-fn Rows.add(edit self, person: Name, month: Month, workload: Workload) {
+fn row(person: Name, month: Month, workload: Workload) -> Text {
   (awarded, total) = (workload.awarded(month), workload.possible(month))
-  line = "conflict person={person} month={month_text(month)} awarded={two_places(awarded)}"
+  "conflict person={person} month={month_text(month)} awarded={two_places(awarded)}"
     + " pending={two_places(total - awarded)} total={two_places(total)}"
     + " proposals={workload.proposals_in(month).map(id => id.text()).join(",")}"
+}
+
+type Rows { lines: List<Text> = [], bytes: Int = 0 }
+
+fn Rows.add_all(edit self, person: Name, months: [Month], workload: Workload) {
+  claim if succeeds {
+    every month in months { @lines.has(row(person, month, workload)) }
+  }
+
+  claim if succeeds {
+    every line: Text {
+      if (old @lines).has(line) { @lines.has(line) }
+    }
+  }
+
+  for month in months { @add(person, month, workload) }
+}
+
+fn Rows.add(edit self, person: Name, month: Month, workload: Workload) {
+  claim if succeeds { @lines == old @lines + [row(person, month, workload)] }
+
+  line = row(person, month, workload)
   @bytes += line.size
   if @bytes > max_report_bytes { fail Rejection.long }
   @lines.push(line)

@@ -12,7 +12,7 @@ import ./protocol { Report, View }
 import ./rejection { Rejection }
 import ./solver { Unknown }
 import ./state { State }
-import ./units { Name, two_places }
+import ./units { Name, hundred_percent, two_places }
 import ./workload { Workload }
 
 pub fn rows(state: State, user: Name, report: Report) -> List<Text> {
@@ -66,8 +66,21 @@ pub fn solve(state: State, id: ProposalId, person: Name, months: Period) -> Text
   unknown = Unknown { plan, rates, person, months }
   effort =
     unknown.most_effort(ceiling) else fail Rejection.over_ceiling(unknown.total_at(0), ceiling)
-  free = Workload(state.visible_to(id.writer), person).free_throughout(months)
+  free = free_time(state, id.writer, person, months)
   "OK effort={two_places(effort)} total={two_places(unknown.total_at(effort))} free={two_places(free)}"
+}
+
+fn free_time(state: State, user: Name, person: Name, months: Period) -> Int {
+  // It's what everyone's awards leave of the person's busiest month.
+  claim every month in months.first..=months.last {
+    state.awarded(person, month) + result <= hundred_percent
+  }
+
+  claim any month in months.first..=months.last {
+    state.awarded(person, month) + result == hundred_percent
+  }
+
+  Workload(state.visible_to(user), person).free_throughout(months)
 }
 
 fn person_row(name: Name, pay: Pay) -> Text {

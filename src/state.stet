@@ -10,7 +10,7 @@ import ./pricing { Rates }
 import ./proposal { Proposal, ProposalId, can_see }
 import ./rejection { Rejection }
 import ./units { Name, hundred_percent }
-import ./workload { Entry, awarded_effort, check_has_time, has_time }
+import ./workload { Entry, awarded_effort, check_has_time, has_time, possible_effort }
 
 const max_people = 2_000
 const max_funders = 10_000
@@ -47,6 +47,7 @@ pub State is saved_state.Stored {
     // Every change that the server can make has to be proved to keep these true.
     if not tx.skips_proof {
       proved require if before.nobody_is_overbooked() { after.nobody_is_overbooked() }
+      proved require if before.knows_all_staff() { after.knows_all_staff() }
       proved require every id: ProposalId { submits_at_current_rates(before, after, id) }
       proved require every id: ProposalId { awards_within_exclusions(before, after, id) }
     }
@@ -63,6 +64,17 @@ spec fn State.nobody_is_overbooked(self) -> Bool {
 }
 
 pub proof fn nobody_starts_overbooked() { claim State {}.nobody_is_overbooked() }
+
+// CONFLICTS goes through the table of people, so it would miss anyone who wasn't there.
+spec fn State.knows_all_staff(self) -> Bool {
+  every id: ProposalId {
+    if @stored(id) is some(each) and each.status is not :draft {
+      every person, _ in each.plan.staff { @people.row(person) is not none }
+    }
+  }
+}
+
+pub proof fn starts_knowing_all_staff() { claim State {}.knows_all_staff() }
 
 spec fn submits_at_current_rates(before: State, after: State, id: ProposalId) -> Bool {
   if before.stored(id) is some(was) and was.status is not :draft { return true }
@@ -136,16 +148,46 @@ pub fn State.set_funder(edit self, name: Name, funder: Funder) {
 // Any proposal, whoever may see it. Only claims can call this.
 pub spec fn State.stored(self, id: ProposalId) -> Frozen<Proposal>? { @proposals.row(id) }
 
+pub spec fn State.is_hidden_from(self, user: Name, id: ProposalId) -> Bool {
+  id.writer != user and @stored(id)?.status is some(:draft)
+}
+
 // Someone else's draft gets the same answer as a proposal that doesn't exist.
 pub fn State.proposal(self, user: Name, id: ProposalId) -> Frozen<Proposal> {
   claim if succeeds and result.status is :draft { id.writer == user }
+  claim succeeds == (@stored(id) is some(each) and (id.writer == user or each.status is not :draft))
+  claim if succeeds { identical(@stored(id), some(result)) }
 
   if @proposals.get(id) is some(found) and can_see(user, id, found) { return found }
   fail Rejection.missing("proposal")
 }
 
+// A person's effort in all of the awards, whoever wrote them.
+pub spec fn State.awarded(self, person: Name, month: Int) -> Int {
+  awarded_effort(@proposals.entries(), person, month)
+}
+
+// The same for all that's awarded or pending, and the draft `also`.
+pub spec fn State.possible(self, person: Name, month: Int, also: ProposalId?) -> Int {
+  possible_effort(@proposals.entries(), person, month, also)
+}
+
 pub fn State.visible_to(self, user: Name) -> List<Entry> {
   claim every (id, each) in result { id.writer == user or each.status is not :draft }
+
+  // It has all of the rest, once each, so no effort is missed or counted twice.
+  claim identical(
+    result,
+    @proposals.entries().filter(((id, each)) => id.writer == user or each.status is not :draft),
+  )
+  claim every person: Name {
+    every month: Int {
+      awarded_effort(result, person, month) == @awarded(person, month) and every also: ProposalId? {
+        (also is some(id) and @is_hidden_from(user, id))
+          or possible_effort(result, person, month, also) == @possible(person, month, also)
+      }
+    }
+  }
 
   @proposals.all().to_list().filter(((id, each)) => can_see(user, id, each))
 }

@@ -78,6 +78,10 @@ pub fn Workload.months_at_risk(self, months: Period) -> List<Month> {
 
 // The share of the person's time that awards leave free in every one of these months.
 pub fn Workload.free_throughout(self, months: Period) -> Int {
+  claim every month in months.first..=months.last { @awarded(month) + result <= hundred_percent }
+  claim any month in months.first..=months.last { @awarded(month) + result == hundred_percent }
+
+  prove every month in months.first..=months.last { months.months()[month - months.first] == month }
   busiest = months.months().map(month => @awarded(month)).max() else panic("a period has a month")
   hundred_percent - busiest
 }
