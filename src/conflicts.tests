@@ -8,15 +8,22 @@ const people = ["lee", "maya"]
 const proposals = 4
 const months = 4
 
+// Ann has the first two proposals, and Bo has two with the same names.
+fn id_of(proposal: Int) -> ProposalId {
+  ProposalId { writer: if proposal < 2 { "ann" } else { "bo" }, name: "p{proposal % 2}" }
+}
+
 // Answers a line as a session does, with no disk. Returns none if it's rejected.
-fn run(edit state: State, line: Str) -> List<Text>? {
+fn run(edit state: State, user: Name, line: Str) -> List<Text>? {
   var next = copy state
   {
-    match protocol.parse(line, "ann") {
+    match protocol.parse(line, user) {
       :write(name, command) =>
-        _ = commands.run_for_writer(edit next, ProposalId { writer: "ann", name }, command)
-      :finance(command) => _ = commands.run_for_finance(edit next, "ann", command)
-      :open_cursor(report) => return reports.rows(state, "ann", report)
+        _ = commands.run_for_writer(edit next, ProposalId { writer: user, name }, command)
+      :finance(command) => _ = commands.run_for_finance(edit next, user, command)
+      :open_cursor(report) => return reports.rows(state, user, report)
+      :solve(name, person, period) =>
+        return [reports.solve(state, ProposalId { writer: user, name }, person, period)]
       else => panic("the test sends nothing else")
     }
   } catch _ {
@@ -45,14 +52,24 @@ fn Model.is_overbooked(self) -> Bool {
   @efforts.any((key, _) => @load(:awarded, key.1, key.2) > 100)
 }
 
-fn Model.conflicts(self) -> List<Text> {
+// The rows of CONFLICTS, or of CHECK for the proposal `checked`.
+fn Model.conflicts(self, checked: Int? = none) -> List<Text> {
   var rows = List<Text>()
   for person, name in people {
     for month in 0..months {
-      (awarded, pending) = (@load(:awarded, person, month), @load(:pending, person, month))
-      if awarded + pending > 100 {
+      var awarded = 0, pending = 0, ids = List<Text>(), has_part = checked is none
+      for proposal, stage in @stages {
+        effort = @efforts.get((proposal, person, month)) else 0
+        if effort == 0 or (stage is :draft and checked != proposal) { continue }
+        if stage is :awarded { awarded += effort } else { pending += effort }
+        if checked == proposal { has_part = true }
+        ids.push(id_of(proposal).text())
+      }
+
+      if has_part and awarded + pending > 100 {
         rows.push(
           "conflict person={name} month=2027-0{month + 1} awarded={awarded}.00 pending={pending}.00"
+            + " total={awarded + pending}.00 proposals={ids.join(",")}"
         )
       }
     }
@@ -72,28 +89,64 @@ fn try_move(edit state: State, edit model: Model, proposal: Int, move: Move) {
   var moved = copy model
   moved.stages[proposal] = move.to
   is_allowed = model.stages[proposal] == move.from and not moved.is_overbooked()
-  expect (run(edit state, "{move.verb} p{proposal}") is not none) == is_allowed
+  id = id_of(proposal)
+  reply = if move is :award | :revoke {
+    run(edit state, "fay", "{move.verb} {id.text()}")
+  } else {
+    run(edit state, id.writer, "{move.verb} {id.name}")
+  }
+
+  expect (reply is not none) == is_allowed
   if is_allowed { model = moved }
 }
 
 fn try_effort(edit state: State, edit model: Model, proposal: Int) {
   (person, first) = (Sim.below(people.size), Sim.below(months))
   (last, effort) = (first + Sim.below(months - first), sim.one_of([0, 1, 49, 50, 51, 100]))
-  line = "EFFORT p{proposal} {people[person]} 2027-0{first + 1} 2027-0{last + 1} {effort}"
+  id = id_of(proposal)
+  line = "EFFORT {id.name} {people[person]} 2027-0{first + 1} 2027-0{last + 1} {effort}"
   is_allowed = model.stages[proposal] is :draft
-  expect (run(edit state, line) is not none) == is_allowed
+  expect (run(edit state, id.writer, line) is not none) == is_allowed
   if is_allowed {
     for month in first..=last { model.efforts[(proposal, person, month)] = effort }
   }
 }
 
+fn expect_reports(edit state: State, model: Model) {
+  for user in ["ann", "bo", "fay"] {
+    expect run(edit state, user, "CONFLICTS 2026-12 2027-12") == model.conflicts()
+  }
+
+  (proposal, person, first) = (Sim.below(proposals), Sim.below(people.size), Sim.below(months))
+  (id, name, last) = (id_of(proposal), people[person], first + Sim.below(months - first))
+  expect run(edit state, id.writer, "CHECK {id.name}") == model.conflicts(proposal)
+
+  var asked_about = List<Text>(), free = 100
+  for month in first..=last {
+    asked_about += model.conflicts()
+      .filter(line => line.contains("={name} month=2027-0{month + 1}"))
+    free = min(free, 100 - model.load(:awarded, person, month))
+  }
+
+  period = "2027-0{first + 1} 2027-0{last + 1}"
+  expect run(edit state, id.writer, "CONFLICTS {period} {name}") == asked_about
+  expect run(edit state, "fay", "SOLVE spare {name} {period}") is some([solved])
+    and solved.ends_with(" free={free}.00")
+}
+
 test "an award is refused just when it would overbook someone, and every conflict is shown" {
   simulate(() => {
     var state = State.new(), model = Model { stages: List.filled(proposals, Stage.draft) }
-    _ = run(edit state, "FUNDER ford 10")
-    for name in people { _ = run(edit state, "PERSON {name} 60000 25 3 2027-07") }
+    _ = run(edit state, "fay", "FUNDER ford 10")
+    for name in people {
+      _ = run(edit state, "fay", "PERSON {name} 60000 25 3 2027-07")
+    }
+
+    _ = run(edit state, "fay", "NEW spare ford 2027-01 2027-0{months}")
+    _ = run(edit state, "fay", "CEILING spare 1000000")
     for proposal in 0..proposals {
-      _ = run(edit state, "NEW p{proposal} ford 2027-01 2027-0{months}")
+      id = id_of(proposal)
+      _ = run(edit state, id.writer, "NEW {id.name} ford 2027-01 2027-0{months}")
       for _ in 0..2 { try_effort(edit state, edit model, proposal) }
     }
 
@@ -105,8 +158,7 @@ test "an award is refused just when it would overbook someone, and every conflic
         try_move(edit state, edit model, proposal, sim.one_of(Move.all))
       }
 
-      rows = run(edit state, "CONFLICTS 2026-12 2027-12") else panic("it was rejected")
-      expect rows.map(row => Text(row.cut_text(" total=").0)) == model.conflicts()
+      expect_reports(edit state, model)
     }
   })
 }
