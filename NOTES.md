@@ -8,6 +8,9 @@
 - **How private is a session?** A draft belongs to the writer who signed in, and is saved, so that a
   dropped connection loses nothing. Once it's submitted, everyone who can sign in sees it. They all
   see salaries too, since any budget gives those away.
+- **Should there be a limit on everyone's drafts together?** There's none, since a refusal would tell
+  a writer how many drafts the others have. So the server needs memory for up to 1,000 proposals for
+  each user, and one that runs short refuses whatever would add data.
 - **Is a ceiling for each year or for the whole award?** It's for the whole award, with overhead.
 - **Should the most effort that fits stop at the person's free time?** It doesn't. The answer gives
   their free time beside it, and the writer chooses.
@@ -38,7 +41,7 @@
 - Months run from 2000-01 to 2199-12, and a proposal or a CONFLICTS request spans up to 120.
 - A yearly salary, even after raises, or a monthly expense is at most 100,000,000. A ceiling is at
   most 1,000,000,000,000, and a rate 200%.
-- There's room for 2,000 people, 10,000 funders and 10,000 proposals, of which one writer may have
-  1,000. A proposal has up to 100 people and 500 expenses.
+- There's room for 2,000 people, 10,000 funders and 10,000 proposals that are pending or awarded. A
+  writer may have 1,000 proposals, counting drafts. A proposal has up to 100 people and 500 expenses.
 - A session has up to 8 open cursors. A report of over 4 MiB of conflicts is refused, and has to be
   asked for by person or in fewer months.

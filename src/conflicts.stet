@@ -6,7 +6,7 @@ import ./state { State }
 import ./units { Name, hundred_percent, two_places }
 import ./workload { Workload }
 
-// One person's row for one month always fits, even if it names every proposal.
+// One person's row for one month always fits, even if it names every submitted proposal.
 const max_report_bytes = 4 << 20
 
 spec fn is_at_risk(state: State, person: Name, month: Int, also: ProposalId?) -> Bool {

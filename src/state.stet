@@ -14,13 +14,18 @@ import ./workload { Entry, awarded_effort, check_has_time, has_time, possible_ef
 
 const max_people = 2_000
 const max_funders = 10_000
-const max_proposals = 10_000
+
+// No limit may count other writers' drafts, or reaching it would tell how many they have.
+const max_submitted = 10_000
 const max_proposals_per_writer = 1_000
 
-data ProposalIndexes { writer: store.Index<Text> }
+data ProposalIndexes { writer: store.Index<Text>, status: store.Index<Text> }
 
 ProposalIndexes is store.Indexes<ProposalId, Frozen<Proposal>> {
-  fn add_keys(edit self, id: ProposalId, _proposal: Frozen<Proposal>) { @writer.add(id.writer) }
+  fn add_keys(edit self, id: ProposalId, row: Frozen<Proposal>) {
+    @writer.add(id.writer)
+    @status.add(if row.status is :draft { "draft" } else { "submitted" })
+  }
 }
 
 pub type State {
@@ -197,10 +202,7 @@ pub fn State.visible_to(self, user: Name) -> List<Entry> {
 pub fn State.add_draft(edit self, id: ProposalId, take plan: Plan) {
   if @proposals.has(id) { fail Rejection.exists }
   owned = @proposals.count_by(it => it.writer, id.writer)
-  if @proposals.size() >= max_proposals or owned >= max_proposals_per_writer {
-    fail Rejection.full("proposals")
-  }
-
+  if owned >= max_proposals_per_writer { fail Rejection.full("proposals") }
   @proposals.insert(id, Frozen.of(Proposal { plan }))
 }
 
@@ -241,6 +243,8 @@ pub fn State.submit(edit self, id: ProposalId) -> Int {
     fail Rejection.over_ceiling(total, ceiling)
   }
 
+  submitted = @proposals.count_by(it => it.status, "submitted")
+  if submitted >= max_submitted { fail Rejection.full("submitted proposals") }
   @proposals.put(id, Frozen.of(Proposal { plan, status: :pending(rates) }))
   total
 }

@@ -112,3 +112,35 @@ test "an award that's revoked has to suit the exclusions again" {
   state.revoke("fay", reading)
   expect state.award("fay", reading) fails :stale("other")
 }
+
+// ## The limit on submitted proposals
+
+// Gives each of ten writers 1,000 drafts, and returns their ids.
+fn add_crowd(edit state: State) -> List<ProposalId> {
+  ids = List.filled_by(10_000, i => ProposalId { writer: "w{i / 1_000}", name: "p{i}" })
+  for id in ids {
+    state.add_draft(id, Plan("ford", Period { first: january, last: january }))
+  }
+
+  ids
+}
+
+test "other writers' drafts take up none of my room" {
+  var state = office()
+  _ = add_crowd(edit state)
+  expect state.add_draft(reading, Plan("ford", half_year)) succeeds
+  expect state.submit(reading) succeeds
+}
+
+test "there's room for 10,000 proposals that are pending or awarded" {
+  var state = office()
+  ids = add_crowd(edit state)
+  _ = state.submit(ids[0])
+  state.award("fay", ids[0])
+  for id in ids[1..] { _ = state.submit(id) }
+
+  state.add_draft(reading, Plan("ford", half_year))
+  expect state.submit(reading) fails :full("submitted proposals")
+  state.return_to_draft("fay", ids[1])
+  expect state.submit(reading) succeeds
+}
