@@ -1,10 +1,11 @@
 // The reports of who could be overcommitted. They have a row for each person and month, in order.
 import ./calendar { Month, Period, month_text }
+import ./plan { Plan }
 import ./proposal { ProposalId }
 import ./rejection { Rejection }
 import ./state { State }
 import ./units { Name, hundred_percent, two_places }
-import ./workload { Workload }
+import ./workload { Entry, Workload, possible_effort }
 
 // One person's row for one month always fits, even if it names every submitted proposal.
 const max_report_bytes = 4 << 20
@@ -52,12 +53,27 @@ pub fn in_months(state: State, user: Name, months: Period, only: Name?) -> List<
 
   if only is some(person) { _ = state.pay(person) }
   people = if only is some(person) { [person] } else { state.people.all().keys() }
-  entries = state.visible_to(user)
+  rows_for_people(state.visible_to(user), people, months)
+}
+
+fn rows_for_people(entries: [Entry], people: [Name], months: Period) -> List<Text> {
+  claim succeeds or fails :long
+  claim if succeeds {
+    every person in people {
+      every month: Month {
+        if months.has(month) and possible_effort(entries, person, month, none) > hundred_percent {
+          result.has(row(person, month, Workload(entries, person)))
+        }
+      }
+    }
+  }
+
   var report = Rows {}
   for done, person in people {
     invariant every i in 0..done {
       every month: Month {
-        if months.has(month) and is_at_risk(state, people[i], month, none) {
+        if months.has(month)
+            and possible_effort(entries, people[i], month, none) > hundred_percent {
           report.lines.has(row(people[i], month, Workload(entries, people[i])))
         }
       }
@@ -96,7 +112,23 @@ pub fn of_proposal(state: State, user: Name, id: ProposalId) -> List<Text> {
   claim succeeds or fails :long or state.stored(id) is none or state.is_hidden_from(user, id)
 
   plan = state.proposal(user, id).plan
-  entries = state.visible_to(user)
+  rows_for_plan(state.visible_to(user), id, plan)
+}
+
+fn rows_for_plan(entries: [Entry], id: ProposalId, plan: Plan) -> List<Text> {
+  claim succeeds or fails :long
+  claim if succeeds {
+    every person: Name {
+      every month: Month {
+        if plan.period.has(month)
+            and plan.effort(person, month) > 0
+            and possible_effort(entries, person, month, id) > hundred_percent {
+          result.has(row(person, month, Workload(entries, person, id)))
+        }
+      }
+    }
+  }
+
   var report = Rows {}
   people = plan.staff.keys().sorted()
   prove every person: Name {
@@ -108,7 +140,7 @@ pub fn of_proposal(state: State, user: Name, id: ProposalId) -> List<Text> {
       every month: Month {
         if plan.period.has(month)
             and plan.effort(people[i], month) > 0
-            and is_at_risk(state, people[i], month, id) {
+            and possible_effort(entries, people[i], month, id) > hundred_percent {
           report.lines.has(row(people[i], month, Workload(entries, people[i], id)))
         }
       }

@@ -157,6 +157,14 @@ pub spec fn State.is_hidden_from(self, user: Name, id: ProposalId) -> Bool {
   id.writer != user and @stored(id)?.status is some(:draft)
 }
 
+// The only difference is a draft, which may have any plan in each of them, or not be there at all.
+pub spec fn State.differs_by_draft(self, other: State, id: ProposalId) -> Bool {
+  identical(self, State { ..other, proposals: @proposals })
+    and @proposals.differs_only_at(other.proposals, id)
+    and @stored(id)?.status is none | some(:draft)
+    and other.stored(id)?.status is none | some(:draft)
+}
+
 // Someone else's draft gets the same answer as a proposal that doesn't exist.
 pub fn State.proposal(self, user: Name, id: ProposalId) -> Frozen<Proposal> {
   claim if succeeds and result.status is :draft { id.writer == user }
@@ -195,6 +203,12 @@ pub fn State.visible_to(self, user: Name) -> List<Entry> {
   }
 
   @proposals.all().to_list().filter(((id, each)) => can_see(user, id, each))
+}
+
+pub proof fn hidden_draft_is_not_listed(one: State, other: State, secret: ProposalId, user: Name) {
+  require one.differs_by_draft(other, secret) and secret.writer != user
+
+  claim identical(one.visible_to(user), other.visible_to(user))
 }
 
 // ## Drafts

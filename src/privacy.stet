@@ -1,0 +1,75 @@
+// Proves that no reply depends on another writer's draft. Each proof asks the same thing of two
+// states that differ by such a draft. Nothing calls this code.
+import ./calendar { Period }
+import ./plan { Plan }
+import ./proposal { ProposalId }
+import ./protocol { Report }
+import ./rejection { Rejection }
+import ./reports
+import ./state { State, hidden_draft_is_not_listed }
+import ./units { Name }
+
+// A refusal could give a draft away too, so it's compared like any other reply.
+type Outcome<T> = replied(T) | refused(Rejection)
+
+fn report_outcome(state: State, user: Name, report: Report) -> Outcome<List<Text>> {
+  :replied(reports.rows(state, user, report) catch reason { return :refused(reason) })
+}
+
+fn solve_outcome(state: State, id: ProposalId, person: Name, months: Period) -> Outcome<Text> {
+  :replied(reports.solve(state, id, person, months) catch reason { return :refused(reason) })
+}
+
+pub proof fn no_report_tells(
+  one: State,
+  other: State,
+  secret: ProposalId,
+  user: Name,
+  report: Report,
+) {
+  require one.differs_by_draft(other, secret) and secret.writer != user
+
+  claim if report_outcome(one, user, report) returns first
+      and report_outcome(other, user, report) returns second {
+    first == second
+  } by {
+    cases report
+  }
+
+  hidden_draft_is_not_listed(one, other, secret, user)
+  if report is :budget(id, _) and one.stored(id) is some(asked) {
+    rates_agree(one, other, secret, asked.plan)
+  }
+}
+
+pub proof fn solving_never_tells(
+  one: State,
+  other: State,
+  secret: ProposalId,
+  id: ProposalId,
+  person: Name,
+  months: Period,
+) {
+  require one.differs_by_draft(other, secret) and secret.writer != id.writer
+
+  claim if solve_outcome(one, id, person, months) returns first
+      and solve_outcome(other, id, person, months) returns second {
+    first == second
+  }
+
+  hidden_draft_is_not_listed(one, other, secret, id.writer)
+  prove identical(one.stored(id), other.stored(id))
+  if one.stored(id) is some(asked) { rates_agree(one, other, secret, asked.plan) }
+}
+
+proof fn rates_agree(one: State, other: State, secret: ProposalId, plan: Plan) {
+  require one.differs_by_draft(other, secret)
+
+  claim if one.current_rates(plan) returns first and other.current_rates(plan) returns second {
+    identical(first, second)
+  }
+
+  claim if one.current_rates(plan) fails first and other.current_rates(plan) fails second {
+    first == second
+  }
+}
