@@ -1,9 +1,10 @@
 // Proves that no reply depends on another writer's draft. Each proof asks the same thing of two
 // states that differ by such a draft. Nothing calls this code.
 import ./calendar { Period }
+import ./commands
 import ./plan { Plan }
 import ./proposal { ProposalId }
-import ./protocol { Report }
+import ./protocol { FinanceCommand, Report, WriterCommand }
 import ./rejection { Rejection }
 import ./reports
 import ./state { State, hidden_draft_is_not_listed }
@@ -11,6 +12,8 @@ import ./units { Name }
 
 // A refusal could give a draft away too, so it's compared like any other reply.
 type Outcome<T> = replied(T) | refused(Rejection)
+
+// ## Reading
 
 fn report_outcome(state: State, user: Name, report: Report) -> Outcome<List<Text>> {
   :replied(reports.rows(state, user, report) catch reason { return :refused(reason) })
@@ -72,4 +75,58 @@ proof fn rates_agree(one: State, other: State, secret: ProposalId, plan: Plan) {
   claim if one.current_rates(plan) fails first and other.current_rates(plan) fails second {
     first == second
   }
+}
+
+// ## Writing
+
+fn writer_outcome(edit state: State, id: ProposalId, command: WriterCommand) -> Outcome<Text> {
+  :replied(commands.run_for_writer(edit state, id, command) catch reason {
+    return :refused(reason)
+  })
+}
+
+fn finance_outcome(edit state: State, user: Name, command: FinanceCommand) -> Outcome<Text> {
+  :replied(commands.run_for_finance(edit state, user, command) catch reason {
+    return :refused(reason)
+  })
+}
+
+// The replies are the same and the draft is left alone. The states still differ by just that draft,
+// so no later request can tell either.
+pub fn no_writer_command_tells(
+  edit one: State,
+  edit other: State,
+  secret: ProposalId,
+  id: ProposalId,
+  command: WriterCommand,
+) -> Bool fails nothing {
+  proved require one.differs_by_draft(other, secret) and secret.writer != id.writer
+
+  claim result
+  claim identical(one.stored(secret), (old one).stored(secret))
+  claim one.differs_by_draft(other, secret)
+
+  prove identical(one.stored(id), other.stored(id))
+  proof {
+    if one.stored(id) is some(asked) { rates_agree(one, other, secret, asked.plan) }
+  }
+
+  writer_outcome(edit one, id, command) == writer_outcome(edit other, id, command)
+}
+
+pub fn no_finance_command_tells(
+  edit one: State,
+  edit other: State,
+  secret: ProposalId,
+  user: Name,
+  command: FinanceCommand,
+) -> Bool fails nothing {
+  proved require one.differs_by_draft(other, secret) and secret.writer != user
+
+  claim result
+  claim identical(one.stored(secret), (old one).stored(secret))
+  claim one.differs_by_draft(other, secret)
+
+  proof hidden_draft_is_not_listed(one, other, secret, user)
+  finance_outcome(edit one, user, command) == finance_outcome(edit other, user, command)
 }

@@ -10,7 +10,7 @@ import ./pricing { Rates }
 import ./proposal { Proposal, ProposalId, can_see }
 import ./rejection { Rejection }
 import ./units { Name, hundred_percent }
-import ./workload { Entry, awarded_effort, check_has_time, has_time, possible_effort }
+import ./workload { Entry, awarded_effort, check_staff_have_time, has_time, possible_effort }
 
 const max_people = 2_000
 const max_funders = 10_000
@@ -287,8 +287,7 @@ pub fn State.award(edit self, user: Name, id: ProposalId) {
   found = @proposal(user, id)
   :pending(rates) = found.status else fail Rejection.status(found.status.word())
   @check_exclusions(found.plan, rates)
-  entries = @proposals.all().to_list()
-  for person, assignment in found.plan.staff { check_has_time(entries, person, assignment) }
+  check_staff_have_time(@visible_to(user), found.plan)
   @proposals.put(id, Frozen.of(Proposal { plan: found.plan, status: :awarded(rates) }))
 }
 

@@ -1,6 +1,6 @@
 // How much of one person's time is spoken for.
 import ./calendar { Month, Period }
-import ./plan { Assignment }
+import ./plan { Assignment, Plan }
 import ./proposal { Proposal, ProposalId }
 import ./rejection { Rejection }
 import ./units { Name, hundred_percent }
@@ -92,8 +92,14 @@ pub spec fn has_time(entries: [Entry], person: Name, assignment: Assignment) -> 
   }
 }
 
+pub fn check_staff_have_time(entries: [Entry], plan: Plan) {
+  claim succeeds == every person, assignment in plan.staff { has_time(entries, person, assignment) }
+
+  for person, assignment in plan.staff { check_has_time(entries, person, assignment) }
+}
+
 // Fails if awarding this assignment would take more than all of the person's time in some month.
-pub fn check_has_time(entries: [Entry], person: Name, assignment: Assignment) {
+fn check_has_time(entries: [Entry], person: Name, assignment: Assignment) {
   claim succeeds == has_time(entries, person, assignment)
 
   workload = Workload(entries, person)
