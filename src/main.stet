@@ -10,9 +10,14 @@ import server/config
 import server/listener
 import server/saved_state
 import ./privacy
+import ./session
 import ./state { database }
 import ./talk { Users }
 import ./units { Name }
+
+// The claims on Session.respond would miss any other way to the data.
+claim never uses saved_state.Database.change except [session.Session.respond]
+claim never uses saved_state.Database.state except [session.Session.respond]
 
 data Options {
   listen: net.Address,  // where clients connect

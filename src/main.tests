@@ -228,6 +228,77 @@ test "nobody else can see or change a draft, not even finance" {
   })
 }
 
+// What Bo and Fay are told when they try every command, around a name that Ann may have used.
+fn outsiders_replies() -> List<Text> {
+  propose("ann", "public", "2027-01 2027-03", "60")
+  var replies = List<Text>()
+  for user in ["bo", "fay"] {
+    for request in [
+      "DELETE secret",
+      "WITHDRAW secret",
+      "NEW secret ford 2027-01 2027-03",
+      "EFFORT secret maya 2027-02 2027-03 50",
+      "EXPENSE secret trip travel 2027-01 2027-01 5",
+      "DROP secret van",
+      "CEILING secret 9000",
+      "SOLVE secret maya 2027-01 2027-03",
+      "SUBMIT secret",
+      "AWARD bo/secret",
+      "AWARD ann/public",
+      "AWARD ann/secret",
+      "REVOKE ann/secret",
+      "DECLINE ann/secret",
+      "PERSON maya 61000 25 3 2027-07",
+      "FUNDER ford 10",
+      "SHOW ann/secret",
+      "BUDGET ann/secret",
+      "CHECK ann/secret",
+      "FETCH 2",
+      "CLOSE 2",
+      "PROPOSALS",
+      "FETCH 1",
+      "PEOPLE",
+      "FETCH 2",
+      "FUNDERS",
+      "FETCH 3",
+      "CONFLICTS 2027-01 2027-12",
+      "FETCH 4",
+      "CHECK secret",
+      "FETCH 5",
+      "CHECK ann/public",
+      "FETCH 6",
+      "SHOW secret",
+      "FETCH 7",
+      "BUDGET secret staff",
+      "FETCH 8",
+    ] {
+      replies.push(send(user, request))
+    }
+  }
+
+  replies
+}
+
+test "nobody else can tell whether a draft is there, even one that was once submitted" {
+  last_steps: List<Text> = each([], ["SUBMIT secret", "WITHDRAW secret"])
+  var without_draft = List<Text>()
+  with_office(() => { without_draft = outsiders_replies() })
+  expect without_draft.count(reply => reply.starts_with("ROW conflict")) == 6
+
+  with_office(() => {
+    send_all("ann", [
+      "NEW secret ford 2027-01 2027-12",
+      "EFFORT secret maya 2027-01 2027-12 100",
+      "EXPENSE secret van equipment 2027-01 2027-01 20000",
+    ])
+    send_all("ann", last_steps)
+    draft = report("ann", "SHOW secret")
+    send_all("ann", ["BUDGET secret"])  // Ann leaves this cursor open.
+    expect outsiders_replies() == without_draft
+    expect report("ann", "SHOW secret") == draft
+  })
+}
+
 // ## Budgets
 
 // Its grant years begin in April, and Maya's raises come in July.

@@ -19,6 +19,16 @@ pub fn Session.new(user: Name, role: Role) -> Session { Session { user, role } }
 
 // Returns the reply, without its last newline.
 pub fn Session.respond(edit self, request: Request) -> Text {
+  // It only ever acts as the user who signed in, and in their role.
+  claim before commands.run_for_writer(_, id, _) { id.writer == old @user }
+  claim before commands.run_for_finance(_, user, _) {
+    user == old @user and (old @role) is :finance
+  }
+
+  claim before reports.solve(_, id, _, _) { id.writer == old @user }
+  claim before reports.rows(_, user, _) { user == old @user }
+  claim @user == old @user and @role == old @role
+
   match request {
     :write(name, command) => {
       id = ProposalId { writer: @user, name }
