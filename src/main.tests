@@ -593,6 +593,75 @@ test "whatever fails, a confirmed award is kept, and its time isn't awarded agai
   })
 }
 
+// All that's stored, as Ann sees it.
+fn everything(connection: Str) -> List<Text> {
+  ["PEOPLE", "FUNDERS", "PROPOSALS", "SHOW reading", "BUDGET reading", "BUDGET won"].flat_map(
+    request => report(connection, request)
+  )
+}
+
+fn with_proposals(scenario: fn()) {
+  with_office(() => {
+    send_all("ann", reading_draft + ["NEW spare ford 2027-01 2027-01"])
+    for name in ["sent", "won"] { propose("ann", name, "2027-01 2027-01", "10") }
+    send_all("fay", ["AWARD ann/won"])
+    scenario()
+  })
+}
+
+test "whatever fails, each kind of write is saved whole or not at all, as its reply says" {
+  (user, request) = each(
+    ("ann", "NEW next ford 2029-01 2029-12"),
+    ("ann", "EFFORT reading lee 2027-04 2027-06 25"),
+    ("ann", "EXPENSE reading trip travel 2027-05 2027-05 900"),
+    ("ann", "DROP reading van"),
+    ("ann", "CEILING reading 90000"),
+    ("ann", "DELETE spare"),
+    ("ann", "SUBMIT reading"),
+    ("ann", "WITHDRAW sent"),
+    ("fay", "PERSON maya 1 0 0 2027-07"),
+    ("fay", "FUNDER ford 20 supplies"),
+    ("fay", "DECLINE ann/sent"),
+    ("fay", "REVOKE ann/won"),
+  )
+
+  var before = List<Text>(), after = List<Text>()
+  with_proposals(() => {
+    before = everything("ann")
+    send_all(user, [request])
+    after = everything("ann")
+  })
+
+  expect after != before
+  with_proposals(() => {
+    reply = simulate(() => send(user, request))
+    sign_in("later", "ann")
+    found = everything("later")
+    expect found == before or found == after
+    if reply.starts_with("OK") { expect found == after }
+    if reply.starts_with("ERR") and not reply.starts_with("ERR down") { expect found == before }
+  })
+}
+
+test "an award that races with a withdrawal and an exclusion ends as its replies say" {
+  with_office(() => {
+    propose("ann", "a", "2027-01 2027-01", "100")
+    sign_in("terms", "fay")
+    requests = [("fay", "AWARD ann/a"), ("ann", "WITHDRAW a"), ("terms", "FUNDER ford 10 salary")]
+    replies = simulate(only: [], () => tasks.map(requests, ((user, line)) => send(user, line)))
+
+    total = report("ann", "BUDGET a")[1]
+    if replies[0] == "OK" {
+      expect replies[1..] == ["ERR status the proposal's status is awarded", "OK"]
+      expect total.ends_with("overhead=625.00 total=6875.00")
+    } else {
+      expect replies[0].starts_with("ERR missing") or replies[0].starts_with("ERR stale")
+      expect replies[1..] == ["OK", "OK"]
+      expect total.ends_with("overhead=125.00 total=6375.00")
+    }
+  })
+}
+
 test "two sessions that edit one draft at once both keep their edits" {
   with_office(() => {
     send_all("ann", ["NEW a ford 2027-01 2027-12"])

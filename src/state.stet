@@ -47,7 +47,9 @@ pub State is saved_state.Stored {
   fn rules(before: State, after: State, edit tx: saved_state.Tx) {
     are_kept =
       after.proposals.all_changes(before.proposals, (_, was, now) => keeps_budget(was, now))
-    tx.guard_rule("a submitted proposal has to be a draft again before it can change", are_kept)
+    is_obeyed =
+      tx.keeps_rule("a submitted proposal has to be a draft again before it can change", are_kept)
+    proved require is_obeyed
 
     // Every change that the server can make has to be proved to keep these true.
     if not tx.skips_proof {
