@@ -63,6 +63,7 @@ test "a client has to sign in first" {
   with_server(() => {
     expect send("new", "login token-of-sixteen-fay") == "OK user=fay role=finance"
     expect_last_reply("rude", "PERSON maya 1 0 0 2027-07\nQUIT", "ERR login begin with LOGIN token")
+    expect_last_reply("lost", "HELLO token-of-sixteen-fay", "ERR login begin with LOGIN token")
     expect_last_reply("thief", "LOGIN guess\nQUIT", "ERR login that token isn't valid")
   })
 }
