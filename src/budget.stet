@@ -77,6 +77,7 @@ fn price_year(plan: Plan, rates: Rates, period: Period) -> Year {
 
   var months = List<Costs>(), so_far = costs.zero()
   for done, last in period.months() {
+    // Both ends of a month are within half a cent, which keeps the month itself within one.
     invariant so_far.has_exact_overhead(rates.funder)
     invariant months.size == done
     invariant every category: Category {

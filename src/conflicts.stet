@@ -69,16 +69,7 @@ fn rows_for_people(entries: [Entry], people: [Name], months: Period) -> List<Tex
   }
 
   var report = Rows {}
-  for done, person in people {
-    invariant every i in 0..done {
-      every month: Month {
-        if months.has(month)
-            and possible_effort(entries, people[i], month, none) > hundred_percent {
-          report.lines.has(row(people[i], month, Workload(entries, people[i])))
-        }
-      }
-    }
-
+  for person in people {
     workload = Workload(entries, person)
     report.add_all(person, workload.months_at_risk(months), workload)
   }

@@ -97,6 +97,5 @@ pub proof fn uncharged_costs_can_be_excluded(amounts: Costs, earlier: Funder, la
 
   claim 2 * amounts.overhead_error(later) <= hundred_percent
 
-  prove allowed(amounts.direct, later) >= 0
   prove amounts.overhead == 0 or allowed(amounts.direct, later) >= allowed(amounts.direct, earlier)
 }

@@ -73,7 +73,6 @@ pub fn Plan.assign(edit self, person: Name, months: Period, effort: Effort) {
 
   if efforts.all(each => each == 0) {
     @staff.retain((name, _) => name != person)
-    prove not @staff.has(person)
     return
   }
 

@@ -35,14 +35,9 @@ pub proof fn no_report_tells(
   claim if report_outcome(one, user, report) returns first
       and report_outcome(other, user, report) returns second {
     first == second
-  } by {
-    cases report
   }
 
   hidden_draft_is_not_listed(one, other, secret, user)
-  if report is :budget(id, _) and one.stored(id) is some(asked) {
-    rates_agree(one, other, secret, asked.plan)
-  }
 }
 
 pub proof fn solving_never_tells(

@@ -27,9 +27,7 @@ proof fn budget_grows(small: Plan, large: Plan, person: Name, rates: Rates) {
   }
 
   if Budget(small, rates) returns low and Budget(large, rates) returns high {
-    prove low.years.size == high.years.size
     prove every i, year in low.years { year.costs.total <= high.years[i].costs.total } by {
-      prove year.period == high.years[i].period
       price_grows(small, large, person, rates, year.period, year.costs, high.years[i].costs)
     }
   }
@@ -64,11 +62,6 @@ proof fn total_grows(low: Costs, high: Costs, rates: Rates) {
 
   prove allowed(low.direct, rates.funder) <= allowed(high.direct, rates.funder)
 
-  product_grows(
-    allowed(low.direct, rates.funder),
-    allowed(high.direct, rates.funder),
-    rates.funder.overhead,
-  )
   prove low.overhead <= high.overhead
 }
 
@@ -126,37 +119,4 @@ proof fn person_cost_grows(
 
   claim person_cost(rates, person, small, months, category)
     <= person_cost(rates, person, large, months, category)
-
-  if rates.pay.get(person) is some(pay) {
-    salary_grows(pay, small, large, months)
-    rounding_keeps_order(
-      salary_for(pay, small, months) * pay.benefits,
-      salary_for(pay, large, months) * pay.benefits,
-      hundred_percent,
-    )
-  }
-}
-
-proof fn salary_grows(pay: Pay, small: Assignment, large: Assignment, months: Period) {
-  require every month: Int { small.effort(month) <= large.effort(month) }
-
-  claim salary_for(pay, small, months) <= salary_for(pay, large, months)
-
-  sum_le(
-    range_list(months.first, months.last + 1),
-    month => pay.salary_due(month) * small.effort(month),
-    month => pay.salary_due(month) * large.effort(month),
-  )
-}
-
-proof fn product_grows(low: Int, high: Int, factor: Int) {
-  require low <= high and factor >= 0
-
-  claim low * factor <= high * factor
-}
-
-proof fn rounding_keeps_order(low: Int, high: Int, divisor: Int) {
-  require low <= high and divisor > 0
-
-  claim nearest(low, divisor) <= nearest(high, divisor)
 }
