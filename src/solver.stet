@@ -5,10 +5,9 @@ import ./budget { Budget }
 import ./calendar { Period }
 import ./costs { Costs, allowed }
 import ./funder { Category }
-import ./pay { Pay }
 import ./plan { Assignment, Plan }
-import ./pricing { Rates, direct_cost, is_price_of, person_cost, salary_for, staff_costs }
-import ./units { Ceiling, Effort, Name, hundred_percent, nearest }
+import ./pricing { Rates, direct_cost, is_price_of, person_cost, staff_costs }
+import ./units { Ceiling, Effort, Name, hundred_percent }
 
 // One person's effort in some months of a plan, which is to be the same in each of them.
 pub data Unknown { plan: Plan, rates: Rates, person: Name, months: Period }

@@ -1,4 +1,5 @@
 import ./funder { Funder }
+import ./pay { Pay }
 import ./samples { Sample }
 import ./units { Rate }
 

@@ -1,4 +1,4 @@
-// Proves that more effort never costs less, from one rounding up to a whole budget.
+// Proves that more effort never costs less, from a whole budget down to one person.
 part of solver
 
 proof fn more_effort_never_costs_less(unknown: Unknown, less: Effort, more: Effort) {
