@@ -107,23 +107,42 @@ other `ERR` changed nothing. NOTES.md has the rules for rounding, and the limits
 
 ## What's proved
 
-- No sequence of commands leaves anyone with awards for more than all of their time in a month. The
-  check of a person's time refuses an award only if it would do that.
-- In a budget, the months add up to their year and the years to the whole, for each category, for
-  overhead and for the total. Each total is its categories plus its overhead.
-- A year's overhead is the funder's rate on just the categories that aren't excluded, to the nearest
-  cent, and a month's is less than a cent from that. This is for the terms that the budget is priced
-  with. Choosing those terms is only tested.
-- The effort that's solved for fits the ceiling, and unless it's 100%, another 0.01% wouldn't. That
-  no larger effort fits either is only tested.
-- The months found to be at risk for a person are exactly those asked about in which their awarded
-  and pending effort is over 100%. Gathering those into a report is only tested.
-- Looking up or listing proposals never gives a user someone else's draft. That each command asks as
-  the right user is only tested.
+The numbers are those of the rules in NOTES.md.
 
-The proofs rely on the store's library working as it's documented.
+1. **Awards.** No sequence of commands leaves anyone with awards for more than all of their time in
+   a month. The checks on a pending proposal refuse its award only if it would do that, or for an
+   exclusion, as below.
+2. **Overhead.** A year's overhead is the funder's rate on just the categories that aren't excluded,
+   to the nearest cent, and a month's is less than a cent from that. A draft is priced, solved and
+   submitted at today's terms and pay, and any other proposal is priced at those it was sent with.
+   Nothing is awarded with overhead on a category that its funder excludes at that time. An
+   exclusion doesn't change a budget that's already been sent (see NOTES.md).
+   *Only tested:* which way a month's overhead is rounded.
+3. **Totals.** A budget has each of its plan's grant years and months. Its salaries, raises,
+   benefits and expenses are what the plan comes to, rounded as NOTES.md says. The months add up to
+   their year and the years to the whole, for each category, for overhead and for the total. Each
+   total is its categories plus its overhead. Pricing refuses a plan only if raises take a salary
+   over the limit in a month that's worked.
+   *Only tested:* editing a plan's expenses, and that the rows of the `staff` view add up.
+4. **Solving.** The effort that's solved for fits the ceiling, and no larger one does. If the solver
+   finds that none fits, none does. *Only tested:* that a valid SOLVE isn't refused for another
+   reason.
+5. **Conflicts.** CONFLICTS has a row for each person and month asked about in which all writers'
+   awarded and pending effort is over 100%, and adds no others. CHECK does the same for the people
+   and months of one proposal, which it counts even as a draft. Either report fails only if it's too
+   long, or the user can see no such person or proposal. SOLVE's `free` is what all awards leave of
+   the person's busiest month.
+   *Only tested:* the rows' order, that none is repeated, and their lists of proposals.
+6. **Privacy.** No report, SOLVE or write gives a different reply or refusal because of another
+   writer's draft, whether it's there or what's in it, and no write changes that draft. A session
+   acts only as its own user, and runs finance commands only in that role. This doesn't cover how
+   long a reply takes, or a server that runs short of memory or disk, which all drafts share.
+   *Only tested:* that sign-in finds the right user and role, and that cursors aren't shared.
+7. **Saved data.** No command changes a submitted proposal's plan or rates, or deletes it, before
+   it's a draft again. That's also checked as each change is saved.
+   *Only tested:* that each kind of write, once confirmed, survives crashes and power failures.
 
-Every change is checked, as it's saved, for leaving a submitted proposal's plan and rates alone.
-
-The rest is only tested: the amounts of salaries, raises, benefits and expenses, parsing and
-printing, sign-in and roles, cursors, and that confirmed writes survive crashes and power failures.
+The proofs begin after a request is parsed, and stop before its figures are printed. Parsing,
+printing, paging, the limits on sizes, and that each command calls the right operation are only
+tested. The proofs rely on the store's library working as it's documented, and say nothing of a
+request that panics. That the largest proposal doesn't overflow is tested on the built server.
