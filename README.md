@@ -129,9 +129,9 @@ The numbers are those of the rules in NOTES.md.
    reason.
 5. **Conflicts.** CONFLICTS has a row for each person and month asked about in which all writers'
    awarded and pending effort is over 100%, and adds no others. CHECK does the same for the people
-   and months of one proposal, which it counts even as a draft. Either report fails only if it's too
-   long, or the user can see no such person or proposal. SOLVE's `free` is what all awards leave of
-   the person's busiest month.
+   and months of one proposal, which it counts even as a draft. Building either report fails only if
+   it's too long, or the user can see no such person or proposal. SOLVE's `free` is what all awards
+   leave of the person's busiest month.
    *Only tested:* the rows' order, that none is repeated, and their lists of proposals.
 6. **Privacy.** No report, SOLVE or write gives a different reply or refusal because of another
    writer's draft, whether it's there or what's in it, and no write changes that draft. A session
