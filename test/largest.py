@@ -1,57 +1,18 @@
 #!/usr/bin/env python3
 """Runs the largest proposal and a crowd of clients through the built server.
 
-The test runner sets PROGRAM and PORT. RIVALS is how many other proposals want the same staff.
+RIVALS is how many other proposals want the same staff.
 """
 import os
-import socket
-import subprocess
 import time
 from concurrent.futures import ThreadPoolExecutor
 
-PORT = int(os.environ["PORT"])
+from harness import Client, fields, running_server
+
 RIVALS = int(os.environ.get("RIVALS", 200))
 WRITERS = [f"writer-{i}" for i in range(20)]
 STAFF = [f"person-{i}" for i in range(100)]
 DECADE = "2190-01 2199-12"
-
-
-class Client:
-    def __init__(self, user):
-        self.socket = socket.create_connection(("127.0.0.1", PORT), timeout=120)
-        self.lines = self.socket.makefile()
-        self.run([f"LOGIN token-of-sixteen-{user}"])
-
-    def ask(self, request):
-        self.socket.sendall(f"{request}\n".encode())
-        return self.lines.readline().strip()
-
-    def run(self, requests):
-        for request in requests:
-            reply = self.ask(request)
-            assert reply.startswith("OK"), (request, reply)
-
-    def report(self, request):
-        line = self.timed(request)
-        cursor = fields(line)["cursor"]
-        rows = []
-        while line != "OK left=0":
-            line = self.ask(f"FETCH {cursor} 1000")
-            while line.startswith("ROW "):
-                rows.append(line[4:])
-                line = self.lines.readline().strip()
-            assert line.startswith("OK"), line
-        return rows
-
-    def timed(self, request):
-        start = time.monotonic()
-        reply = self.ask(request)
-        print(f"{time.monotonic() - start:6.2f} s  {request}  ->  {reply}")
-        return reply
-
-
-def fields(line):
-    return dict(word.split("=") for word in line.split()[1:])
 
 
 def cents(row, field):
@@ -114,17 +75,6 @@ def check_crowd(finance):
         assert all(reply == "OK" or reply.startswith("ERR overcommitted") for reply in replies)
 
 
-tokens = ",".join(f"{user}:token-of-sixteen-{user}" for user in ["fay", *WRITERS])
-server = subprocess.Popen(
-    [os.environ["PROGRAM"], "--listen", f"127.0.0.1:{PORT}", "--finance", "fay"],
-    env={**os.environ, "TOKENS": tokens},
-    stdout=subprocess.PIPE,
-)
-try:
-    assert server.stdout.readline().startswith(b"listening")
+with running_server(WRITERS):
     check_largest_budget(Client("fay"), Client("fay"))
     check_crowd(Client("fay"))
-    server.terminate()
-    assert server.wait(20) == 0
-finally:
-    server.kill()
