@@ -25,6 +25,7 @@ class Client:
 
     def report(self, request):
         line = self.timed(request)
+        assert line.startswith("OK"), (request, line)
         cursor = fields(line)["cursor"]
         rows = []
         while line != "OK left=0":
