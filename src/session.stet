@@ -29,6 +29,10 @@ pub fn Session.respond(edit self, request: Request) -> Text {
   claim before reports.rows(_, user, _) { user == old @user }
   claim @user == old @user and @role == old @role
 
+  // What's saved can always be read. A report is refused only if building it fails, or if there's
+  // no cursor to hold it.
+  claim if request is :open_cursor(_) and fails { read_state failed _ or Cursors.open failed _ }
+
   match request {
     :write(name, command) => {
       id = ProposalId { writer: @user, name }
