@@ -10,7 +10,8 @@
   see salaries too, since any budget gives those away.
 - **Should there be a limit on everyone's drafts together?** There's none, since a refusal would tell
   a writer how many drafts the others have. So the server needs memory for up to 1,000 proposals for
-  each user, and one that runs short refuses whatever would add data.
+  each user. One that runs short refuses whatever would add data. It still gives reports, but may
+  hang up on a session that asks for a very large one.
 - **Is a ceiling for each year or for the whole award?** It's for the whole award, with overhead.
 - **Should the most effort that fits stop at the person's free time?** It doesn't. The answer gives
   their free time beside it, and the writer chooses.

@@ -1,6 +1,5 @@
 // One signed-in connection. A write gets its reply only once it's on disk.
 import cores
-import server/config
 import server/rules
 import ./commands
 import ./cursors { Cursors, Page }
@@ -53,7 +52,6 @@ pub fn Session.respond(edit self, request: Request) -> Text {
       read_state(state => reports.solve(state, id, person, months))
     }
     :open_cursor(report) => {
-      if not config.has_memory_for_growth() { fail Rejection.full("cursors") }
       rows = read_state(state => reports.rows(state, @user, report))
       row_count = rows.size
       "OK cursor={@cursors.open(rows)} rows={row_count}"
