@@ -14,6 +14,10 @@ class Client:
         self.lines = self.socket.makefile()
         self.run([f"LOGIN token-of-sixteen-{user}"])
 
+    def hang_up(self):
+        self.lines.close()
+        self.socket.close()
+
     def ask(self, request):
         self.socket.sendall(f"{request}\n".encode())
         return self.lines.readline().strip()
