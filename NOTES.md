@@ -44,5 +44,6 @@
   most 1,000,000,000,000, and a rate 200%.
 - There's room for 2,000 people, 10,000 funders and 10,000 proposals that are pending or awarded. A
   writer may have 1,000 proposals, counting drafts. A proposal has up to 100 people and 500 expenses.
-- A session has up to 8 open cursors. A report of over 4 MiB of conflicts is refused, and has to be
-  asked for by person or in fewer months.
+- A session has up to 8 open cursors, and all of a user's sessions together up to 32 MiB of rows.
+- A report of over 4 MiB of conflicts is refused, and has to be asked for by person or in fewer
+  months.

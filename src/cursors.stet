@@ -1,6 +1,8 @@
 // A session's open cursors. Each holds the rows of one report as they were when it was opened, so
 // its pages agree with each other whatever changes meanwhile.
+import ./quota { Ledger, Quota, Reservation }
 import ./rejection { Rejection }
+import ./units { Name }
 
 const max_cursors = 8
 
@@ -8,17 +10,19 @@ pub type PageSize = Int where 1 <= it <= 1_000
 
 pub data Page { rows: List<Text>, rows_left: Size }
 
-type Cursor { rows: List<Text>, position: Size = 0 } where position <= rows.size
+unique type Cursor { rows: List<Text>, room: Reservation, position: Size = 0 }
+  where position <= rows.size
 
 // Ids count from 1, and a session never reuses one.
-pub type Cursors { by_id: Map<Int, Cursor> = Map(), last_id: Int = 0 }
+pub unique type Cursors { by_id: Map<Int, Cursor> = Map(), last_id: Int = 0 }
 
 pub fn Cursors.new() -> Cursors { Cursors {} }
 
-pub fn Cursors.open(edit self, take rows: List<Text>) -> Int {
+pub fn Cursors.open(edit self, user: Name, take rows: List<Text>) -> Int {
   if @by_id.size >= max_cursors { fail Rejection.full("cursors") }
+  room = Quota.reserve(user, rows.sum(row => row.size)) else fail Rejection.full("cursors")
   @last_id += 1
-  @by_id[@last_id] = Cursor { rows }
+  @by_id[@last_id] = Cursor { rows, room }
   @last_id
 }
 
@@ -36,9 +40,10 @@ pub fn Cursors.close(edit self, id: Int) {
   if @by_id.swap_remove(id) is none { fail Rejection.missing("cursor") }
 }
 
-test "pages of any size give each row once, in order" (rows: List<Text>, size: PageSize) {
+test "pages of any size give each row once, in order" (rows: List<Text>, size: PageSize)
+    with Quota = Ledger() {
   var cursors = Cursors(), seen = List<Text>()
-  id = cursors.open(rows)
+  id = cursors.open("ann", rows)
   loop {
     page = cursors.fetch(id, size)
     expect page.rows.size == min(size, rows.size - seen.size)
@@ -51,10 +56,28 @@ test "pages of any size give each row once, in order" (rows: List<Text>, size: P
   expect cursors.fetch(id, size) fails :missing(_)
 }
 
-test "closing a cursor makes room for another" {
+test "closing a cursor makes room for another" with Quota = Ledger() {
   var cursors = Cursors()
-  for id in 1..=8 { expect cursors.open(["row"]) == id }
-  expect cursors.open(["row"]) fails :full(_)
+  for id in 1..=8 { expect cursors.open("ann", ["row"]) == id }
+  expect cursors.open("ann", ["row"]) fails :full(_)
   cursors.close(3)
-  expect cursors.open(["row"]) == 9
+  expect cursors.open("ann", ["row"]) == 9
+}
+
+test "a cursor gives its room back when it's closed, read to the end or left behind" {
+  with Quota = Ledger() {
+    whole_quota: List<Text> = ["x".repeat(quota.max_bytes_per_user)]
+    var first = Cursors(), second = Cursors()
+    id = first.open("ann", whole_quota)
+    expect second.open("ann", ["row"]) fails :full(_)
+    expect second.open("bo", ["row"]) succeeds
+
+    match each(0..3) {
+      0 => first.close(id)
+      1 => _ = first.fetch(id, 1)
+      else => first = Cursors()
+    }
+
+    expect second.open("ann", whole_quota) succeeds
+  }
 }

@@ -10,6 +10,7 @@ import server/config
 import server/listener
 import server/saved_state
 import ./privacy
+import ./quota { Ledger, Quota }
 import ./session
 import ./state { database }
 import ./talk { Users }
@@ -60,7 +61,7 @@ fn main() {
   system.private_file_modes()  // so that this machine's other users can't read what it saves
   options = cli.read<Options>("grants")
   users = read_users(options.finance)
-  with saved_state.Store = database.open() {
+  with saved_state.Store = database.open(), Quota = Ledger() {
     database.upkeep().run(() => serve(options.listen, users))
   }
 }

@@ -12,7 +12,7 @@ import ./units { Name }
 
 pub type Role = writer | finance
 
-pub type Session { pub readonly user: Name, role: Role, cursors: Cursors = Cursors() }
+pub unique type Session { pub readonly user: Name, role: Role, cursors: Cursors = Cursors() }
 
 pub fn Session.new(user: Name, role: Role) -> Session { Session { user, role } }
 
@@ -26,6 +26,7 @@ pub fn Session.respond(edit self, request: Request) -> Text {
 
   claim before reports.solve(_, id, _, _) { id.writer == old @user }
   claim before reports.rows(_, user, _) { user == old @user }
+  claim before Cursors.open(_, user, _) { user == old @user }
   claim @user == old @user and @role == old @role
 
   // What's saved can always be read. A report is refused only if building it fails, or if there's
@@ -54,7 +55,7 @@ pub fn Session.respond(edit self, request: Request) -> Text {
     :open_cursor(report) => {
       rows = read_state(state => reports.rows(state, @user, report))
       row_count = rows.size
-      "OK cursor={@cursors.open(rows)} rows={row_count}"
+      "OK cursor={@cursors.open(@user, rows)} rows={row_count}"
     }
     :fetch(cursor, size) => page_reply(@cursors.fetch(cursor, size))
     :close_cursor(cursor) => {

@@ -16,7 +16,7 @@ pub const options: listener.Options = listener.Options {
   request_read_timeout: 30s,
   shutdown_timeout: 4s,
   files_per_connection: 0,
-  memory_per_connection: 1 << 20,  // for its cursors
+  memory_per_connection: 1 << 20,  // Large cursors also count toward their user's quota.
 }
 
 // Who may sign in, and which of them are finance staff.

@@ -1,12 +1,14 @@
 #!/usr/bin/env python3
 """Checks that one user's open cursors can't take the memory that the others need."""
 import time
+from concurrent.futures import ThreadPoolExecutor
 
 from harness import Client, running_server
 
 STAFF = [f"person-{i}" for i in range(100)]
 DECADE = "2027-01 2036-12"
 LARGEST = f"CONFLICTS {DECADE}"  # This comes to nearly the 4 MiB that a report may have.
+REFUSAL = "ERR full there's no room for more cursors"
 
 
 def overcommit_everyone(finance):
@@ -24,7 +26,7 @@ def hoard(request, per_session):
         for _ in range(per_session):
             reply = sessions[-1].ask(request)
             if not reply.startswith("OK"):
-                assert reply == "ERR full there's no room for more cursors", reply
+                assert reply == REFUSAL, reply
                 return sessions
     assert False, f"nothing limits {request}"
 
@@ -38,6 +40,13 @@ def check_room_comes_back():
     ann.run(f"CLOSE {cursor}" for cursor in range(1, 9))
 
 
+def check_sessions_at_once():
+    sessions = [Client("ann") for _ in range(20)]
+    with ThreadPoolExecutor(len(sessions)) as pool:
+        replies = list(pool.map(lambda session: session.ask(LARGEST), sessions))
+    assert sorted(replies) == [REFUSAL] * 12 + ["OK cursor=1 rows=12000"] * 8, replies
+
+
 with running_server(["ann", "bo"], STET_MEMORY="256M"):
     overcommit_everyone(Client("fay"))
     Client("fay").run(f"FUNDER funder-{i} 10 travel equipment supplies" for i in range(5_000))
@@ -48,3 +57,4 @@ with running_server(["ann", "bo"], STET_MEMORY="256M"):
             for session in sessions:
                 session.hang_up()
             check_room_comes_back()
+    check_sessions_at_once()
