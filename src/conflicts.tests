@@ -121,15 +121,20 @@ fn expect_reports(edit state: State, model: Model) {
   (id, name, last) = (id_of(proposal), people[person], first + Sim.below(months - first))
   expect run(edit state, id.writer, "CHECK {id.name}") == model.conflicts(proposal)
 
-  var asked_about = List<Text>(), free = 100
-  for month in first..=last {
-    asked_about += model.conflicts()
-      .filter(line => line.contains("={name} month=2027-0{month + 1}"))
-    free = min(free, 100 - model.load(:awarded, person, month))
+  // Asking for a part of either report gives just that part of the whole.
+  period = "2027-0{first + 1} 2027-0{last + 1}"
+  for (request, whole) in [
+    (Text("CONFLICTS"), model.conflicts()),
+    ("CHECK {id.name}", model.conflicts(proposal)),
+  ] {
+    part = whole.filter(line => any month in first..=last { line.contains("=2027-0{month + 1}") })
+    expect run(edit state, id.writer, "{request} {period}") == part
+    expect run(edit state, id.writer, "{request} {period} {name}")
+      == part.filter(line => line.contains("person={name} "))
   }
 
-  period = "2027-0{first + 1} 2027-0{last + 1}"
-  expect run(edit state, id.writer, "CONFLICTS {period} {name}") == asked_about
+  var free = 100
+  for month in first..=last { free = min(free, 100 - model.load(:awarded, person, month)) }
   expect run(edit state, "fay", "SOLVE spare {name} {period}") is some([solved])
     and solved.ends_with(" free={free}.00")
 }
