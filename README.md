@@ -96,7 +96,7 @@ can read someone else's as `writer/name` once it's submitted.
 |-|-|
 | `BUDGET proposal [years\|months\|staff]` | Costs by grant year, with months or people if you ask, and then the category totals. Empty categories are left out. |
 | `CONFLICTS first last [person]` | Each person and month in which awarded and pending effort come to over 100%. |
-| `CHECK proposal` | The conflicts that one proposal has a part in. A draft counts as if it were pending. |
+| `CHECK proposal [first last [person]]` | The conflicts that one proposal has a part in. A draft counts as if it were pending. |
 | `SHOW proposal` | Its effort and expenses. |
 | `PROPOSALS`, `PEOPLE`, `FUNDERS` | Lists. |
 | `FETCH cursor [rows]` | The next 100 rows, or up to 1,000, as they were when the cursor was opened. It closes at `left=0`. |

@@ -77,13 +77,22 @@ fn rows_for_people(entries: [Entry], people: [Name], months: Period) -> List<Tex
   report.lines
 }
 
-// The conflicts that one proposal has a part in. A draft is counted as if it had been submitted.
-pub fn of_proposal(state: State, user: Name, id: ProposalId) -> List<Text> {
-  // Each person and month in which it has some effort has a row if it's at risk.
+// The conflicts that one proposal has a part in, in its whole period unless `months` is given. A
+// draft is counted as if it had been submitted.
+pub fn of_proposal(
+  state: State,
+  user: Name,
+  id: ProposalId,
+  months: Period?,
+  only: Name?,
+) -> List<Text> {
+  // Each person and month that's asked about, and in which it has some effort, has a row if it's at
+  // risk.
   claim if succeeds and state.stored(id) is some(asked) {
     every person: Name {
       every month: Month {
-        if asked.plan.period.has(month)
+        if (only is none or only == person)
+            and (months else asked.plan.period).has(month)
             and asked.plan.effort(person, month) > 0
             and is_at_risk(state, person, month, id) {
           result.has(row(person, month, Workload(state.visible_to(user), person, id)))
@@ -95,23 +104,41 @@ pub fn of_proposal(state: State, user: Name, id: ProposalId) -> List<Text> {
   // No other row is added.
   claim before Rows.add(_, person, month, workload) {
     state.stored(id) is some(asked)
+      and (only is none or only == person)
+      and (months else asked.plan.period).has(month)
       and asked.plan.effort(person, month) > 0
       and is_at_risk(state, person, month, id)
       and is_complete(workload, state, person, month, id)
   }
 
-  claim succeeds or fails :long or state.stored(id) is none or state.is_hidden_from(user, id)
+  claim succeeds
+    or fails :long
+    or state.stored(id) is none
+    or state.is_hidden_from(user, id)
+    or (only is some(person) and state.people.row(person) is none)
 
   plan = state.proposal(user, id).plan
-  rows_for_plan(state.visible_to(user), id, plan)
+  if only is some(person) { _ = state.pay(person) }
+  people = if only is some(person) { [person] } else { plan.staff.keys().sorted() }
+  prove every person: Name {
+    if plan.staff.has(person) and (only is none or only == person) { people.has(person) }
+  }
+
+  rows_for_plan(state.visible_to(user), id, plan, people, months else plan.period)
 }
 
-fn rows_for_plan(entries: [Entry], id: ProposalId, plan: Plan) -> List<Text> {
+fn rows_for_plan(
+  entries: [Entry],
+  id: ProposalId,
+  plan: Plan,
+  people: [Name],
+  months: Period,
+) -> List<Text> {
   claim succeeds or fails :long
   claim if succeeds {
-    every person: Name {
+    every person in people {
       every month: Month {
-        if plan.period.has(month)
+        if months.has(month)
             and plan.effort(person, month) > 0
             and possible_effort(entries, person, month, id) > hundred_percent {
           result.has(row(person, month, Workload(entries, person, id)))
@@ -121,15 +148,10 @@ fn rows_for_plan(entries: [Entry], id: ProposalId, plan: Plan) -> List<Text> {
   }
 
   var report = Rows {}
-  people = plan.staff.keys().sorted()
-  prove every person: Name {
-    if plan.staff.has(person) { people.has(person) }
-  }
-
   for done, person in people {
     invariant every i in 0..done {
       every month: Month {
-        if plan.period.has(month)
+        if months.has(month)
             and plan.effort(people[i], month) > 0
             and possible_effort(entries, people[i], month, id) > hundred_percent {
           report.lines.has(row(people[i], month, Workload(entries, people[i], id)))
@@ -138,7 +160,7 @@ fn rows_for_plan(entries: [Entry], id: ProposalId, plan: Plan) -> List<Text> {
     }
 
     workload = Workload(entries, person, also: id)
-    worked = workload.months_at_risk(plan.period).filter(month => plan.effort(person, month) > 0)
+    worked = workload.months_at_risk(months).filter(month => plan.effort(person, month) > 0)
     report.add_all(person, worked, workload)
   }
 

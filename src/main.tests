@@ -537,6 +537,11 @@ test "a writer can check a draft before submitting it, and nobody else sees it c
     expect report("ann", "CHECK mine") == [
       "conflict person=maya month=2027-02 awarded=0.00 pending=101.00 total=101.00 proposals=ann/mine,bo/a",
     ]
+    expect report("ann", "CHECK mine 2026-01 2028-12 maya") == report("ann", "CHECK mine")
+    expect report("ann", "CHECK mine 2027-01 2027-12 lee") == []
+    expect send("ann", "CHECK mine 2027-01 2027-12 nobody") == "ERR missing there's no such person"
+    expect send("bo", "CHECK ann/mine 2027-01 2027-12 maya")
+      == "ERR missing there's no such proposal"
     expect report("bo", "CHECK a") == [
       "conflict person=maya month=2027-01 awarded=0.00 pending=120.00 total=120.00 proposals=bo/a,bo/b",
     ]

@@ -43,7 +43,7 @@ pub type Report =
   | plan(ProposalId)
   | budget(ProposalId, View)
   | conflicts(months: Period, person: Name?)
-  | check(ProposalId)
+  | check(id: ProposalId, months: Period?, person: Name?)
 
 pub type View = years | months | staff
 
@@ -67,7 +67,7 @@ const forms: List<Text> = [
   "SHOW proposal",
   "BUDGET proposal [years|months|staff]",
   "CONFLICTS first-month last-month [person]",
-  "CHECK proposal",
+  "CHECK proposal [first-month last-month [person]]",
   "PROPOSALS",
   "PEOPLE",
   "FUNDERS",
@@ -133,7 +133,11 @@ pub fn parse(line: [u8], user: Name) -> Request {
     ("CONFLICTS", [first, last]) => :open_cursor(:conflicts(parse_period(first, last), none))
     ("CONFLICTS", [first, last, person]) =>
       :open_cursor(:conflicts(parse_period(first, last), parse_name(person)))
-    ("CHECK", [id]) => :open_cursor(:check(parse_id(id, user)))
+    ("CHECK", [id]) => :open_cursor(:check(parse_id(id, user), none, none))
+    ("CHECK", [id, first, last]) =>
+      :open_cursor(:check(parse_id(id, user), parse_period(first, last), none))
+    ("CHECK", [id, first, last, person]) =>
+      :open_cursor(:check(parse_id(id, user), parse_period(first, last), parse_name(person)))
     ("PROPOSALS", []) => :open_cursor(:proposals)
     ("PEOPLE", []) => :open_cursor(:people)
     ("FUNDERS", []) => :open_cursor(:funders)

@@ -36,7 +36,7 @@ pub Rejection is Shown {
         "overcommitted person={person} month={month_text(month)} awarded={two_places(awarded)}"
           + " wanted={two_places(wanted)}"
       :stale(category) => "stale the funder has excluded {category} since this was submitted"
-      :long => "long the report is too long, so ask CONFLICTS about one person or fewer months"
+      :long => "long the report is too long, so ask about one person or fewer months"
       :busy => "busy the server had to stop work on that, so try later"
       :full(what) => "full there's no room for more {what}"
     }

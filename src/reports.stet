@@ -41,7 +41,7 @@ pub fn rows(state: State, user: Name, report: Report) -> List<Text> {
       budget_rows(proposal.plan, rates, view)
     }
     :conflicts(months, person) => conflicts.in_months(state, user, months, person)
-    :check(id) => conflicts.of_proposal(state, user, id)
+    :check(id, months, person) => conflicts.of_proposal(state, user, id, months, person)
   }
 }
 

@@ -64,6 +64,7 @@ def check_crowd(finance):
         assert finance.timed(f"CONFLICTS {DECADE}").startswith("ERR long")
         assert finance.timed("CHECK fay/big").startswith("ERR long")
         assert len(finance.report("CONFLICTS 2190-01 2190-01 person-0")) == 1
+        assert len(finance.report("CHECK fay/big 2190-01 2190-01 person-0")) == 1
         assert finance.report("CONFLICTS 2180-01 2189-12") == []
         assert finance.timed("AWARD fay/big") == "OK"
         finance.run(["REVOKE fay/big"])
