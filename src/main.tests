@@ -132,6 +132,14 @@ test "a write that can't be saved says so, and works later" {
   })
 }
 
+test "a write is confirmed once it's saved, though more requests are waiting behind it" {
+  with_server(() => {
+    set_disk_fault(:slow(1s))
+    expect send("fay", "FUNDER a 10\nFUNDER b 10\nFUNDER c 10") == "OK"
+    set_disk_fault(:ok)
+  })
+}
+
 // ## Cursors
 
 test "a cursor belongs to its connection, and keeps the rows that it was opened with" {
