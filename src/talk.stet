@@ -32,6 +32,7 @@ pub fn handle_connection(edit connection: listener.Connection, users: Users) {
 
     (reply, is_last) = answer(edit session, line)
     connection.send("{reply}\n")
+    connection.flush()  // The next request may already be here, and take seconds.
     if is_last { return }
   }
 }
