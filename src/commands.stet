@@ -7,6 +7,12 @@ import ./state { State }
 import ./units { Name, two_places }
 
 pub fn run_for_writer(edit state: State, id: ProposalId, command: WriterCommand) -> Text {
+  // A writer can't make an award or undo one, or touch any proposal but the one that they named.
+  claim state.is_awarded(id) == (old state).is_awarded(id)
+  claim every other: ProposalId {
+    other == id or identical(state.stored(other), (old state).stored(other))
+  }
+
   match command {
     :create(funder, period) => {
       _ = state.funder(funder)

@@ -13,6 +13,15 @@ import ./units { Ceiling, Effort, Name, hundred_percent }
 pub data Unknown { plan: Plan, rates: Rates, person: Name, months: Period }
 
 fn Unknown.plan_at(self, effort: Effort) -> Plan {
+  // It's the same plan, with this effort in just the months that were asked about.
+  claim if succeeds {
+    result.differs_only_for(@plan, @person)
+      and every month in @plan.period.first..=@plan.period.last {
+        result.effort(@person, month)
+          == if @months.has(month) { effort } else { @plan.effort(@person, month) }
+      }
+  }
+
   var trial = copy @plan
   trial.assign(@person, @months, effort)
   trial
@@ -29,6 +38,12 @@ pub fn Unknown.most_effort(self, ceiling: Ceiling) -> Effort? {
   claim if succeeds { (result is none) == (@total_at(0) > ceiling) }
   claim if succeeds and result is some(effort) {
     @total_at(effort) <= ceiling and (effort == hundred_percent or @total_at(effort + 1) > ceiling)
+  }
+
+  // What's held to the ceiling is the budget's whole total, as it is for SUBMIT.
+  claim if succeeds and result is some(effort) {
+    Budget(@plan_at(effort), @rates).costs.total <= ceiling
+      and (effort == hundred_percent or Budget(@plan_at(effort + 1), @rates).costs.total > ceiling)
   }
 
   // No effort that fits is more than the answer.

@@ -273,6 +273,10 @@ pub fn State.return_to_draft(edit self, user: Name, id: ProposalId) {
 
 // ## Awards
 
+pub spec fn State.is_awarded(self, id: ProposalId) -> Bool {
+  @stored(id)?.status is some(:awarded(_))
+}
+
 spec fn State.can_award(self, id: ProposalId) -> Bool {
   @stored(id) is some(found)
     and found.status is :pending(rates)
@@ -285,6 +289,7 @@ spec fn State.can_award(self, id: ProposalId) -> Bool {
 pub fn State.award(edit self, user: Name, id: ProposalId) {
   claim if old @nobody_is_overbooked() { @nobody_is_overbooked() }
   claim succeeds == (old self).can_award(id)
+  claim if succeeds { @is_awarded(id) }
 
   found = @proposal(user, id)
   :pending(rates) = found.status else fail Rejection.status(found.status.word())
