@@ -4,7 +4,14 @@
 - **What if pay or a funder's terms change after a proposal is submitted?** Its budget stays as it
   was sent. So a submitted budget can show overhead on a category that the funder has excluded
   since. Such a proposal can't be awarded until it's withdrawn and submitted again. One that's
-  already awarded keeps the terms that it was won on.
+  already awarded keeps the terms that it was won on, though if it's revoked it has to be
+  resubmitted too. A lower overhead rate doesn't hold up an award, which is made at the old rate.
+- **Should AWARD name the version that finance read?** It doesn't, and awards the proposal as it
+  stands. So a writer can withdraw, enlarge and resubmit it after finance has read it, and finance
+  isn't told. AWARD could take the total that finance expects, and refuse any other.
+- **Should a person have a history of pay?** They have one salary, which applies to every month
+  before their next raise, however early. So entering next year's salary reprices a draft's earlier
+  months too.
 - **How private is a session?** A draft belongs to the writer who signed in, and is saved, so that a
   dropped connection loses nothing. Once it's submitted, everyone who can sign in sees it. They all
   see salaries too, since any budget gives those away.
@@ -12,6 +19,8 @@
   a writer how many drafts the others have. So the server needs memory for up to 1,000 proposals for
   each user. One that runs short refuses whatever would add data. It still gives reports, but may
   hang up on a session that asks for a very large one.
+- **Should there be a limit on one user's connections?** There's none, so a user can take all that
+  the server has room for, about one for each 2 MB of its memory, and keep others from signing in.
 - **Is a ceiling for each year or for the whole award?** It's for the whole award, with overhead.
 - **Should the most effort that fits stop at the person's free time?** It doesn't. The answer gives
   their free time beside it, and the writer chooses.
@@ -29,14 +38,12 @@
 - A person's salary and benefits, and the overhead, are rounded once for each grant year, to the
   nearest cent with a half going up. A month gets what it adds to the year so far, so two like
   months can differ by a cent or so. Each raise is rounded to the cent too.
-- A person has one salary, which applies to every month before their next raise, however early.
 - A draft is priced at today's rates, so it can come to be over its ceiling.
 - A conflict doesn't stop a proposal from being submitted, only from being awarded.
-- An award is for the proposal as it stands, even if it was resubmitted after finance last read it.
 - To change an award, finance revokes it, and its writer withdraws, edits and resubmits it.
 - A draft's funder and period are fixed. People and funders can be changed, but not removed.
-- Commands can be in either case, and blank lines after LOGIN are ignored. Names have up to 32 of
-  a-z, 0-9, dot, dash and underscore.
+- Commands can be in either case, but categories and `none` are in lower case. Names have up to 32
+  of a-z, 0-9, dot, dash and underscore. Blank lines after LOGIN are ignored.
 - The server hangs up after a failed sign-in, an unknown command, a line of over 1,024 bytes,
   `ERR down`, or an hour's silence (a minute's before sign-in).
 - Months run from 2000-01 to 2199-12, and a proposal or a CONFLICTS request spans up to 120.

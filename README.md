@@ -99,7 +99,7 @@ can read someone else's as `writer/name` once it's submitted.
 | `CHECK proposal [first last [person]]` | The conflicts that one proposal has a part in. A draft counts as if it were pending. |
 | `SHOW proposal` | Its effort and expenses. |
 | `PROPOSALS`, `PEOPLE`, `FUNDERS` | Lists. |
-| `FETCH cursor [rows]` | The next 100 rows, or up to 1,000, as they were when the cursor was opened. It closes at `left=0`. |
+| `FETCH cursor [rows]` | The next 100 rows, or up to 1,000, as they were when the cursor was opened. It closes at `left=0`, so even one with no rows needs a FETCH or a CLOSE. |
 | `CLOSE cursor` | Closes it early. |
 
 After `ERR down` or no reply, a write may or may not have been saved, so look before you go on. Any
@@ -111,7 +111,8 @@ The numbers are those of the rules in NOTES.md.
 
 1. **Awards.** No sequence of commands leaves anyone with awards for more than all of their time in
    a month. The checks on a pending proposal refuse its award only if it would do that, or for an
-   exclusion, as below.
+   exclusion, as below. An AWARD that succeeds is recorded, and no writer's command can make an
+   award or undo one.
 2. **Overhead.** A year's overhead is the funder's rate on just the categories that aren't excluded,
    to the nearest cent, and a month's is less than a cent from that. A draft is priced, solved and
    submitted at today's terms and pay, and any other proposal is priced at those it was sent with.
@@ -129,9 +130,9 @@ The numbers are those of the rules in NOTES.md.
    reason.
 5. **Conflicts.** CONFLICTS has a row for each person and month asked about in which all writers'
    awarded and pending effort is over 100%, and adds no others. CHECK does the same for the people
-   and months of one proposal, which it counts even as a draft. Building either report fails only if
-   it's too long, or the user can see no such person or proposal. SOLVE's `free` is what all awards
-   leave of the person's busiest month.
+   and months of one proposal, or those of them that are asked about, and counts it even as a draft.
+   Building either report fails only if it's too long, or the user can see no such person or
+   proposal. SOLVE's `free` is what all awards leave of the person's busiest month.
    *Only tested:* the rows' order, that none is repeated, and their lists of proposals.
 6. **Privacy.** No report, SOLVE or write gives a different reply or refusal because of another
    writer's draft, whether it's there or what's in it, and no write changes that draft. A session
@@ -145,4 +146,6 @@ The numbers are those of the rules in NOTES.md.
 The proofs begin after a request is parsed, and stop before its figures are printed. Parsing,
 printing, paging, the limits on sizes, and that each command calls the right operation are only
 tested. The proofs rely on the store's library working as it's documented, and say nothing of a
-request that panics. That the largest proposal doesn't overflow is tested on the built server.
+request that panics. Three things are tested on the built server: the largest proposal doesn't
+overflow, reports still work when drafts fill the memory, and one user's cursors leave room for
+everyone else's.
