@@ -62,6 +62,7 @@ proof fn total_grows(low: Costs, high: Costs, rates: Rates) {
 
   prove allowed(low.direct, rates.funder) <= allowed(high.direct, rates.funder)
 
+  // Rounding keeps the order, so more allowed costs never bear less overhead.
   prove low.overhead <= high.overhead
 }
 
