@@ -102,8 +102,9 @@ can read someone else's as `writer/name` once it's submitted.
 | `FETCH cursor [rows]` | The next 100 rows, or up to 1,000, as they were when the cursor was opened. It closes at `left=0`, so even one with no rows needs a FETCH or a CLOSE. |
 | `CLOSE cursor` | Closes it early. |
 
-After `ERR down` or no reply, a write may or may not have been saved, so look before you go on. Any
-other `ERR` changed nothing. NOTES.md has the rules for rounding, and the limits.
+After `ERR down` or no reply, a write may or may not have been saved, so look before you go on. If
+the connection has only just dropped, the write may still be on its way to the disk. Any other `ERR`
+changed nothing. NOTES.md has the rules for rounding, and the limits.
 
 ## What's proved
 

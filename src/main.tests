@@ -587,12 +587,20 @@ test "drafts, submitted rates and awards survive a power failure" {
   })
 }
 
+// A write that got no reply may still be on its way to the disk. Writes are saved in order, so Bo
+// makes one that nobody else can see, and waits for it.
+fn wait_for_unanswered_write() {
+  sign_in("behind", "bo")
+  send_all("behind", ["NEW behind ford 2027-01 2027-01"])
+}
+
 // This runs many times, each with a different fault inside `simulate`: a crash, a power loss, a
 // full disk or a failed sync.
 test "whatever fails, a confirmed award is kept, and its time isn't awarded again" {
   with_office(() => {
     for writer in ["ann", "bo"] { propose(writer, "a", "2027-01 2027-12", "60") }
     reply = simulate(() => send("fay", "AWARD ann/a"))
+    if reply.is_empty() { wait_for_unanswered_write() }
 
     sign_in("later", "fay")
     was_saved = report("later", "SHOW ann/a")[0].contains("status=awarded")
@@ -649,6 +657,7 @@ test "whatever fails, each kind of write is saved whole or not at all, as its re
   expect after != before
   with_proposals(() => {
     reply = simulate(() => send(user, request))
+    if reply.is_empty() { wait_for_unanswered_write() }
     sign_in("later", "ann")
     found = everything("later")
     expect found == before or found == after
