@@ -1,5 +1,6 @@
 import ./funder { Funder }
 import ./pay { Pay }
+import ./plan { Expense }
 import ./samples { Sample }
 import ./units { Rate }
 
@@ -38,11 +39,23 @@ test "the answer is the most that fits beside other people and expenses" (
 ) {
   months = samples.between(one_end, other_end)
   question = Unknown { plan: sample.plan(), rates: sample.rates(), person: "lee", months }
-  ceiling = question.total_at(effort)
+  ceiling = Ceiling.of(question.total_at(effort)) else {
+    // That effort costs more than the highest ceiling that a writer can set.
+    expect (question.most_effort(1_000_000_000_000_00) else -1) < effort
+    return
+  }
+
   most = question.most_effort(ceiling) else panic("that effort fits")
   expect most >= effort and question.total_at(most) == ceiling
   if most < 100_00 { expect question.total_at(most + 1) > ceiling }
   if ceiling > 0 { expect (question.most_effort(ceiling - 1) else -1) < effort }
+}
+
+test "no effort fits a plan that costs more than the highest ceiling" {
+  var question = unknown(60_000_00, 0, Funder { overhead: 200_00, excluded: [] }, 0)
+  expense = Expense { category: :travel, period: question.months, monthly: 100_000_000_00 }
+  for i in 0..500 { question.plan.set_expense("line-{i}", expense) }
+  expect question.most_effort(1_000_000_000_000_00) is none
 }
 
 // With a tiny salary, rounding decides most of each step.
