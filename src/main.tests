@@ -513,6 +513,28 @@ test "when two awards want the same time at once, only one gets it" {
   })
 }
 
+// ## Awards that name a total
+
+// Ann submits `reading` at 8,373.75, and then again with nine times as much of Maya's time.
+fn submit_and_enlarge() {
+  send_all("ann", ["NEW reading ford 2027-01 2027-12", "EFFORT reading maya 2027-01 2027-12 10"])
+  expect send("ann", "SUBMIT reading") == "OK total=8373.75"
+  send_all("ann", ["WITHDRAW reading", "EFFORT reading maya 2027-01 2027-12 90"])
+  expect send("ann", "SUBMIT reading") == "OK total=75363.75"
+}
+
+test "a budget isn't awarded if its total differs from the one that finance names" {
+  with_office(() => {
+    submit_and_enlarge()
+    for total in ["8373.75", "75363.74", "75363.76"] {
+      expect send("fay", "AWARD ann/reading {total}")
+        == "ERR mismatch total=75363.75 expected={total}"
+    }
+
+    expect report("fay", "SHOW ann/reading")[0].contains("status=pending")
+  })
+}
+
 // ## Conflicts
 
 test "conflicts are the months in which pending proposals could take more than all of someone" {
