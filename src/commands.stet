@@ -34,11 +34,20 @@ pub fn run_for_writer(edit state: State, id: ProposalId, command: WriterCommand)
 }
 
 pub fn run_for_finance(edit state: State, user: Name, command: FinanceCommand) -> Text {
+  // Nothing is awarded but the proposal that an AWARD names, and only at any total that it names.
+  claim every id: ProposalId {
+    if state.is_awarded(id) and not (old state).is_awarded(id) {
+      command is :award(named, expected_total)
+        and named == id
+        and if expected_total is some(total) { state.comes_to(id, total) } else { true }
+    }
+  }
+
   match command {
     :set_person(name, pay) => state.set_person(name, pay)
     :set_funder(name, funder) => state.set_funder(name, funder)
     :decline(id) => state.return_to_draft(user, id)
-    :award(id) => state.award(user, id)
+    :award(id, expected_total) => state.award(user, id, expected_total)
     :revoke(id) => state.revoke(user, id)
   }
 

@@ -1,6 +1,8 @@
 // These tests run the real main on a simulated network, disk and clock.
 import tasks
 import server/scenarios { checkpoint, power_loss, send_sigterm, set_disk_fault, start, write_bytes }
+import ./samples { Salary }
+import ./units { Amount, Effort, Rate, two_places }
 
 with scenarios
 
@@ -532,6 +534,84 @@ test "a budget isn't awarded if its total differs from the one that finance name
     }
 
     expect report("fay", "SHOW ann/reading")[0].contains("status=pending")
+  })
+}
+
+// What can happen to a pending proposal between finance's reading it and awarding it.
+type Interlude =
+  | resubmit
+  | change_effort(Effort)
+  | change_expense(Amount)
+  | change_pay(Salary)
+  | change_overhead(Rate)
+
+type Interludes = List<Interlude> where it.size <= 6
+
+// The total that BUDGET shows Fay for Ann's proposal `a`.
+fn shown_total() -> Text {
+  report("fay", "BUDGET ann/a")[1].cut_last('=').1 else panic("a row ends with its total")
+}
+
+// Withdraws `a`, edits it and submits it again. Returns the total that SUBMIT gives.
+fn resubmit(edits: List<Text>) -> Text {
+  send_all("ann", ["WITHDRAW a"] + edits)
+  send("ann", "SUBMIT a").strip_prefix("OK total=") else panic("it has no ceiling")
+}
+
+test "whatever has happened since finance read a total, only that total is awarded" (
+  interludes: Interludes,
+) {
+  with_office(() => {
+    propose("ann", "a", "2027-01 2027-12", "10")
+    was_read = shown_total()
+    var sent = copy was_read
+    for interlude in interludes {
+      match interlude {
+        :resubmit => sent = resubmit([])
+        :change_effort(effort) =>
+          sent = resubmit(["EFFORT a maya 2027-01 2027-12 {two_places(effort)}"])
+        :change_expense(amount) =>
+          sent = resubmit(["EXPENSE a van equipment 2027-01 2027-01 {two_places(amount)}"])
+        :change_pay(salary) => send_all("fay", ["PERSON maya {two_places(salary)} 25 3 2027-07"])
+        :change_overhead(rate) => send_all("fay", ["FUNDER ford {two_places(rate)} equipment"])
+      }
+    }
+
+    if sent != was_read {
+      expect send("fay", "AWARD ann/a {was_read}")
+        == "ERR mismatch total={sent} expected={was_read}"
+    }
+
+    expect send("fay", "AWARD ann/a {sent}") == "OK"
+    expect report("fay", "SHOW ann/a")[0].contains("status=awarded")
+    expect shown_total() == sent
+  })
+}
+
+test "an award that races with a resubmission is for the total that it names, or isn't made" {
+  with_office(() => {
+    propose("ann", "a", "2027-01 2027-12", "10")
+
+    // Fay's request comes at the same moment as one of Ann's three, or after them all.
+    enlarge: List<Text> = ["WITHDRAW a", "EFFORT a maya 2027-01 2027-12 90", "SUBMIT a"]
+    done = each(0..=enlarge.size)
+    send_all("ann", enlarge[..done])
+    (reply, _) = simulate(
+      only: [],
+      () => tasks.all(
+        () => send("fay", "AWARD ann/a 8373.75"),
+        () => send("ann", enlarge[done..].join("\n")),
+      ),
+    )
+
+    shown = report("fay", "SHOW ann/a")[0]
+    if reply == "OK" {
+      expect shown.contains("status=awarded") and shown_total() == "8373.75"
+    } else {
+      expect reply == "ERR missing there's no such proposal"
+        or reply == "ERR mismatch total=75363.75 expected=8373.75"
+      expect shown.contains("status=pending") and shown_total() == "75363.75"
+    }
   })
 }
 

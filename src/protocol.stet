@@ -33,7 +33,7 @@ pub type FinanceCommand =
   | set_person(name: Name, pay: Pay)
   | set_funder(name: Name, funder: Funder)
   | decline(ProposalId)
-  | award(ProposalId)
+  | award(id: ProposalId, expected_total: Int?)
   | revoke(ProposalId)
 
 pub type Report =
@@ -62,7 +62,7 @@ const forms: List<Text> = [
   "SUBMIT proposal",
   "WITHDRAW proposal",
   "DECLINE writer/proposal",
-  "AWARD writer/proposal",
+  "AWARD writer/proposal [total]",
   "REVOKE writer/proposal",
   "SHOW proposal",
   "BUDGET proposal [years|months|staff]",
@@ -125,7 +125,8 @@ pub fn parse(line: [u8], user: Name) -> Request {
     ("SUBMIT", [name]) => :write(parse_name(name), :submit)
     ("WITHDRAW", [name]) => :write(parse_name(name), :withdraw)
     ("DECLINE", [id]) => :finance(:decline(parse_id(id, user)))
-    ("AWARD", [id]) => :finance(:award(parse_id(id, user)))
+    ("AWARD", [id]) => :finance(:award(parse_id(id, user), none))
+    ("AWARD", [id, total]) => :finance(:award(parse_id(id, user), parse_hundredths(total)))
     ("REVOKE", [id]) => :finance(:revoke(parse_id(id, user)))
     ("SHOW", [id]) => :open_cursor(:plan(parse_id(id, user)))
     ("BUDGET", [id]) => :open_cursor(:budget(parse_id(id, user), :years))

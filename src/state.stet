@@ -277,6 +277,14 @@ pub spec fn State.is_awarded(self, id: ProposalId) -> Bool {
   @stored(id)?.status is some(:awarded(_))
 }
 
+// Whether a pending or awarded budget has this total, at the rates that it was submitted with.
+pub spec fn State.comes_to(self, id: ProposalId, total: Int) -> Bool {
+  @stored(id) is some(found)
+    and found.status is :pending(rates) | :awarded(rates)
+    and Budget(found.plan, rates) returns budget
+    and budget.costs.total == total
+}
+
 spec fn State.can_award(self, id: ProposalId) -> Bool {
   @stored(id) is some(found)
     and found.status is :pending(rates)
@@ -286,9 +294,12 @@ spec fn State.can_award(self, id: ProposalId) -> Bool {
     }
 }
 
-pub fn State.award(edit self, user: Name, id: ProposalId) {
+pub fn State.award(edit self, user: Name, id: ProposalId, expected_total: Int? = none) {
   claim if old @nobody_is_overbooked() { @nobody_is_overbooked() }
-  claim succeeds == (old self).can_award(id)
+  claim succeeds
+    == ((old self).can_award(id)
+      and if expected_total is some(total) { (old self).comes_to(id, total) } else { true })
+  claim if succeeds and expected_total is some(total) { @comes_to(id, total) }
   claim if succeeds { @is_awarded(id) }
 
   found = @proposal(user, id)
