@@ -6,9 +6,6 @@
   since. Such a proposal can't be awarded until it's withdrawn and submitted again. One that's
   already awarded keeps the terms that it was won on, though if it's revoked it has to be
   resubmitted too. A lower overhead rate doesn't hold up an award, which is made at the old rate.
-- **Should AWARD name the version that finance read?** It doesn't, and awards the proposal as it
-  stands. So a writer can withdraw, enlarge and resubmit it after finance has read it, and finance
-  isn't told. AWARD could take the total that finance expects, and refuse any other.
 - **Should a person have a history of pay?** They have one salary, which applies to every month
   before their next raise, however early. So entering next year's salary reprices a draft's earlier
   months too.
@@ -33,6 +30,10 @@
 5. I'm shown every month in which pending proposals could overcommit someone.
 6. Nobody else can see or change my draft.
 7. What the server has confirmed isn't lost, and a submitted budget doesn't change.
+8. When I name a total, the budget that's awarded comes to exactly that total, even if its writer is
+   resubmitting at that moment.
+9. An award that would have gone through without a total goes through with the right one.
+10. Naming a total tells me nothing about another writer's draft.
 
 ## Other rules
 - A person's salary and benefits, and the overhead, are rounded once for each grant year, to the
@@ -40,6 +41,8 @@
   months can differ by a cent or so. Each raise is rounded to the cent too.
 - A draft is priced at today's rates, so it can come to be over its ceiling.
 - A conflict doesn't stop a proposal from being submitted, only from being awarded.
+- AWARD's refusals come in the order `forbidden`, `missing`, `status`, `mismatch`, `stale` and
+  `overcommitted`. Its total can be any that SUBMIT can give, from 0 to above the highest ceiling.
 - To change an award, finance revokes it, and its writer withdraws, edits and resubmits it.
 - A draft's funder and period are fixed. People and funders can be changed, but not removed.
 - Commands can be in either case, but categories and `none` are in lower case. Names have up to 32

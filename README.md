@@ -16,7 +16,7 @@ and record awards. The data goes in the folder that `DATA` names, or in `data`. 
 listen on this machine or behind a tunnel.
 
 Connect with any client that sends lines, such as `nc 127.0.0.1 7400`. Here `>` marks what you send.
-Fay sets up a person and a funder, and awards a project:
+Fay sets up a person and a funder, and awards a project at the total in the funder's letter:
 
     > LOGIN change-this-token-fay
     OK user=fay role=finance
@@ -30,7 +30,7 @@ Fay sets up a person and a funder, and awards a project:
     OK
     > SUBMIT clinic
     OK total=45375.00
-    > AWARD clinic
+    > AWARD clinic 45375
     OK
 
 Ann then drafts a proposal whose grant years begin in April, and finds that it overlaps Fay's:
@@ -88,9 +88,15 @@ can read someone else's as `writer/name` once it's submitted.
 |-|-|
 | `PERSON name salary benefits% raise% month` | Sets someone's yearly salary. The raise comes in that month, and every 12 months after. |
 | `FUNDER name overhead% [category...]` | Sets a funder's rate, and the categories that it excludes. |
-| `AWARD writer/proposal` | Awards a pending proposal, if all of its staff have the time. |
+| `AWARD writer/proposal [total]` | Awards a pending proposal, if it comes to the total that you name and all of its staff have the time. |
 | `DECLINE writer/proposal` | Returns a pending proposal to its writer's drafts. |
 | `REVOKE writer/proposal` | Makes an award pending again, which frees its staff's time. |
+
+A writer can withdraw, change and resubmit a proposal after you've read it, so name the total that
+you expect. It's compared, to the cent, with the budget as last submitted, which is the figure that
+SUBMIT gave and BUDGET shows. If they differ, the reply is `ERR mismatch total=T expected=E`. Only
+the total is compared, so a resubmission that costs exactly the same goes through, even with other
+staff or months. With no total, AWARD takes the proposal as it stands.
 
 | Cursors | |
 |-|-|
@@ -112,8 +118,8 @@ The numbers are those of the rules in NOTES.md.
 
 1. **Awards.** No sequence of commands leaves anyone with awards for more than all of their time in
    a month. The checks on a pending proposal refuse its award only if it would do that, or for an
-   exclusion, as below. An AWARD that succeeds is recorded, and no writer's command can make an
-   award or undo one.
+   exclusion or a wrong total, as below. An AWARD that succeeds is recorded, and no writer's command
+   can make an award or undo one.
 2. **Overhead.** A year's overhead is the funder's rate on just the categories that aren't excluded,
    to the nearest cent, and a month's is less than a cent from that. A draft is priced, solved and
    submitted at today's terms and pay, and any other proposal is priced at those it was sent with.
@@ -143,6 +149,13 @@ The numbers are those of the rules in NOTES.md.
 7. **Saved data.** No command changes a submitted proposal's plan or rates, or deletes it, before
    it's a draft again. That's also checked as each change is saved.
    *Only tested:* that each kind of write, once confirmed, survives crashes and power failures.
+8. **A named total.** No command makes an award but an AWARD of that proposal. If it names a total,
+   the budget that's awarded comes to just that, at the rates that it was submitted with. Any other
+   total for a pending proposal is refused as a mismatch, with both figures, and changes nothing.
+   *Only tested:* an AWARD that races with a resubmission, which relies on the store making one
+   change at a time.
+9. **The right total.** An award goes through with the right total just when it would with none.
+10. **Totals and drafts.** The proof of rule 6 covers AWARD with any total.
 
 The proofs begin after a request is parsed, and stop before its figures are printed. Parsing,
 printing, paging, the limits on sizes, and that each command calls the right operation are only

@@ -12,6 +12,7 @@ pub type Rejection =
   | range
   | over_ceiling(total: Int, ceiling: Int)
   | status(is_now: Text)
+  | mismatch(total: Int, expected: Int)
   | overcommitted(person: Text, month: Month, awarded: Int, wanted: Int)
   | stale(category: Text)
   | long
@@ -32,6 +33,8 @@ pub Rejection is Shown {
       :over_ceiling(total, ceiling) =>
         "ceiling total={two_places(total)} ceiling={two_places(ceiling)}"
       :status(is_now) => "status the proposal's status is {is_now}"
+      :mismatch(total, expected) =>
+        "mismatch total={two_places(total)} expected={two_places(expected)}"
       :overcommitted(person, month, awarded, wanted) =>
         "overcommitted person={person} month={month_text(month)} awarded={two_places(awarded)}"
           + " wanted={two_places(wanted)}"

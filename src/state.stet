@@ -301,10 +301,26 @@ pub fn State.award(edit self, user: Name, id: ProposalId, expected_total: Int? =
       and if expected_total is some(total) { (old self).comes_to(id, total) } else { true })
   claim if succeeds and expected_total is some(total) { @comes_to(id, total) }
   claim if succeeds { @is_awarded(id) }
+  claim if fails { identical(self, old self) }
+
+  // A wrong total for a pending proposal is refused as that, whatever else is in the way.
+  claim every total: Int {
+    if (old self).comes_to(id, total)
+        and not (old self).is_awarded(id)
+        and expected_total is some(expected)
+        and expected != total {
+      fails Rejection.mismatch(actual, named) and actual == total and named == expected
+    }
+  }
 
   found = @proposal(user, id)
   :pending(rates) = found.status else fail Rejection.status(found.status.word())
-  @check_exclusions(found.plan, rates)
+  budget = Budget(found.plan, rates)
+  if expected_total is some(expected) and expected != budget.costs.total {
+    fail Rejection.mismatch(budget.costs.total, expected)
+  }
+
+  @check_exclusions(found.plan.funder, budget, rates.funder)
   check_staff_have_time(@visible_to(user), found.plan)
   @proposals.put(id, Frozen.of(Proposal { plan: found.plan, status: :awarded(rates) }))
 }
@@ -316,15 +332,16 @@ pub fn State.revoke(edit self, user: Name, id: ProposalId) {
   @proposals.put(id, Frozen.of(Proposal { plan: found.plan, status: :pending(rates) }))
 }
 
-// The funder may have excluded a category since the proposal was priced.
-fn State.check_exclusions(self, plan: Plan, rates: Rates) {
-  claim succeeds == @suits_exclusions(plan, rates)
+// The funder may have excluded a category since the budget was priced on these terms.
+fn State.check_exclusions(self, funder: Name, budget: Budget, terms: Funder) {
+  claim succeeds
+    == (@funders.row(funder) is some(today)
+      and every category in today.excluded { not budget.charges_overhead_on(category, terms) })
 
-  submitted = Budget(plan, rates).costs
-  for category in @funder(plan.funder).excluded {
-    is_charged = submitted.overhead > 0
-      and submitted.of(category) > 0
-      and not rates.funder.excluded.has(category)
+  submitted = budget.costs
+  for category in @funder(funder).excluded {
+    is_charged =
+      submitted.overhead > 0 and submitted.of(category) > 0 and not terms.excluded.has(category)
     if is_charged { fail Rejection.stale(category.name) }
   }
 }
