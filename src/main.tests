@@ -257,6 +257,8 @@ fn outsiders_replies() -> List<Text> {
       "AWARD bo/secret",
       "AWARD ann/public",
       "AWARD ann/secret",
+      "AWARD ann/secret 1",
+      "AWARD ann/secret 103737.50",  // This is what Ann's draft comes to.
       "REVOKE ann/secret",
       "DECLINE ann/secret",
       "PERSON maya 61000 25 3 2027-07",
@@ -534,6 +536,89 @@ test "a budget isn't awarded if its total differs from the one that finance name
     }
 
     expect report("fay", "SHOW ann/reading")[0].contains("status=pending")
+  })
+}
+
+test "the total to name is the one that was submitted, whatever has happened to pay since" {
+  with_office(() => {
+    submit_and_enlarge()
+    send_all("fay", ["PERSON maya 72000 25 3 2028-07"])
+    expect send("fay", "AWARD ann/reading 89100") == "ERR mismatch total=75363.75 expected=89100.00"
+    expect send("fay", "AWARD ann/reading 75363.75") == "OK"
+
+    power_loss()
+    start([])
+    sign_in("later", "fay")
+    expect report("later", "SHOW ann/reading")[0].contains("status=awarded")
+    expect send("later", "AWARD ann/reading 1") == "ERR status the proposal's status is awarded"
+  })
+}
+
+test "a mismatch comes after forbidden, missing and status, and before overcommitted and stale" {
+  with_office(() => {
+    submit_and_enlarge()
+    send_all("fay", ["PERSON maya 72000 25 3 2028-07", "AWARD ann/reading 75363.75"])
+    send_all("ann", ["NEW youth ford 2027-01 2027-12", "EFFORT youth maya 2027-01 2027-12 20"])
+    for request in ["AWARD ann/youth 19800", "AWARD ann/youth 1", "AWARD ann/nothing 1"] {
+      expect send("fay", request) == "ERR missing there's no such proposal"
+    }
+
+    send_all("fay", ["NEW own ford 2027-01 2027-12"])
+    expect send("fay", "AWARD own 1") == "ERR status the proposal's status is draft"
+
+    mismatch = "ERR mismatch total=19800.00 expected=19000.00"
+    expect send("ann", "SUBMIT youth") == "OK total=19800.00"
+    expect send("fay", "AWARD ann/youth 19000") == mismatch
+    expect send("fay", "AWARD ann/youth 19800")
+      == "ERR overcommitted person=maya month=2027-01 awarded=90.00 wanted=20.00"
+
+    send_all("fay", ["FUNDER ford 10 equipment benefits"])
+    expect send("fay", "AWARD ann/youth 19000") == mismatch
+    expect send("fay", "AWARD ann/youth 19800.0")
+      == "ERR stale the funder has excluded benefits since this was submitted"
+    expect send("ann", "AWARD ann/youth 19000") == "ERR forbidden only finance staff can do that"
+  })
+}
+
+test "a malformed total awards nothing" {
+  with_office(() => {
+    send_all("fay", ["PERSON maya 72000 25 3 2028-07"])
+    propose("ann", "youth", "2027-01 2027-12", "20")
+    for total in ["19800.001", "-1", "none", "19,800", "99999999999999999999"] {
+      expect send("fay", "AWARD ann/youth {total}")
+        == "ERR bad expected a number with up to two decimal places"
+    }
+
+    expect send("fay", "AWARD ann/youth 19800 1") == "ERR usage AWARD writer/proposal [total]"
+    expect report("fay", "SHOW ann/youth")[0].contains("status=pending")
+  })
+}
+
+test "a total can be 0, or above the highest ceiling" {
+  with_office(() => {
+    send_all("ann", ["NEW empty ford 2027-01 2027-12"])
+    expect send("ann", "SUBMIT empty") == "OK total=0.00"
+    expect send("fay", "AWARD ann/empty 0.01") == "ERR mismatch total=0.00 expected=0.01"
+    send_all("fay", ["AWARD ann/empty 0", "REVOKE ann/empty", "AWARD ann/empty"])
+
+    send_all("fay", ["FUNDER big 200"])
+    send_all("ann", ["NEW huge big 2027-01 2036-12"])
+    for i in 1..=28 {
+      send_all("ann", ["EXPENSE huge e{i} other 2027-01 2036-12 100000000"])
+    }
+
+    expect send("ann", "SUBMIT huge") == "OK total=1008000000000.00"
+    expect send("fay", "AWARD ann/huge 0") == "ERR mismatch total=1008000000000.00 expected=0.00"
+    expect send("fay", "AWARD ann/huge 1008000000000") == "OK"
+  })
+}
+
+test "a resubmission that costs exactly the same is awarded" {
+  with_office(() => {
+    propose("ann", "a", "2027-01 2027-02", "10")
+    was_read = shown_total()
+    _ = resubmit(["EFFORT a maya 2027-01 2027-01 20", "EFFORT a maya 2027-02 2027-02 0"])
+    expect send("fay", "AWARD ann/a {was_read}") == "OK"
   })
 }
 

@@ -36,6 +36,12 @@ def check_largest_budget(finance, writer):
     assert len(writer.report("BUDGET big staff")) == 10 * 100 + 10 + 1
     assert len(writer.report("SHOW big")) == 1 + 100 + 500
 
+    amount = fields(total)["total"]
+    assert writer.timed("SUBMIT big") == f"OK total={amount}"
+    assert finance.timed("AWARD big 0") == f"ERR mismatch total={amount} expected=0.00"
+    assert finance.timed(f"AWARD big {amount}") == "OK"
+    finance.run(["REVOKE big", "DECLINE big"])
+
     writer.run(f"EXPENSE big e{i} travel {DECADE} 0" for i in range(500))
     ceiling = cents(writer.report("BUDGET big")[-1], "total") - 1
     writer.run([f"CEILING big {ceiling // 100}.{ceiling % 100:02}"])
