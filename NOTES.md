@@ -1,26 +1,7 @@
 # Notes
 
 ## Open questions about the spec
-- **What if pay or a funder's terms change after a proposal is submitted?** Its budget stays as it
-  was sent. So a submitted budget can show overhead on a category that the funder has excluded
-  since. Such a proposal can't be awarded until it's withdrawn and submitted again. One that's
-  already awarded keeps the terms that it was won on, though if it's revoked it has to be
-  resubmitted too. A lower overhead rate doesn't hold up an award, which is made at the old rate.
-- **Should a person have a history of pay?** They have one salary, which applies to every month
-  before their next raise, however early. So entering next year's salary reprices a draft's earlier
-  months too.
-- **How private is a session?** A draft belongs to the writer who signed in, and is saved, so that a
-  dropped connection loses nothing. Once it's submitted, everyone who can sign in sees it. They all
-  see salaries too, since any budget gives those away.
-- **Should there be a limit on everyone's drafts together?** There's none, since a refusal would tell
-  a writer how many drafts the others have. So the server needs memory for up to 1,000 proposals for
-  each user. One that runs short refuses whatever would add data. It still gives reports, but may
-  hang up on a session that asks for a very large one.
-- **Should there be a limit on one user's connections?** There's none, so a user can take all that
-  the server has room for, about one for each 2 MB of its memory, and keep others from signing in.
-- **Is a ceiling for each year or for the whole award?** It's for the whole award, with overhead.
-- **Should the most effort that fits stop at the person's free time?** It doesn't. The answer gives
-  their free time beside it, and the writer chooses.
+None.
 
 ## Rules that must always hold
 1. Awarded work never takes more than all of a person's time in any month.
@@ -39,7 +20,17 @@
 - A person's salary and benefits, and the overhead, are rounded once for each grant year, to the
   nearest cent with a half going up. A month gets what it adds to the year so far, so two like
   months can differ by a cent or so. Each raise is rounded to the cent too.
+- A person has one salary and a yearly raise, with no history. The salary applies to every month
+  before their next raise, however early, so entering next year's reprices a draft's earlier months.
+- Drafts are saved, and are private to their writer. Everyone who signs in sees submitted proposals
+  and salaries.
+- A ceiling is for the whole award, with overhead. SOLVE reports a person's free time, and doesn't
+  stop at it.
 - A draft is priced at today's rates, so it can come to be over its ceiling.
+- A submitted budget keeps its pay and terms. A lower overhead rate doesn't hold up its award. A
+  later exclusion of a category that it charged overhead on does, until it's withdrawn and submitted
+  again. An award that's already made keeps the terms that it was won on, though if it's revoked it
+  has to suit the exclusions again.
 - A conflict doesn't stop a proposal from being submitted, only from being awarded.
 - AWARD's refusals come in the order `forbidden`, `missing`, `status`, `mismatch`, `stale` and
   `overcommitted`. Its total can be any that SUBMIT can give, from 0 to above the highest ceiling.
@@ -54,6 +45,11 @@
   most 1,000,000,000,000, and a rate 200%.
 - There's room for 2,000 people, 10,000 funders and 10,000 proposals that are pending or awarded. A
   writer may have 1,000 proposals, counting drafts. A proposal has up to 100 people and 500 expenses.
+- There's no limit on everyone's drafts together. A server that runs short of memory refuses
+  whatever would add data. It still gives reports, but may hang up on a session that asks for a very
+  large one.
+- There's no limit on one user's connections, so a user can take all that the server has room for,
+  about one for each 2 MB of its memory.
 - A session has up to 8 open cursors, and all of a user's sessions together up to 32 MiB of rows.
 - A report of over 4 MiB of conflicts is refused, and has to be asked for by person or in fewer
   months.
