@@ -5,7 +5,8 @@ None.
 
 ## Rules that must always hold
 1. Awarded work never takes more than all of a person's time in any month.
-2. Overhead is never charged on a category that the funder excludes.
+2. Overhead is never charged on a category that the funder excludes. An award keeps what it won
+   before the exclusion, and so does its amendment, if it spends no more in that category.
 3. Monthly, yearly and category totals agree to the cent.
 4. The effort that the server solves for fits the ceiling, and no more would.
 5. I'm shown every month in which pending proposals could overcommit someone.
@@ -15,6 +16,11 @@ None.
    resubmitting at that moment.
 9. An award that would have gone through without a total goes through with the right one.
 10. Naming a total tells me nothing about another writer's draft.
+11. An amendment never changes a cent, or anyone's effort, in a month before its `from`.
+12. A grant's staff time is counted once, and isn't let go before its amendment is awarded, even
+    across a crash.
+13. An amendment that changes nothing costs exactly what its award does, and once submitted can
+    always be awarded.
 
 ## Other rules
 - A person's salary and benefits, and the overhead, are rounded once for each grant year, to the
@@ -26,7 +32,8 @@ None.
   and salaries.
 - A ceiling is for the whole award, with overhead. SOLVE reports a person's free time, and doesn't
   stop at it.
-- A draft is priced at today's rates, so it can come to be over its ceiling.
+- A draft is priced at today's rates, so it can come to be over its ceiling. An amendment is priced
+  at its award's terms and pay, and only someone who isn't on the award gets today's pay.
 - A submitted budget keeps its pay and terms. A lower overhead rate doesn't hold up its award. A
   later exclusion of a category that it charged overhead on does, until it's withdrawn and submitted
   again. An award that's already made keeps the terms that it was won on, though if it's revoked it
@@ -34,8 +41,25 @@ None.
 - A conflict doesn't stop a proposal from being submitted, only from being awarded.
 - AWARD's refusals come in the order `forbidden`, `missing`, `status`, `mismatch`, `stale` and
   `overcommitted`. Its total can be any that SUBMIT can give, from 0 to above the highest ceiling.
-- To change an award, finance revokes it, and its writer withdraws, edits and resubmits it.
-- A draft's funder and period are fixed. People and funders can be changed, but not removed.
+- To change an award, its writer amends it. It stays in force until the amendment is awarded, and
+  can't be revoked while that's pending. It's then `replaced` for good, and takes nobody's time.
+- AMEND's refusals come in the order `missing`, `status`, `exists`, `bad` and `full`, once its words
+  have been read. Like a writer's other commands, it takes a name, and not `writer/name`.
+- An amendment's ceiling starts at its award's total, or `none` if that's above the highest ceiling.
+- An amendment's months before `from` are closed. EFFORT and SOLVE are `locked` if they name one,
+  even one before the period. EXPENSE and DROP are if they'd change a label's amount or category in
+  one, where an expense of 0 is the same as none.
+- Only what an amendment adds above its award, for each person and month, counts as pending.
+- An amendment is `stale` only if it spends more than its award in a category that it charges
+  overhead on and that's now excluded. It keeps the award's terms, so resubmitting doesn't help.
+- A draft amendment is `outdated` while the proposal with its award's name isn't awarded with just
+  the plan and rates that were copied. That includes the award's own ceiling. `outdated` comes after
+  `missing` and `status` for the draft, and before any other refusal. Until the draft is deleted, it
+  still stops a second amendment of an award with that name.
+- Once awarded, an amendment is an ordinary proposal. So if it's revoked it has to suit all of the
+  exclusions, and if it's then withdrawn all of its months are open, and priced at today's rates.
+- A draft's funder and period are fixed, so AMEND is the only way to move an end. People and funders
+  can be changed, but not removed.
 - Commands can be in either case, but categories and `none` are in lower case. Names have up to 32
   of a-z, 0-9, dot, dash and underscore. Blank lines after LOGIN are ignored.
 - The server hangs up after a failed sign-in, an unknown command, a line of over 1,024 bytes,
@@ -43,8 +67,9 @@ None.
 - Months run from 2000-01 to 2199-12, and a proposal or a CONFLICTS request spans up to 120.
 - A yearly salary, even after raises, or a monthly expense is at most 100,000,000. A ceiling is at
   most 1,000,000,000,000, and a rate 200%.
-- There's room for 2,000 people, 10,000 funders and 10,000 proposals that are pending or awarded. A
-  writer may have 1,000 proposals, counting drafts. A proposal has up to 100 people and 500 expenses.
+- There's room for 2,000 people, 10,000 funders and 10,000 proposals that are pending, awarded or
+  replaced. A writer may have 1,000 proposals, counting drafts and replaced awards. A proposal has up
+  to 100 people and 500 expenses.
 - There's no limit on everyone's drafts together. A server that runs short of memory refuses
   whatever would add data. It still gives reports, but may hang up on a session that asks for a very
   large one.
