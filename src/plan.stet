@@ -108,6 +108,28 @@ pub fn Plan.drop_expense(edit self, label: Name) {
   @expenses.retain((each, _) => each != label)
 }
 
+// The same plan with another last month. An earlier one cuts off the effort and expenses after it,
+// and a later one adds empty months.
+pub fn Plan.ending_in(self, last: Month) -> Plan {
+  period = calendar.period_between(@period.first, last)
+    else fail Rejection.bad("a last month that leaves the period from 1 to 120 months")
+
+  var staff = Map<Name, Assignment>(), expenses = Map<Name, Expense>()
+  for person, assignment in @staff {
+    efforts = period.months().map(month => assignment.effort(month))
+    if efforts.any(each => each > 0) { staff[person] = Assignment { first: period.first, efforts } }
+  }
+
+  for label, expense in @expenses {
+    if expense.period.first <= last {
+      kept = Period { ..expense.period, last: min(expense.period.last, last) }
+      expenses[label] = Expense { ..expense, period: kept }
+    }
+  }
+
+  Plan { ..self, period, staff, expenses }
+}
+
 fn Plan.check_covers(self, months: Period) {
   if not (@period.has(months.first) and @period.has(months.last)) {
     fail Rejection.bad("months within the proposal's period")

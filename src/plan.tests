@@ -43,3 +43,31 @@ test "a full plan's lines can still be changed" {
   plan.assign("p0", plan.period, 2)
   plan.set_expense("e0", expense)
 }
+
+// Maya works throughout the first half of the year, and Lee and a trip come in its last two months.
+fn half_year_plan() -> Plan {
+  var plan = Plan("ford", months(0, 5))
+  plan.assign("maya", months(0, 5), 60_00)
+  plan.assign("lee", months(4, 5), 10_00)
+  plan.set_expense("rent", Expense { category: :other, period: months(0, 5), monthly: 500_00 })
+  plan.set_expense("trip", Expense { category: :travel, period: months(4, 5), monthly: 900_00 })
+  plan
+}
+
+test "moving the end gives the plan that would have been written for that period" {
+  last = each(0, 3, 4, 5, 6, 119)
+  (early, late) = (months(0, min(last, 5)), months(4, last.clamp(4, 5)))
+  var expected = Plan("ford", months(0, last))
+  expected.assign("maya", early, 60_00)
+  expected.set_expense("rent", Expense { category: :other, period: early, monthly: 500_00 })
+  if last >= 4 {
+    expected.assign("lee", late, 10_00)
+    expected.set_expense("trip", Expense { category: :travel, period: late, monthly: 900_00 })
+  }
+
+  expect half_year_plan().ending_in(january + last) == expected
+}
+
+test "a plan whose end is moved still has from 1 to 120 months" {
+  expect half_year_plan().ending_in(january + each(-1, 120)) fails :bad(_)
+}
