@@ -18,6 +18,7 @@ pub fn run_for_writer(edit state: State, id: ProposalId, command: WriterCommand)
       _ = state.funder(funder)
       state.add_draft(id, Plan(funder, period))
     }
+    :amend(award, from, last) => state.add_amendment(id, award, from, last)
     :assign(person, months, effort) => {
       _ = state.pay(person)
       state.edit_draft(id, plan => plan.assign(person, months, effort))

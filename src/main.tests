@@ -755,6 +755,130 @@ test "solving says how much of the person's time awards have left" {
   })
 }
 
+// ## Amendments
+
+// Ann's `clinic` is awarded at 56,842.50, and Maya's pay and the funder's rate have gone up since.
+fn with_clinic(scenario: fn()) {
+  with_server(() => {
+    send_all("fay", [
+      "PERSON maya 60000 25 3 2027-07",
+      "PERSON lee 48000 20 0 2028-01",
+      "FUNDER ford 10 equipment",
+    ])
+    send_all("ann", [
+      "NEW clinic ford 2027-01 2027-12",
+      "EFFORT clinic maya 2027-01 2027-12 60",
+      "EXPENSE clinic rent other 2027-01 2027-12 500",
+    ])
+    expect send("ann", "SUBMIT clinic") == "OK total=56842.50"
+    expect send("ann", "AMEND clinic c2 2027-10") == "ERR status the proposal's status is pending"
+    send_all("fay", [
+      "AWARD ann/clinic",
+      "PERSON maya 72000 25 3 2028-07",
+      "FUNDER ford 15 equipment",
+    ])
+    scenario()
+  })
+}
+
+// Extends the clinic by three months, and pays for them with less of Maya's time from October.
+const extension: List<Text> = [
+  "AMEND clinic c2 2027-10 2028-03",
+  "EXPENSE c2 rent other 2027-01 2028-03 500",
+  "EFFORT c2 maya 2027-10 2028-03 25",
+]
+
+// The total of each grant year, and then of the whole budget.
+fn totals(connection: Str, proposal: Str) -> List<Text> {
+  report(connection, "BUDGET {proposal}").filter_map(row => row.cut_last('=').1.map(it => Text(it)))
+}
+
+test "an amendment starts as a private copy of its award, at the award's rates and total" {
+  with_clinic(() => {
+    expect send("ann", "AMEND clinic c2 2027-10 2028-03") == "OK"
+    shown = report("ann", "SHOW c2")
+    expect shown[0]
+      == "proposal id=ann/c2 status=draft funder=ford first=2027-01 last=2028-03 ceiling=56842.50"
+        + " amends=ann/clinic from=2027-10"
+    expect shown[1..] == report("ann", "SHOW clinic")[1..]
+    expect report("ann", "PROPOSALS")[0] == shown[0]
+    expect totals("ann", "c2") == ["56842.50", "0.00", "56842.50"]
+    expect send("fay", "BUDGET ann/c2") == "ERR missing there's no such proposal"
+  })
+}
+
+test "AMEND is refused as missing, status, exists and bad, in that order" {
+  with_clinic(() => {
+    send_all("ann", ["NEW idea ford 2027-01 2027-12"])
+    for (user, request, reply) in [
+      ("bo", "AMEND clinic c2 2027-10", "ERR missing"),
+      ("bo", "AMEND ann/clinic c2 2027-10", "ERR bad expected a name"),
+      ("ann", "AMEND nothing idea 2026-01 2020-01", "ERR missing"),
+      ("ann", "AMEND idea clinic 2026-01 2020-01", "ERR status the proposal's status is draft"),
+      ("ann", "AMEND clinic idea 2026-01 2020-01", "ERR exists"),
+      ("ann", "AMEND clinic clinic 2027-10", "ERR exists"),
+      ("ann", "AMEND clinic c2 2026-12", "ERR bad"),
+      ("ann", "AMEND clinic c2 2028-01", "ERR bad"),
+      ("ann", "AMEND clinic c2 2027-10 2027-09", "ERR bad"),
+      ("ann", "AMEND clinic c2 2027-01 2026-12", "ERR bad"),
+      ("ann", "AMEND clinic c2 2027-10 2037-01", "ERR bad"),
+      ("ann", "AMEND clinic c2", "ERR usage AMEND award proposal from-month [last-month]"),
+      ("ann", "AMEND clinic c2 2036-12 2036-12", "OK"),
+      ("ann", "AMEND clinic c3 2027-10", "ERR exists"),
+      ("ann", "SUBMIT c2", "OK"),
+      ("ann", "AMEND clinic c3 2026-01", "ERR exists"),
+      ("ann", "WITHDRAW c2", "OK"),
+      ("ann", "DELETE c2", "OK"),
+      ("ann", "AMEND clinic c3 2027-01 2027-01", "OK"),
+    ] {
+      expect send(user, request).starts_with(reply)
+    }
+  })
+}
+
+test "an extension is solved and submitted at its award's rates" {
+  with_clinic(() => {
+    send_all("ann", extension[..2])
+    expect send("ann", "SOLVE c2 maya 2027-10 2028-03")
+      .starts_with("OK effort=26.11 total=56839.75")
+    send_all("ann", extension[2..])
+    expect report("ann", "BUDGET c2 months")[..9] == report("ann", "BUDGET clinic months")[..9]
+    expect totals("ann", "c2") == ["49407.19", "6960.94", "56368.13"]
+    expect send("ann", "SUBMIT c2") == "OK total=56368.13"
+  })
+}
+
+test "only someone who isn't on the award gets today's pay, which is fixed at SUBMIT" {
+  (user, request) = each(("ann", "WITHDRAW c2"), ("fay", "DECLINE ann/c2"))
+  with_clinic(() => {
+    // Maya keeps the award's pay, even once she has been taken off the draft.
+    send_all("ann", ["AMEND clinic c2 2027-01 2027-01", "EFFORT c2 maya 2027-01 2027-01 0"])
+    expect send("ann", "SOLVE c2 maya 2027-01 2027-01")
+      .starts_with("OK effort=100.00 total=7425.00")
+    send_all("ann", ["EFFORT c2 maya 2027-01 2027-01 100", "EFFORT c2 lee 2027-01 2027-01 100"])
+    expect send("ann", "SUBMIT c2") == "OK total=12705.00"
+    send_all("fay", ["PERSON lee 96000 20 0 2028-01"])
+    expect totals("fay", "ann/c2") == ["12705.00", "12705.00"]
+
+    send_all(user, [request])
+    expect report("ann", "SHOW c2")[0].ends_with("amends=ann/clinic from=2027-01")
+    expect send("ann", "SUBMIT c2") == "OK total=17985.00"
+  })
+}
+
+test "an amendment starts with no ceiling if its award is above the highest" {
+  (extra, ceiling) = each(("0", "1000000000000.00"), ("0.01", "none"))
+  with_server(() => {
+    send_all("fay", ["FUNDER big 0"])
+    send_all("ann", ["NEW a big 2027-01 2035-04", "EXPENSE a extra other 2027-01 2027-01 {extra}"])
+    send_all("ann", List.filled_by(100, i => "EXPENSE a e{i} other 2027-01 2035-04 100000000"))
+    send_all("ann", ["SUBMIT a"])
+    send_all("fay", ["AWARD ann/a"])
+    send_all("ann", ["AMEND a b 2027-01"])
+    expect report("ann", "SHOW b")[0].contains(" ceiling={ceiling} ")
+  })
+}
+
 // ## Failures
 
 test "drafts, submitted rates and awards survive a power failure" {

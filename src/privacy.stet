@@ -2,8 +2,7 @@
 // states that differ by such a draft. Nothing calls this code.
 import ./calendar { Period }
 import ./commands
-import ./plan { Plan }
-import ./proposal { ProposalId }
+import ./proposal { Proposal, ProposalId }
 import ./protocol { FinanceCommand, Report, WriterCommand }
 import ./rejection { Rejection }
 import ./reports
@@ -57,17 +56,17 @@ pub proof fn solving_never_tells(
 
   hidden_draft_is_not_listed(one, other, secret, id.writer)
   prove identical(one.stored(id), other.stored(id))
-  if one.stored(id) is some(asked) { rates_agree(one, other, secret, asked.plan) }
+  if one.stored(id) is some(asked) { rates_agree(one, other, secret, asked) }
 }
 
-proof fn rates_agree(one: State, other: State, secret: ProposalId, plan: Plan) {
+proof fn rates_agree(one: State, other: State, secret: ProposalId, draft: Proposal) {
   require one.differs_by_draft(other, secret)
 
-  claim if one.current_rates(plan) returns first and other.current_rates(plan) returns second {
+  claim if one.current_rates(draft) returns first and other.current_rates(draft) returns second {
     identical(first, second)
   }
 
-  claim if one.current_rates(plan) fails first and other.current_rates(plan) fails second {
+  claim if one.current_rates(draft) fails first and other.current_rates(draft) fails second {
     first == second
   }
 }
@@ -103,7 +102,7 @@ pub fn no_writer_command_tells(
 
   prove identical(one.stored(id), other.stored(id))
   proof {
-    if one.stored(id) is some(asked) { rates_agree(one, other, secret, asked.plan) }
+    if one.stored(id) is some(asked) { rates_agree(one, other, secret, asked) }
   }
 
   writer_outcome(edit one, id, command) == writer_outcome(edit other, id, command)

@@ -1,4 +1,5 @@
 // A proposal, and who may see it.
+import ./amendment { Amendment }
 import ./plan { Plan }
 import ./pricing { Rates }
 import ./units { Name }
@@ -10,6 +11,9 @@ pub ProposalId is Ordered
 
 pub fn ProposalId.text(self) -> Text { "{@writer}/{@name}" }
 
+// Another proposal of the same writer's.
+pub fn ProposalId.sibling(self, name: Name) -> ProposalId { ProposalId { ..self, name } }
+
 // A proposal keeps the rates that it was submitted with, so that its budget stays as it was sent.
 pub type Status = draft | pending(Rates) | awarded(Rates)
 
@@ -19,7 +23,7 @@ pub table Status.word(self) -> Str {
   :awarded(_) => "awarded"
 }
 
-pub data Proposal { plan: Plan, status: Status = :draft }
+pub data Proposal { plan: Plan, status: Status = :draft, amends: Frozen<Amendment>? = none }
 
 // Returns none for a draft.
 pub fn Proposal.submitted_rates(self) -> Rates? {

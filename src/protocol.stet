@@ -20,6 +20,7 @@ pub type Request =
 // The changes that a writer may make to a proposal of their own.
 pub type WriterCommand =
   | create(funder: Name, period: Period)
+  | amend(award: Name, from: Month, last: Month?)
   | assign(person: Name, months: Period, effort: Effort)
   | set_expense(label: Name, expense: Expense)
   | drop_expense(label: Name)
@@ -53,6 +54,7 @@ const forms: List<Text> = [
   "PERSON name salary benefits% raise% next-raise-month",
   "FUNDER name overhead% [excluded-category...]",
   "NEW proposal funder first-month last-month",
+  "AMEND award proposal from-month [last-month]",
   "EFFORT proposal person first-month last-month effort%",
   "EXPENSE proposal label category first-month last-month monthly-amount",
   "DROP proposal label",
@@ -103,6 +105,10 @@ pub fn parse(line: [u8], user: Name) -> Request {
     }
     ("NEW", [name, funder, first, last]) =>
       :write(parse_name(name), :create(parse_name(funder), parse_period(first, last)))
+    ("AMEND", [award, name, from]) =>
+      :write(parse_name(name), :amend(parse_name(award), parse_month(from), none))
+    ("AMEND", [award, name, from, last]) =>
+      :write(parse_name(name), :amend(parse_name(award), parse_month(from), parse_month(last)))
     ("EFFORT", [name, person, first, last, effort]) => :write(
       parse_name(name),
       :assign(parse_name(person), parse_period(first, last), parse_effort(effort)),

@@ -8,7 +8,7 @@ pub type Rejection =
   | bad(expected: Text)
   | forbidden(reason: Text)
   | missing(what: Text)
-  | exists
+  | exists(what: Text)
   | range
   | over_ceiling(total: Int, ceiling: Int)
   | status(is_now: Text)
@@ -28,7 +28,7 @@ pub Rejection is Shown {
       :bad(expected) => "bad expected {expected}"
       :forbidden(reason) => "forbidden {reason}"
       :missing(what) => "missing there's no such {what}"
-      :exists => "exists you already have a proposal with that name"
+      :exists(what) => "exists you already have {what}"
       :range => "range raises would take a salary over 100000000"
       :over_ceiling(total, ceiling) =>
         "ceiling total={two_places(total)} ceiling={two_places(ceiling)}"

@@ -16,13 +16,13 @@ import ./units { Name, hundred_percent, two_places }
 import ./workload { Workload }
 
 pub fn rows(state: State, user: Name, report: Report) -> List<Text> {
-  // A draft is priced at today's rates, and anything else at those that it was submitted with.
+  // A draft is priced at current rates, and anything else at those that it was submitted with.
   claim before Budget.new(plan, rates) {
     report is :budget(id, _)
       and state.stored(id) is some(asked)
       and identical(plan, asked.plan)
       and match asked.status {
-        :draft => state.are_current(rates, plan)
+        :draft => state.are_current(rates, asked)
         :pending(sent) | :awarded(sent) => identical(rates, sent)
       }
   }
@@ -37,7 +37,7 @@ pub fn rows(state: State, user: Name, report: Report) -> List<Text> {
     }
     :budget(id, view) => {
       proposal = state.proposal(user, id)
-      rates = proposal.submitted_rates() else state.current_rates(proposal.plan)
+      rates = proposal.submitted_rates() else state.current_rates(proposal)
       budget_rows(proposal.plan, rates, view)
     }
     :conflicts(months, person) => conflicts.in_months(state, user, months, person)
@@ -47,23 +47,23 @@ pub fn rows(state: State, user: Name, report: Report) -> List<Text> {
 
 // Returns the reply to SOLVE.
 pub fn solve(state: State, id: ProposalId, person: Name, months: Period) -> Text {
-  // It solves what was asked, for the draft's own ceiling and at today's rates.
+  // It solves what was asked, for the draft's own ceiling and at its current rates.
   claim before Unknown.most_effort(asked, limit) {
-    state.stored(id) is some(draft)
-      and identical(asked.plan, draft.plan)
-      and draft.plan.ceiling == limit
+    state.stored(id) is some(found)
+      and identical(asked.plan, found.plan)
+      and found.plan.ceiling == limit
       and asked.person == person
       and asked.months == months
-      and state.are_current(asked.rates, draft.plan)
-      and asked.rates.pay.get(person) == state.people.row(person)
+      and state.are_current(asked.rates, found)
+      and state.has_current_pay(asked.rates, found, person)
   }
 
-  plan = state.draft(id)
-  ceiling = plan.ceiling else fail Rejection.missing("ceiling")
-  var rates = state.current_rates(plan)
-  rates.pay[person] = state.pay(person)
+  draft = state.draft(id)
+  ceiling = draft.plan.ceiling else fail Rejection.missing("ceiling")
+  var rates = state.current_rates(draft)
+  rates.pay[person] = state.current_pay(draft, person)
 
-  unknown = Unknown { plan, rates, person, months }
+  unknown = Unknown { plan: draft.plan, rates, person, months }
   effort =
     unknown.most_effort(ceiling) else fail Rejection.over_ceiling(unknown.total_at(0), ceiling)
   free = free_time(state, id.writer, person, months)
@@ -96,8 +96,13 @@ fn funder_row(name: Name, funder: Funder) -> Text {
 fn proposal_row(id: ProposalId, proposal: Proposal) -> Text {
   plan = proposal.plan
   ceiling = plan.ceiling.map(cents => two_places(cents)) else "none"
-  "proposal id={id.text()} status={proposal.status.word()} funder={plan.funder}"
+  var row = "proposal id={id.text()} status={proposal.status.word()} funder={plan.funder}"
     + " {period_fields(plan.period)} ceiling={ceiling}"
+  if proposal.amends is some(amendment) {
+    row.add(" amends={id.sibling(amendment.award).text()} from={month_text(amendment.from)}")
+  }
+
+  row
 }
 
 fn plan_rows(plan: Plan) -> List<Text> {

@@ -1,6 +1,7 @@
 // The stored data, and the rules that every change to it has to follow.
 import server/saved_state
 import server/store
+import ./amendment { Amendment }
 import ./budget { Budget }
 import ./calendar { Month }
 import ./funder { Funder }
@@ -9,7 +10,7 @@ import ./plan { Plan }
 import ./pricing { Rates }
 import ./proposal { Proposal, ProposalId, can_see }
 import ./rejection { Rejection }
-import ./units { Name, hundred_percent }
+import ./units { Ceiling, Name, hundred_percent }
 import ./workload { Entry, awarded_effort, check_staff_have_time, has_time, possible_effort }
 
 const max_people = 2_000
@@ -19,12 +20,17 @@ const max_funders = 10_000
 const max_submitted = 10_000
 const max_proposals_per_writer = 1_000
 
-data ProposalIndexes { writer: store.Index<Text>, status: store.Index<Text> }
+data ProposalIndexes {
+  writer: store.Index<Text>,
+  status: store.Index<Text>,
+  amended: store.Index<ProposalId>,
+}
 
 ProposalIndexes is store.Indexes<ProposalId, Frozen<Proposal>> {
   fn add_keys(edit self, id: ProposalId, row: Frozen<Proposal>) {
     @writer.add(id.writer)
     @status.add(if row.status is :draft { "draft" } else { "submitted" })
+    if row.amends is some(amendment) { @amended.add(id.sibling(amendment.award)) }
   }
 }
 
@@ -88,7 +94,7 @@ spec fn submits_at_current_rates(before: State, after: State, id: ProposalId) ->
   now = after.stored(id) else return true
   match now.status {
     :draft => true
-    :pending(rates) | :awarded(rates) => before.are_current(rates, now.plan)
+    :pending(rates) | :awarded(rates) => before.are_current(rates, now)
   }
 }
 
@@ -122,22 +128,39 @@ pub fn State.funder(self, name: Name) -> Funder {
   @funders.get(name) else fail Rejection.missing("funder")
 }
 
-// Whether these are today's terms for the plan's funder, and today's pay for all of its staff.
-pub spec fn State.are_current(self, rates: Rates, plan: Plan) -> Bool {
-  @funders.row(plan.funder) == rates.funder and every person, _ in plan.staff {
-    rates.pay.has(person) and rates.pay.get(person) == @people.row(person)
-  }
+// Whether these are the rates that a draft has to be priced at today. An amendment has its award's
+// terms, and anything else has its funder's.
+pub spec fn State.are_current(self, rates: Rates, draft: Proposal) -> Bool {
+  rates.funder == (draft.amends?.rates.funder else @funders.row(draft.plan.funder))
+    and every person, _ in draft.plan.staff { @has_current_pay(rates, draft, person) }
 }
 
-pub fn State.current_rates(self, plan: Plan) -> Rates {
+// Someone on the award that's being amended has the award's pay, and anyone else has today's.
+pub spec fn State.has_current_pay(self, rates: Rates, draft: Proposal, person: Name) -> Bool {
+  rates.pay.get(person) is some(pay)
+    and if draft.amends is some(award) and award.rates.pay.has(person) {
+      award.rates.pay.get(person) == pay
+    } else {
+      @people.row(person) == pay
+    }
+}
+
+pub fn State.current_rates(self, draft: Proposal) -> Rates {
   claim succeeds
-    == (@funders.row(plan.funder) is not none
-      and every person, _ in plan.staff { @people.row(person) is not none })
-  claim if succeeds { @are_current(result, plan) }
+    == (@funders.row(draft.plan.funder) is not none
+      and every person, _ in draft.plan.staff { @people.row(person) is not none })
+  claim if succeeds { @are_current(result, draft) }
 
   var pay = Map<Name, Pay>()
-  for person, _ in plan.staff { pay[person] = @pay(person) }
-  Rates { funder: @funder(plan.funder), pay }
+  for person, _ in draft.plan.staff { pay[person] = @current_pay(draft, person) }
+  today = @funder(draft.plan.funder)
+  Rates { funder: draft.amends?.rates.funder else today, pay }
+}
+
+pub fn State.current_pay(self, draft: Proposal, person: Name) -> Pay {
+  today = @pay(person)
+  amendment = draft.amends else return today
+  amendment.rates.pay.get(person) else today
 }
 
 pub fn State.set_person(edit self, name: Name, pay: Pay) {
@@ -216,16 +239,40 @@ pub proof fn hidden_draft_is_not_listed(one: State, other: State, secret: Propos
 // ## Drafts
 
 pub fn State.add_draft(edit self, id: ProposalId, take plan: Plan) {
-  if @proposals.has(id) { fail Rejection.exists }
+  @check_is_unused(id)
+  @insert_draft(id, Proposal { plan })
+}
+
+// Starts a draft that's a copy of the same writer's award, and ends in `last` if that's given.
+pub fn State.add_amendment(edit self, id: ProposalId, award: Name, from: Month, last: Month?) {
+  found = @proposal(id.writer, id.sibling(award))
+  :awarded(rates) = found.status else fail Rejection.status(found.status.word())
+  @check_is_unused(id)
+  if @proposals.count_by(it => it.amended, id.sibling(award)) > 0 {
+    fail Rejection.exists("an amendment of that award")
+  }
+
+  var plan = found.plan.ending_in(last else found.plan.period.last)
+  if not plan.period.has(from) { fail Rejection.bad("a month within the amendment's period") }
+  plan.ceiling = Ceiling.of(Budget(found.plan, rates).costs.total)
+  amendment = Amendment { award, from, plan: found.plan, rates }
+  @insert_draft(id, Proposal { plan, amends: Frozen.of(amendment) })
+}
+
+fn State.check_is_unused(self, id: ProposalId) {
+  if @proposals.has(id) { fail Rejection.exists("a proposal with that name") }
+}
+
+fn State.insert_draft(edit self, id: ProposalId, take draft: Proposal) {
   owned = @proposals.count_by(it => it.writer, id.writer)
   if owned >= max_proposals_per_writer { fail Rejection.full("proposals") }
-  @proposals.insert(id, Frozen.of(Proposal { plan }))
+  @proposals.insert(id, Frozen.of(draft))
 }
 
 pub fn State.edit_draft(edit self, id: ProposalId, make_edit: fn(edit Plan) fails Rejection) {
-  var plan = @draft(id)
-  make_edit(edit plan)
-  @proposals.put(id, Frozen.of(Proposal { plan }))
+  var draft = @draft(id)
+  make_edit(edit draft.plan)
+  @proposals.put(id, Frozen.of(draft))
 }
 
 pub fn State.delete_draft(edit self, id: ProposalId) {
@@ -233,10 +280,10 @@ pub fn State.delete_draft(edit self, id: ProposalId) {
   @proposals.remove(id)
 }
 
-pub fn State.draft(self, id: ProposalId) -> Plan {
+pub fn State.draft(self, id: ProposalId) -> Proposal {
   found = @proposal(id.writer, id)
   if found.status is not :draft { fail Rejection.status(found.status.word()) }
-  found.plan
+  found
 }
 
 // ## Submitted proposals
@@ -246,29 +293,29 @@ pub fn State.submit(edit self, id: ProposalId) -> Int {
   claim if succeeds {
     @stored(id) is some(sent)
       and sent.status is :pending(rates)
-      and (old self).stored(id) is some(draft)
-      and identical(sent.plan, draft.plan)
+      and (old self).stored(id) is some(unsent)
+      and identical(sent.plan, unsent.plan)
       and result == Budget(sent.plan, rates).costs.total
       and result <= (sent.plan.ceiling else result)
   }
 
-  plan = @draft(id)
-  rates = @current_rates(plan)
-  total = Budget(plan, rates).costs.total
-  if plan.ceiling is some(ceiling) and total > ceiling {
+  draft = @draft(id)
+  rates = @current_rates(draft)
+  total = Budget(draft.plan, rates).costs.total
+  if draft.plan.ceiling is some(ceiling) and total > ceiling {
     fail Rejection.over_ceiling(total, ceiling)
   }
 
   submitted = @proposals.count_by(it => it.status, "submitted")
   if submitted >= max_submitted { fail Rejection.full("submitted proposals") }
-  @proposals.put(id, Frozen.of(Proposal { plan, status: :pending(rates) }))
+  @proposals.put(id, Frozen.of(Proposal { ..draft, status: :pending(rates) }))
   total
 }
 
 pub fn State.return_to_draft(edit self, user: Name, id: ProposalId) {
   found = @proposal(user, id)
   if found.status is not :pending(_) { fail Rejection.status(found.status.word()) }
-  @proposals.put(id, Frozen.of(Proposal { plan: found.plan }))
+  @proposals.put(id, Frozen.of(Proposal { ..found, status: :draft }))
 }
 
 // ## Awards
@@ -322,14 +369,18 @@ pub fn State.award(edit self, user: Name, id: ProposalId, expected_total: Int? =
 
   @check_exclusions(found.plan.funder, budget, rates.funder)
   check_staff_have_time(@visible_to(user), found.plan)
-  @proposals.put(id, Frozen.of(Proposal { plan: found.plan, status: :awarded(rates) }))
+  @proposals.put(id, Frozen.of(Proposal {
+    plan: found.plan,
+    status: :awarded(rates),
+    amends: none,
+  }))
 }
 
 // Takes back an award, which frees its staff's time and leaves the proposal pending.
 pub fn State.revoke(edit self, user: Name, id: ProposalId) {
   found = @proposal(user, id)
   :awarded(rates) = found.status else fail Rejection.status(found.status.word())
-  @proposals.put(id, Frozen.of(Proposal { plan: found.plan, status: :pending(rates) }))
+  @proposals.put(id, Frozen.of(Proposal { ..found, status: :pending(rates) }))
 }
 
 // The funder may have excluded a category since the budget was priced on these terms.

@@ -53,6 +53,16 @@ test "one writer can't use up the room for proposals" {
   state.add_draft(ProposalId { writer: "bo", name: "reading" }, plan)
 }
 
+test "an amendment counts toward its writer's proposals" {
+  var state = submitted_on(Funder { overhead: 0, excluded: [] }, none)
+  state.award("fay", reading)
+  for i in 1..1_000 {
+    state.add_draft(reading.sibling("p{i}"), Plan("ford", half_year))
+  }
+
+  expect state.add_amendment(reading.sibling("more"), "reading", january, none) fails :full(_)
+}
+
 // ## Exclusions that come after a proposal is submitted
 
 // Submits `reading` on these terms, with a cost in every category but `unused`.
