@@ -21,11 +21,11 @@ pub fn run_for_writer(edit state: State, id: ProposalId, command: WriterCommand)
     :amend(award, from, last) => state.add_amendment(id, award, from, last)
     :assign(person, months, effort) => {
       _ = state.pay(person)
-      state.edit_draft(id, plan => plan.assign(person, months, effort))
+      state.edit_draft(id, draft => draft.assign(person, months, effort))
     }
-    :set_expense(label, expense) => state.edit_draft(id, plan => plan.set_expense(label, expense))
-    :drop_expense(label) => state.edit_draft(id, plan => plan.drop_expense(label))
-    :set_ceiling(ceiling) => state.edit_draft(id, plan => { plan.ceiling = ceiling })
+    :set_expense(label, expense) => state.edit_draft(id, draft => draft.set_expense(label, expense))
+    :drop_expense(label) => state.edit_draft(id, draft => draft.drop_expense(label))
+    :set_ceiling(ceiling) => state.edit_draft(id, draft => { draft.plan.ceiling = ceiling })
     :delete => state.delete_draft(id)
     :submit => return "OK total={two_places(state.submit(id))}"
     :withdraw => state.return_to_draft(id.writer, id)

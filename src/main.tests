@@ -836,6 +836,38 @@ test "AMEND is refused as missing, status, exists and bad, in that order" {
   })
 }
 
+test "the months before an amendment's `from` are closed" {
+  with_clinic(() => {
+    send_all("ann", ["AMEND clinic c2 2027-10 2028-03"])
+    before = report("ann", "SHOW c2")
+    for request in [
+      "EFFORT c2 maya 2027-09 2027-12 60",
+      "EFFORT c2 lee 2026-12 2026-12 0",
+      "SOLVE c2 maya 2027-09 2028-03",
+      "DROP c2 rent",
+      "EXPENSE c2 rent other 2027-10 2028-03 500",
+      "EXPENSE c2 rent other 2027-01 2028-03 400",
+      "EXPENSE c2 rent other 2027-01 2027-12 0",
+      "EXPENSE c2 rent other 2027-01 2027-08 500",
+      "EXPENSE c2 rent supplies 2027-01 2027-12 500",
+      "EXPENSE c2 trip travel 2027-09 2027-10 0.01",
+    ] {
+      expect send("ann", request) == "ERR locked the months before 2027-10 are closed"
+    }
+
+    expect send("ann", "DROP c2 trip") == "ERR missing there's no such expense"
+    expect report("ann", "SHOW c2") == before
+    send_all("ann", [
+      "EXPENSE c2 rent other 2027-01 2028-03 500",
+      "EXPENSE c2 rent other 2027-01 2027-09 500",
+      "EXPENSE c2 trip travel 2027-10 2027-10 900",
+      "EXPENSE c2 trip supplies 2027-01 2027-10 0",
+      "DROP c2 trip",
+      "EFFORT c2 maya 2027-10 2027-10 0",
+    ])
+  })
+}
+
 test "an extension is solved and submitted at its award's rates" {
   with_clinic(() => {
     send_all("ann", extension[..2])

@@ -18,6 +18,12 @@ pub fn Assignment.effort(self, month: Int) -> Effort {
 // The amount is spent in every month of the period.
 pub data Expense { category: Category, period: Period, monthly: Amount }
 
+// The part of the expense that's spent by the end of a month.
+pub fn Expense.through(self, last: Int) -> Expense? {
+  if last < @period.first { return none }
+  Expense { ..self, period: Period { ..@period, last: min(@period.last, last) } }
+}
+
 pub type Plan {
   pub readonly funder: Name,
   pub readonly period: Period,
@@ -121,10 +127,7 @@ pub fn Plan.ending_in(self, last: Month) -> Plan {
   }
 
   for label, expense in @expenses {
-    if expense.period.first <= last {
-      kept = Period { ..expense.period, last: min(expense.period.last, last) }
-      expenses[label] = Expense { ..expense, period: kept }
-    }
+    if expense.through(last) is some(kept) { expenses[label] = kept }
   }
 
   Plan { ..self, period, staff, expenses }

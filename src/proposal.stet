@@ -1,8 +1,10 @@
-// A proposal, and who may see it.
+// A proposal, who may see it, and which of its months may be edited.
 import ./amendment { Amendment }
-import ./plan { Plan }
+import ./calendar { Period }
+import ./plan { Expense, Plan }
 import ./pricing { Rates }
-import ./units { Name }
+import ./rejection { Rejection }
+import ./units { Effort, Name }
 
 // Each writer has their own names for proposals, so trying a name reveals nobody else's drafts.
 pub data ProposalId { writer: Name, name: Name }
@@ -35,4 +37,34 @@ pub fn Proposal.submitted_rates(self) -> Rates? {
 
 pub fn can_see(user: Name, id: ProposalId, proposal: Proposal) -> Bool {
   id.writer == user or proposal.status is not :draft
+}
+
+// ## Edits, which have to leave an amendment's closed months alone
+
+pub fn Proposal.assign(edit self, person: Name, months: Period, effort: Effort) {
+  @check_is_open(months)
+  @plan.assign(person, months, effort)
+}
+
+pub fn Proposal.set_expense(edit self, label: Name, expense: Expense) {
+  @check_can_become(label, expense)
+  @plan.set_expense(label, expense)
+}
+
+pub fn Proposal.drop_expense(edit self, label: Name) {
+  @check_can_become(label, none)
+  @plan.drop_expense(label)
+}
+
+pub fn Proposal.check_is_open(self, months: Period) {
+  if @amends is some(amendment) and months.first < amendment.from {
+    fail Rejection.locked(amendment.from)
+  }
+}
+
+fn Proposal.check_can_become(self, label: Name, expense: Expense?) {
+  if @amends is some(amendment)
+      and amendment.closed_part(expense) != amendment.closed_part(@plan.expenses.get(label)) {
+    fail Rejection.locked(amendment.from)
+  }
 }

@@ -12,6 +12,7 @@ pub type Rejection =
   | range
   | over_ceiling(total: Int, ceiling: Int)
   | status(is_now: Text)
+  | locked(from: Month)
   | mismatch(total: Int, expected: Int)
   | overcommitted(person: Text, month: Month, awarded: Int, wanted: Int)
   | stale(category: Text)
@@ -33,6 +34,7 @@ pub Rejection is Shown {
       :over_ceiling(total, ceiling) =>
         "ceiling total={two_places(total)} ceiling={two_places(ceiling)}"
       :status(is_now) => "status the proposal's status is {is_now}"
+      :locked(from) => "locked the months before {month_text(from)} are closed"
       :mismatch(total, expected) =>
         "mismatch total={two_places(total)} expected={two_places(expected)}"
       :overcommitted(person, month, awarded, wanted) =>

@@ -269,9 +269,9 @@ fn State.insert_draft(edit self, id: ProposalId, take draft: Proposal) {
   @proposals.insert(id, Frozen.of(draft))
 }
 
-pub fn State.edit_draft(edit self, id: ProposalId, make_edit: fn(edit Plan) fails Rejection) {
+pub fn State.edit_draft(edit self, id: ProposalId, make_edit: fn(edit Proposal) fails Rejection) {
   var draft = @draft(id)
-  make_edit(edit draft.plan)
+  make_edit(edit draft)
   @proposals.put(id, Frozen.of(draft))
 }
 
