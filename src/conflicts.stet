@@ -115,9 +115,12 @@ pub fn of_proposal(
     or fails :long
     or state.stored(id) is none
     or state.is_hidden_from(user, id)
+    or state.is_outdated(id)
     or (only is some(person) and state.people.row(person) is none)
 
-  plan = state.proposal(user, id).plan
+  proposal = state.proposal(user, id)
+  if proposal.status is :draft { _ = state.amended_award(id, proposal) }
+  plan = proposal.plan
   if only is some(person) { _ = state.pay(person) }
   people = if only is some(person) { [person] } else { plan.staff.keys().sorted() }
   prove every person: Name {

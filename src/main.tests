@@ -898,6 +898,70 @@ test "only someone who isn't on the award gets today's pay, which is fixed at SU
   })
 }
 
+test "a pending amendment stops its award from being revoked, and a draft doesn't" {
+  (user, request) = each(("ann", "WITHDRAW c2"), ("fay", "DECLINE ann/c2"))
+  with_clinic(() => {
+    send_all("ann", extension + ["SUBMIT c2"])
+    expect send("fay", "REVOKE ann/clinic") == "ERR pending amendment=ann/c2"
+    propose("bo", "clinic", "2027-01 2027-12", "10")
+    send_all("fay", ["AWARD bo/clinic", "REVOKE bo/clinic"])
+
+    send_all(user, [request])
+    expect send("fay", "REVOKE ann/clinic") == "OK"
+  })
+}
+
+fn expect_outdated(name: Str) {
+  for request in ["SUBMIT {name}", "CHECK {name}", "SOLVE {name} maya 2028-01 2028-01"] {
+    expect send("ann", request)
+      == "ERR outdated the award that this amends has been revoked or changed"
+  }
+}
+
+test "a draft amendment outlives its award, and can still be read, edited and deleted" {
+  with_clinic(() => {
+    send_all("ann", extension)
+    for (user, request) in [
+      ("fay", "REVOKE ann/clinic"),
+      ("ann", "WITHDRAW clinic"),
+      ("ann", "DELETE clinic"),
+    ] {
+      send_all(user, [request])
+      expect_outdated("c2")
+      expect totals("ann", "c2") == ["49407.19", "6960.94", "56368.13"]
+      expect send("ann", "DROP c2 rent").starts_with("ERR locked")
+      send_all("ann", ["EFFORT c2 maya 2027-10 2028-03 25"])
+    }
+
+    expect send("ann", "DELETE c2") == "OK"
+  })
+}
+
+test "a draft amendment is outdated unless its award comes back with the same plan and rates" {
+  (user, change) = each(
+    ("ann", "SHOW clinic"),
+    ("ann", "EFFORT clinic maya 2027-12 2027-12 59.99"),
+    ("ann", "EXPENSE clinic rent supplies 2027-01 2027-12 500"),
+    ("ann", "CEILING clinic 60000"),
+    ("fay", "PERSON maya 60000.01 25 3 2027-07"),
+    ("fay", "FUNDER ford 10"),
+  )
+  with_clinic(() => {
+    send_all("ann", extension)
+    send_all("fay", ["REVOKE ann/clinic", "DECLINE ann/clinic"])
+    send_all("fay", ["PERSON maya 60000 25 3 2027-07", "FUNDER ford 10 equipment"])
+    send_all(user, [change])
+    send_all("ann", ["SUBMIT clinic"])
+    send_all("fay", ["AWARD ann/clinic"])
+    expect send("ann", "AMEND clinic c3 2027-10").starts_with("ERR exists")
+    if change == "SHOW clinic" {
+      expect send("ann", "SUBMIT c2") == "OK total=56368.13"
+    } else {
+      expect_outdated("c2")
+    }
+  })
+}
+
 test "an amendment starts with no ceiling if its award is above the highest" {
   (extra, ceiling) = each(("0", "1000000000000.00"), ("0.01", "none"))
   with_server(() => {

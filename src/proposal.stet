@@ -35,6 +35,11 @@ pub fn Proposal.submitted_rates(self) -> Rates? {
   }
 }
 
+// Whether this is awarded with just the plan and rates that the amendment copied.
+pub fn Proposal.is_basis_of(self, amendment: Amendment) -> Bool {
+  @status is :awarded(rates) and rates == amendment.rates and @plan == amendment.plan
+}
+
 pub fn can_see(user: Name, id: ProposalId, proposal: Proposal) -> Bool {
   id.writer == user or proposal.status is not :draft
 }

@@ -13,6 +13,8 @@ pub type Rejection =
   | over_ceiling(total: Int, ceiling: Int)
   | status(is_now: Text)
   | locked(from: Month)
+  | outdated
+  | pending(amendment: Text)
   | mismatch(total: Int, expected: Int)
   | overcommitted(person: Text, month: Month, awarded: Int, wanted: Int)
   | stale(category: Text)
@@ -35,6 +37,8 @@ pub Rejection is Shown {
         "ceiling total={two_places(total)} ceiling={two_places(ceiling)}"
       :status(is_now) => "status the proposal's status is {is_now}"
       :locked(from) => "locked the months before {month_text(from)} are closed"
+      :outdated => "outdated the award that this amends has been revoked or changed"
+      :pending(amendment) => "pending amendment={amendment}"
       :mismatch(total, expected) =>
         "mismatch total={two_places(total)} expected={two_places(expected)}"
       :overcommitted(person, month, awarded, wanted) =>

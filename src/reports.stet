@@ -59,6 +59,7 @@ pub fn solve(state: State, id: ProposalId, person: Name, months: Period) -> Text
   }
 
   draft = state.draft(id)
+  _ = state.amended_award(id, draft)
   draft.check_is_open(months)
   ceiling = draft.plan.ceiling else fail Rejection.missing("ceiling")
   var rates = state.current_rates(draft)

@@ -286,6 +286,28 @@ pub fn State.draft(self, id: ProposalId) -> Proposal {
   found
 }
 
+// Whether it's an amendment whose award isn't awarded with just the plan and rates that were
+// copied.
+pub spec fn State.is_outdated(self, id: ProposalId) -> Bool {
+  amendment = @stored(id)?.amends else return false
+  award = @stored(id.sibling(amendment.award)) else return true
+  not (award.status is :awarded(rates)
+    and rates == amendment.rates
+    and award.plan == amendment.plan)
+}
+
+// Returns the award that a proposal amends, or none if it isn't an amendment. Only a draft can be
+// outdated, since nothing takes away an award while its amendment is pending.
+pub fn State.amended_award(self, id: ProposalId, proposal: Proposal) -> Entry? {
+  amendment = try proposal.amends
+  award_id = id.sibling(amendment.award)
+  if @proposals.get(award_id) is some(award) and award.is_basis_of(amendment) {
+    return (award_id, award)
+  }
+
+  fail Rejection.outdated
+}
+
 // ## Submitted proposals
 
 // Returns the total that's asked for.
@@ -300,6 +322,7 @@ pub fn State.submit(edit self, id: ProposalId) -> Int {
   }
 
   draft = @draft(id)
+  _ = @amended_award(id, draft)
   rates = @current_rates(draft)
   total = Budget(draft.plan, rates).costs.total
   if draft.plan.ceiling is some(ceiling) and total > ceiling {
@@ -380,7 +403,14 @@ pub fn State.award(edit self, user: Name, id: ProposalId, expected_total: Int? =
 pub fn State.revoke(edit self, user: Name, id: ProposalId) {
   found = @proposal(user, id)
   :awarded(rates) = found.status else fail Rejection.status(found.status.word())
+  if @pending_amendment(id) is some(amendment) { fail Rejection.pending(amendment.text()) }
   @proposals.put(id, Frozen.of(Proposal { ..found, status: :pending(rates) }))
+}
+
+// A draft is private, so it mustn't make a difference to REVOKE.
+fn State.pending_amendment(self, award: ProposalId) -> ProposalId? {
+  amendments = @proposals.all_with_key(it => it.amended, award).to_list()
+  amendments.first_where(((_, each)) => each.status is :pending(_))?.0
 }
 
 // The funder may have excluded a category since the budget was priced on these terms.
