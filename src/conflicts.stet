@@ -1,11 +1,10 @@
 // The reports of who could be overcommitted. They have a row for each person and month, in order.
 import ./calendar { Month, Period, month_text }
-import ./plan { Plan }
-import ./proposal { ProposalId }
+import ./proposal { Proposal, ProposalId }
 import ./rejection { Rejection }
 import ./state { State }
 import ./units { Name, hundred_percent, two_places }
-import ./workload { Entry, Workload, possible_effort }
+import ./workload { Entry, Workload, counted_assignment, counted_effort, possible_effort }
 
 // One person's row for one month always fits, even if it names every submitted proposal.
 const max_report_bytes = 4 << 20
@@ -86,14 +85,14 @@ pub fn of_proposal(
   months: Period?,
   only: Name?,
 ) -> List<Text> {
-  // Each person and month that's asked about, and in which it has some effort, has a row if it's at
-  // risk.
+  // Each person and month that's asked about, and in which it counts for some effort, has a row if
+  // it's at risk.
   claim if succeeds and state.stored(id) is some(asked) {
     every person: Name {
       every month: Month {
         if (only is none or only == person)
             and (months else asked.plan.period).has(month)
-            and asked.plan.effort(person, month) > 0
+            and counted_effort(asked, person, month) > 0
             and is_at_risk(state, person, month, id) {
           result.has(row(person, month, Workload(state.visible_to(user), person, id)))
         }
@@ -106,7 +105,7 @@ pub fn of_proposal(
     state.stored(id) is some(asked)
       and (only is none or only == person)
       and (months else asked.plan.period).has(month)
-      and asked.plan.effort(person, month) > 0
+      and counted_effort(asked, person, month) > 0
       and is_at_risk(state, person, month, id)
       and is_complete(workload, state, person, month, id)
   }
@@ -127,13 +126,13 @@ pub fn of_proposal(
     if plan.staff.has(person) and (only is none or only == person) { people.has(person) }
   }
 
-  rows_for_plan(state.visible_to(user), id, plan, people, months else plan.period)
+  rows_for_plan(state.visible_to(user), id, proposal, people, months else plan.period)
 }
 
 fn rows_for_plan(
   entries: [Entry],
   id: ProposalId,
-  plan: Plan,
+  proposal: Proposal,
   people: [Name],
   months: Period,
 ) -> List<Text> {
@@ -142,7 +141,7 @@ fn rows_for_plan(
     every person in people {
       every month: Month {
         if months.has(month)
-            and plan.effort(person, month) > 0
+            and counted_effort(proposal, person, month) > 0
             and possible_effort(entries, person, month, id) > hundred_percent {
           result.has(row(person, month, Workload(entries, person, id)))
         }
@@ -155,15 +154,16 @@ fn rows_for_plan(
     invariant every i in 0..done {
       every month: Month {
         if months.has(month)
-            and plan.effort(people[i], month) > 0
+            and counted_effort(proposal, people[i], month) > 0
             and possible_effort(entries, people[i], month, id) > hundred_percent {
           report.lines.has(row(people[i], month, Workload(entries, people[i], id)))
         }
       }
     }
 
+    part = counted_assignment(proposal, person) else continue
     workload = Workload(entries, person, also: id)
-    worked = workload.months_at_risk(months).filter(month => plan.effort(person, month) > 0)
+    worked = workload.months_at_risk(months).filter(month => part.effort(month) > 0)
     report.add_all(person, worked, workload)
   }
 

@@ -872,7 +872,7 @@ test "an extension is solved and submitted at its award's rates" {
   with_clinic(() => {
     send_all("ann", extension[..2])
     expect send("ann", "SOLVE c2 maya 2027-10 2028-03")
-      .starts_with("OK effort=26.11 total=56839.75")
+      == "OK effort=26.11 total=56839.75 free=100.00"
     send_all("ann", extension[2..])
     expect report("ann", "BUDGET c2 months")[..9] == report("ann", "BUDGET clinic months")[..9]
     expect totals("ann", "c2") == ["49407.19", "6960.94", "56368.13"]
@@ -895,6 +895,34 @@ test "only someone who isn't on the award gets today's pay, which is fixed at SU
     send_all(user, [request])
     expect report("ann", "SHOW c2")[0].ends_with("amends=ann/clinic from=2027-01")
     expect send("ann", "SUBMIT c2") == "OK total=17985.00"
+  })
+}
+
+// The clinic's extension is pending, and so is a proposal for 80% of Maya's December and January.
+fn submit_extension_and_youth() {
+  send_all("ann", extension + ["SUBMIT c2"])
+  send_all("ann", ["NEW youth ford 2027-12 2028-01", "EFFORT youth maya 2027-12 2028-01 80"])
+  expect send("ann", "SUBMIT youth") == "OK total=13800.00"
+}
+
+test "an award counts in full, and its amendment only for what it adds" {
+  with_clinic(() => {
+    submit_extension_and_youth()
+    december = "conflict person=maya month=2027-12 awarded=60.00 pending=80.00 total=140.00"
+      + " proposals=ann/clinic,ann/youth"
+    january = "conflict person=maya month=2028-01 awarded=0.00 pending=105.00 total=105.00"
+      + " proposals=ann/c2,ann/youth"
+    expect report("ann", "CONFLICTS 2027-01 2028-12") == [december, january]
+    expect report("ann", "CHECK c2") == [january]
+    expect report("ann", "CHECK clinic") == [december]
+
+    send_all("ann", ["WITHDRAW c2", "EFFORT c2 maya 2027-12 2027-12 60.01"])
+    expect report("ann", "CONFLICTS 2027-01 2028-12") == [december]
+    expect report("ann", "CHECK c2") == [
+      "conflict person=maya month=2027-12 awarded=60.00 pending=80.01 total=140.01"
+        + " proposals=ann/c2,ann/clinic,ann/youth",
+      january,
+    ]
   })
 }
 

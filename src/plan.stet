@@ -15,6 +15,17 @@ pub fn Assignment.effort(self, month: Int) -> Effort {
   if @first <= month < @first + @efforts.size { @efforts[month - @first] } else { 0 }
 }
 
+// What this adds to the other in each month, which is never less than nothing.
+pub fn Assignment.above(self, other: Assignment) -> Assignment {
+  claim every month: Int {
+    result.effort(month) == max(@effort(month) - other.effort(month), 0)
+  }
+
+  efforts: List<Effort> =
+    List.filled_by(@efforts.size, i => max(@efforts[i] - other.effort(@first + i), 0))
+  Assignment { first: @first, efforts }
+}
+
 // The amount is spent in every month of the period.
 pub data Expense { category: Category, period: Period, monthly: Amount }
 

@@ -59,7 +59,7 @@ pub fn solve(state: State, id: ProposalId, person: Name, months: Period) -> Text
   }
 
   draft = state.draft(id)
-  _ = state.amended_award(id, draft)
+  amended = state.amended_award(id, draft)?.0
   draft.check_is_open(months)
   ceiling = draft.plan.ceiling else fail Rejection.missing("ceiling")
   var rates = state.current_rates(draft)
@@ -68,21 +68,21 @@ pub fn solve(state: State, id: ProposalId, person: Name, months: Period) -> Text
   unknown = Unknown { plan: draft.plan, rates, person, months }
   effort =
     unknown.most_effort(ceiling) else fail Rejection.over_ceiling(unknown.total_at(0), ceiling)
-  free = free_time(state, id.writer, person, months)
+  free = free_time(state, id.writer, amended, person, months)
   "OK effort={two_places(effort)} total={two_places(unknown.total_at(effort))} free={two_places(free)}"
 }
 
-fn free_time(state: State, user: Name, person: Name, months: Period) -> Int {
-  // It's what everyone's awards leave of the person's busiest month.
+fn free_time(state: State, user: Name, amended: ProposalId?, person: Name, months: Period) -> Int {
+  // It's what everyone's awards leave of the person's busiest month, apart from the amended one.
   claim every month in months.first..=months.last {
-    state.awarded(person, month) + result <= hundred_percent
+    state.awarded_besides(amended, person, month) + result <= hundred_percent
   }
 
   claim any month in months.first..=months.last {
-    state.awarded(person, month) + result == hundred_percent
+    state.awarded_besides(amended, person, month) + result == hundred_percent
   }
 
-  Workload(state.visible_to(user), person).free_throughout(months)
+  Workload(state.visible_besides(user, amended), person).free_throughout(months)
 }
 
 fn person_row(name: Name, pay: Pay) -> Text {

@@ -205,7 +205,16 @@ pub spec fn State.awarded(self, person: Name, month: Int) -> Int {
   awarded_effort(@proposals.entries(), person, month)
 }
 
-// The same for all that's awarded or pending, and the draft `also`.
+// The same, without the award that's being amended, if there is one.
+pub spec fn State.awarded_besides(self, amended: ProposalId?, person: Name, month: Int) -> Int {
+  if amended is some(id) and @stored(id) is some(award) and award.status is :awarded(_) {
+    @awarded(person, month) - award.plan.effort(person, month)
+  } else {
+    @awarded(person, month)
+  }
+}
+
+// A person's effort in all that's awarded or pending, and the draft `also`.
 pub spec fn State.possible(self, person: Name, month: Int, also: ProposalId?) -> Int {
   possible_effort(@proposals.entries(), person, month, also)
 }
@@ -228,6 +237,19 @@ pub fn State.visible_to(self, user: Name) -> List<Entry> {
   }
 
   @proposals.all().to_list().filter(((id, each)) => can_see(user, id, each))
+}
+
+// What a proposal has to share its staff with, which leaves out any award that it would replace.
+pub fn State.visible_besides(self, user: Name, amended: ProposalId?) -> List<Entry> {
+  claim every person: Name {
+    every month: Int {
+      awarded_effort(result, person, month) == @awarded_besides(amended, person, month)
+    }
+  }
+
+  var entries = @visible_to(user)
+  entries.retain(((id, _)) => amended != id)
+  entries
 }
 
 pub proof fn hidden_draft_is_not_listed(one: State, other: State, secret: ProposalId, user: Name) {

@@ -16,13 +16,39 @@ pub spec fn awarded_effort(entries: [Entry], person: Name, month: Int) -> Int {
   })
 }
 
+// What a proposal counts for. An amendment's award counts in full until it's replaced, so the
+// amendment only counts for what it adds.
+pub spec fn counted_effort(proposal: Proposal, person: Name, month: Int) -> Int {
+  effort = proposal.plan.effort(person, month)
+  match proposal.status {
+    :draft | :pending(_) => max(effort - (proposal.amends?.plan.effort(person, month) else 0), 0)
+    :awarded(_) => effort
+  }
+}
+
+// The same, for all of a person's months.
+pub fn counted_assignment(proposal: Proposal, person: Name) -> Assignment? {
+  claim every month: Int {
+    (result?.effort(month) else 0) == counted_effort(proposal, person, month)
+  }
+
+  assignment = try proposal.plan.staff.get(person)
+  match proposal.status {
+    :draft | :pending(_) => {
+      won = proposal.amends?.plan.staff.get(person) else return assignment
+      assignment.above(won)
+    }
+    :awarded(_) => assignment
+  }
+}
+
 // The most that a person could be asked for, which is if everything that's submitted is awarded,
 // and the draft `also` too.
 pub spec fn possible_effort(entries: [Entry], person: Name, month: Int, also: ProposalId?) -> Int {
   entries.sum(((id, each)) => if each.status is :draft and also != id {
     0
   } else {
-    each.plan.effort(person, month)
+    counted_effort(each, person, month)
   })
 }
 
@@ -44,7 +70,7 @@ pub fn Workload.new(entries: [Entry], person: Name, also: ProposalId? = none) ->
   var commitments = List<Commitment>()
   for (id, each) in entries {
     if (each.status is not :draft or also == id)
-        and each.plan.staff.get(person) is some(assignment) {
+        and counted_assignment(each, person) is some(assignment) {
       commitments.push(Commitment { id, is_awarded: each.status is :awarded(_), assignment })
     }
   }
