@@ -926,6 +926,106 @@ test "an award counts in full, and its amendment only for what it adds" {
   })
 }
 
+// The extension has replaced the clinic, and `youth` is awarded the rest of Maya's time.
+fn with_extended_clinic(scenario: fn()) {
+  with_clinic(() => {
+    submit_extension_and_youth()
+    expect send("fay", "REVOKE ann/clinic") == "ERR pending amendment=ann/c2"
+    expect send("fay", "AWARD ann/c2 56842.50") == "ERR mismatch total=56368.13 expected=56842.50"
+    expect send("fay", "AWARD ann/c2 56368.13") == "OK"
+    send_all("ann", ["WITHDRAW youth", "EFFORT youth maya 2027-12 2028-01 75"])
+    expect send("ann", "SUBMIT youth") == "OK total=12937.50"
+    expect send("fay", "AWARD ann/youth") == "OK"
+    scenario()
+  })
+}
+
+test "an amendment replaces its award, which can then be read but never changed" {
+  with_extended_clinic(() => {
+    power_loss()
+    start([])
+    for user in ["ann", "fay"] { sign_in("{user}-again", user) }
+    expect report("ann-again", "PROPOSALS")[..2] == [
+      "proposal id=ann/c2 status=awarded funder=ford first=2027-01 last=2028-03 ceiling=56842.50",
+      "proposal id=ann/clinic status=replaced funder=ford first=2027-01 last=2027-12 ceiling=none"
+        + " by=ann/c2",
+    ]
+    expect totals("fay-again", "ann/clinic") == ["56842.50", "56842.50"]
+    for (user, request) in [
+      ("fay", "REVOKE ann/clinic"),
+      ("fay", "AWARD ann/clinic"),
+      ("fay", "DECLINE ann/clinic"),
+      ("ann", "DELETE clinic"),
+      ("ann", "AMEND clinic c3 2027-10"),
+      ("ann", "WITHDRAW clinic"),
+      ("ann", "SUBMIT clinic"),
+      ("ann", "CEILING clinic 1"),
+      ("ann", "EFFORT clinic maya 2027-12 2027-12 1"),
+    ] {
+      expect send("{user}-again", request) == "ERR status the proposal's status is replaced"
+    }
+  })
+}
+
+test "a replaced award has no part in any conflict" {
+  with_extended_clinic(() => {
+    propose("bo", "more", "2027-12 2027-12", "1")
+    expect report("bo", "CONFLICTS 2027-01 2028-12") == [
+      "conflict person=maya month=2027-12 awarded=100.00 pending=1.00 total=101.00"
+        + " proposals=ann/c2,ann/youth,bo/more",
+    ]
+    expect report("bo", "CHECK ann/clinic") == []
+  })
+}
+
+test "an amendment that adds to its award can be over its ceiling, overcommitted or stale" {
+  with_extended_clinic(() => {
+    send_all("ann", [
+      "AMEND c2 c3 2028-01",
+      "EFFORT c3 maya 2028-01 2028-03 30",
+      "EFFORT c3 lee 2028-01 2028-03 10",
+    ])
+    expect send("ann", "SUBMIT c3") == "ERR ceiling total=59014.32 ceiling=56368.13"
+    send_all("ann", ["CEILING c3 none"])
+    expect send("ann", "SUBMIT c3") == "OK total=59014.32"
+    expect report("ann", "CHECK c3") == [
+      "conflict person=maya month=2028-01 awarded=100.00 pending=5.00 total=105.00"
+        + " proposals=ann/c2,ann/c3,ann/youth",
+    ]
+    expect send("fay", "AWARD ann/c3")
+      == "ERR overcommitted person=maya month=2028-01 awarded=75.00 wanted=30.00"
+
+    send_all("fay", ["FUNDER ford 15 equipment benefits"])
+    expect send("fay", "AWARD ann/c3").starts_with("ERR stale")
+
+    // Ending the grant early spends less on benefits, so it keeps its overhead on them.
+    send_all("fay", ["DECLINE ann/c3"])
+    send_all("ann", ["DELETE c3", "AMEND c2 c3 2027-11 2027-11"])
+    expect report("ann", "SHOW c3")
+      .has("expense label=rent category=other first=2027-01 last=2027-11 monthly=500.00")
+    expect send("ann", "SUBMIT c3") == "OK total=47086.88"
+    expect send("fay", "AWARD ann/c3") == "OK"
+  })
+}
+
+test "an outdated amendment can go on once its award is back, and is then an ordinary award" {
+  with_extended_clinic(() => {
+    send_all("ann", ["AMEND youth y2 2028-01"])
+    send_all("fay", ["FUNDER ford 15 equipment benefits", "REVOKE ann/youth"])
+    expect_outdated("y2")
+    expect totals("ann", "y2") == ["12937.50", "12937.50"]
+
+    send_all("fay", ["FUNDER ford 15 equipment", "AWARD ann/youth"])
+    expect send("ann", "SUBMIT y2") == "OK total=12937.50"
+    send_all("fay", ["AWARD ann/y2", "REVOKE ann/y2"])
+    expect report("fay", "PROPOSALS")[2..] == [
+      "proposal id=ann/y2 status=pending funder=ford first=2027-12 last=2028-01 ceiling=12937.50",
+      "proposal id=ann/youth status=replaced funder=ford first=2027-12 last=2028-01 ceiling=none"
+        + " by=ann/y2",
+    ]
+  })
+}
+
 test "a pending amendment stops its award from being revoked, and a draft doesn't" {
   (user, request) = each(("ann", "WITHDRAW c2"), ("fay", "DECLINE ann/c2"))
   with_clinic(() => {

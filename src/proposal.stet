@@ -17,12 +17,13 @@ pub fn ProposalId.text(self) -> Text { "{@writer}/{@name}" }
 pub fn ProposalId.sibling(self, name: Name) -> ProposalId { ProposalId { ..self, name } }
 
 // A proposal keeps the rates that it was submitted with, so that its budget stays as it was sent.
-pub type Status = draft | pending(Rates) | awarded(Rates)
+pub type Status = draft | pending(Rates) | awarded(Rates) | replaced(rates: Rates, by: Name)
 
 pub table Status.word(self) -> Str {
-  :draft      => "draft"
-  :pending(_) => "pending"
-  :awarded(_) => "awarded"
+  :draft          => "draft"
+  :pending(_)     => "pending"
+  :awarded(_)     => "awarded"
+  :replaced(_, _) => "replaced"
 }
 
 pub data Proposal { plan: Plan, status: Status = :draft, amends: Frozen<Amendment>? = none }
@@ -31,13 +32,18 @@ pub data Proposal { plan: Plan, status: Status = :draft, amends: Frozen<Amendmen
 pub fn Proposal.submitted_rates(self) -> Rates? {
   match @status {
     :draft => none
-    :pending(rates) | :awarded(rates) => rates
+    :pending(rates) | :awarded(rates) | :replaced(rates, _) => rates
   }
 }
 
 // Whether this is awarded with just the plan and rates that the amendment copied.
 pub fn Proposal.is_basis_of(self, amendment: Amendment) -> Bool {
   @status is :awarded(rates) and rates == amendment.rates and @plan == amendment.plan
+}
+
+pub fn Proposal.replaced_by(self, name: Name) -> Proposal {
+  :awarded(rates) = @status else panic("only an award is amended")
+  Proposal { ..self, status: :replaced(rates, name) }
 }
 
 pub fn can_see(user: Name, id: ProposalId, proposal: Proposal) -> Bool {

@@ -23,7 +23,7 @@ pub fn rows(state: State, user: Name, report: Report) -> List<Text> {
       and identical(plan, asked.plan)
       and match asked.status {
         :draft => state.are_current(rates, asked)
-        :pending(sent) | :awarded(sent) => identical(rates, sent)
+        :pending(sent) | :awarded(sent) | :replaced(sent, _) => identical(rates, sent)
       }
   }
 
@@ -104,6 +104,7 @@ fn proposal_row(id: ProposalId, proposal: Proposal) -> Text {
     row.add(" amends={id.sibling(amendment.award).text()} from={month_text(amendment.from)}")
   }
 
+  if proposal.status is :replaced(_, by) { row.add(" by={id.sibling(by).text()}") }
   row
 }
 

@@ -4,6 +4,7 @@ import server/store
 import ./amendment { Amendment }
 import ./budget { Budget }
 import ./calendar { Month }
+import ./costs { Costs }
 import ./funder { Funder }
 import ./pay { Pay }
 import ./plan { Plan }
@@ -11,7 +12,7 @@ import ./pricing { Rates }
 import ./proposal { Proposal, ProposalId, can_see }
 import ./rejection { Rejection }
 import ./units { Ceiling, Name, hundred_percent }
-import ./workload { Entry, awarded_effort, check_staff_have_time, has_time, possible_effort }
+import ./workload { Entry, awarded_effort, check_staff_have_time, possible_effort }
 
 const max_people = 2_000
 const max_funders = 10_000
@@ -94,25 +95,35 @@ spec fn submits_at_current_rates(before: State, after: State, id: ProposalId) ->
   now = after.stored(id) else return true
   match now.status {
     :draft => true
-    :pending(rates) | :awarded(rates) => before.are_current(rates, now)
+    :pending(rates) | :awarded(rates) | :replaced(rates, _) => before.are_current(rates, now)
   }
 }
 
 spec fn awards_within_exclusions(before: State, after: State, id: ProposalId) -> Bool {
   if before.stored(id)?.status is some(:awarded(_)) { return true }
   now = after.stored(id) else return true
-  if now.status is :awarded(rates) { before.suits_exclusions(now.plan, rates) } else { true }
+  :awarded(rates) = now.status else return true
+  before.suits_exclusions(now.plan, rates, before.stored(id)?.amends)
 }
 
-// At these rates, the plan has no overhead on anything that its funder excludes today.
-spec fn State.suits_exclusions(self, plan: Plan, rates: Rates) -> Bool {
+// At these rates, the plan has no overhead on anything that its funder excludes today, unless it's
+// an amendment that spends no more on that than its award.
+spec fn State.suits_exclusions(self, plan: Plan, rates: Rates, amends: Frozen<Amendment>?) -> Bool {
   @funders.row(plan.funder) is some(today)
     and Budget(plan, rates) returns budget
-    and every category in today.excluded { not budget.charges_overhead_on(category, rates.funder) }
+    and if amends is some(award) {
+      Budget(award.plan, award.rates) returns won and every category in today.excluded {
+        not budget.charges_overhead_on(category, rates.funder)
+          or budget.costs.of(category) <= won.costs.of(category)
+      }
+    } else {
+      every category in today.excluded { not budget.charges_overhead_on(category, rates.funder) }
+    }
 }
 
 fn keeps_budget(was: Frozen<Proposal>?, now: Frozen<Proposal>?) -> Bool {
   if was is not some(earlier) or earlier.status is :draft { return true }
+  if earlier.status is :replaced(_, _) { return now == was }
   now is some(later)
     and later.plan == earlier.plan
     and (later.status is :draft or later.submitted_rates() == earlier.submitted_rates())
@@ -308,6 +319,12 @@ pub fn State.draft(self, id: ProposalId) -> Proposal {
   found
 }
 
+// The award that this draft or pending amendment would replace.
+pub spec fn State.amended_by(self, id: ProposalId) -> ProposalId? {
+  amendment = try @stored(id)?.amends
+  id.sibling(amendment.award)
+}
+
 // Whether it's an amendment whose award isn't awarded with just the plan and rates that were
 // copied.
 pub spec fn State.is_outdated(self, id: ProposalId) -> Bool {
@@ -380,9 +397,12 @@ pub spec fn State.comes_to(self, id: ProposalId, total: Int) -> Bool {
 spec fn State.can_award(self, id: ProposalId) -> Bool {
   @stored(id) is some(found)
     and found.status is :pending(rates)
-    and @suits_exclusions(found.plan, rates)
+    and not @is_outdated(id)
+    and @suits_exclusions(found.plan, rates, found.amends)
     and every person, assignment in found.plan.staff {
-      has_time(@proposals.entries(), person, assignment)
+      every i, wanted in assignment.efforts {
+        @awarded_besides(@amended_by(id), person, assignment.first + i) + wanted <= hundred_percent
+      }
     }
 }
 
@@ -412,8 +432,19 @@ pub fn State.award(edit self, user: Name, id: ProposalId, expected_total: Int? =
     fail Rejection.mismatch(budget.costs.total, expected)
   }
 
-  @check_exclusions(found.plan.funder, budget, rates.funder)
-  check_staff_have_time(@visible_to(user), found.plan)
+  amended = @amended_award(id, found)
+  won = if found.amends is some(award) {
+    Budget(award.plan, award.rates).costs
+  } else {
+    costs.zero()
+  }
+
+  @check_exclusions(found.plan.funder, budget, rates.funder, won)
+  check_staff_have_time(@visible_besides(user, amended?.0), found.plan)
+  if amended is some((award_id, award)) {
+    @proposals.put(award_id, Frozen.of(award.replaced_by(id.name)))
+  }
+
   @proposals.put(id, Frozen.of(Proposal {
     plan: found.plan,
     status: :awarded(rates),
@@ -435,16 +466,21 @@ fn State.pending_amendment(self, award: ProposalId) -> ProposalId? {
   amendments.first_where(((_, each)) => each.status is :pending(_))?.0
 }
 
-// The funder may have excluded a category since the budget was priced on these terms.
-fn State.check_exclusions(self, funder: Name, budget: Budget, terms: Funder) {
+// The funder may have excluded a category since the budget was priced on these terms. Overhead can
+// stay on the costs that have already been `won`.
+fn State.check_exclusions(self, funder: Name, budget: Budget, terms: Funder, won: Costs) {
   claim succeeds
-    == (@funders.row(funder) is some(today)
-      and every category in today.excluded { not budget.charges_overhead_on(category, terms) })
+    == (@funders.row(funder) is some(today) and every category in today.excluded {
+      not budget.charges_overhead_on(category, terms)
+        or budget.costs.of(category) <= won.of(category)
+    })
 
   submitted = budget.costs
   for category in @funder(funder).excluded {
     is_charged =
       submitted.overhead > 0 and submitted.of(category) > 0 and not terms.excluded.has(category)
-    if is_charged { fail Rejection.stale(category.name) }
+    if is_charged and submitted.of(category) > won.of(category) {
+      fail Rejection.stale(category.name)
+    }
   }
 }

@@ -123,6 +123,33 @@ test "an award that's revoked has to suit the exclusions again" {
   expect state.award("fay", reading) fails :stale("other")
 }
 
+const revised = reading.sibling("revised")
+
+test "an amendment keeps the overhead that its award won on an excluded category, and gains none" {
+  (category, extra) = (each(Category.all.filter(each => each.is_expense())), each(0, 1))
+  var state = submitted_on(Funder { overhead: 100_00, excluded: [] }, none)
+  state.award("fay", reading)
+  state.set_funder("ford", Funder { overhead: 0, excluded: [category] })
+
+  // The award spends a cent a month. This moves its last three to a new month, and adds staff time.
+  state.add_amendment(revised, "reading", january + 3, january + 6)
+  (early, late) =
+    (Period { ..half_year, last: january + 2 }, Period { first: january + 6, last: january + 6 })
+  state.edit_draft(revised, draft => {
+    draft.set_expense(category.name, Expense { category, period: early, monthly: 1 })
+    draft.set_expense("moved", Expense { category, period: late, monthly: 3 + extra })
+    draft.assign("lee", late, 50_00)
+    draft.plan.ceiling = none
+  })
+
+  _ = state.submit(revised)
+  if extra == 0 {
+    expect state.award("fay", revised) succeeds
+  } else {
+    expect state.award("fay", revised) fails :stale(named) and named == category.name
+  }
+}
+
 // ## The limit on submitted proposals
 
 // Gives each of ten writers 1,000 drafts, and returns their ids.
@@ -153,4 +180,19 @@ test "there's room for 10,000 proposals that are pending or awarded" {
   expect state.submit(reading) fails :full("submitted proposals")
   state.return_to_draft("fay", ids[1])
   expect state.submit(reading) succeeds
+}
+
+test "a replaced award still takes up room, and needs no more to be replaced" {
+  var state = office()
+  ids = add_crowd(edit state)
+  _ = state.submit(ids[0])
+  state.award("fay", ids[0])
+  state.delete_draft(ids[1])
+  state.add_amendment(ids[1], ids[0].name, january, none)
+  for id in ids[1..] { _ = state.submit(id) }
+
+  state.award("fay", ids[1])
+  expect state.add_draft(ids[0].sibling("more"), Plan("ford", half_year)) fails :full("proposals")
+  state.add_draft(reading, Plan("ford", half_year))
+  expect state.submit(reading) fails :full("submitted proposals")
 }

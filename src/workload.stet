@@ -23,6 +23,7 @@ pub spec fn counted_effort(proposal: Proposal, person: Name, month: Int) -> Int 
   match proposal.status {
     :draft | :pending(_) => max(effort - (proposal.amends?.plan.effort(person, month) else 0), 0)
     :awarded(_) => effort
+    :replaced(_, _) => 0
   }
 }
 
@@ -39,6 +40,7 @@ pub fn counted_assignment(proposal: Proposal, person: Name) -> Assignment? {
       assignment.above(won)
     }
     :awarded(_) => assignment
+    :replaced(_, _) => none
   }
 }
 
