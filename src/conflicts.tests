@@ -5,13 +5,16 @@ import ./protocol
 import ./reports
 
 const people = ["lee", "maya"]
-const proposals = 4
+const proposals = 8
 const months = 4
 
-// Ann has the first two proposals, and Bo has two with the same names.
+// Ann has the first four proposals, and Bo has four with the same names.
 fn id_of(proposal: Int) -> ProposalId {
-  ProposalId { writer: if proposal < 2 { "ann" } else { "bo" }, name: "p{proposal % 2}" }
+  ProposalId { writer: if proposal < 4 { "ann" } else { "bo" }, name: "p{proposal % 4}" }
 }
+
+// These are drafted at the start, and the other names are left for amendments.
+const first_drafts = [0, 1, 4, 5]
 
 // Answers a line as a session does, with no disk. Returns none if it's rejected.
 fn run(edit state: State, user: Name, line: Str) -> List<Text>? {
@@ -34,10 +37,32 @@ fn run(edit state: State, user: Name, line: Str) -> List<Text>? {
   List<Text>()
 }
 
-type Stage = draft | pending | awarded
+type Stage = absent | draft | pending | awarded | replaced
+
+// `copied` is the award's contents when the amendment was drafted.
+type Link { award: Int, from: Int, copied: List<Int> }
 
 // Efforts are whole percentages, by proposal, person and month.
-type Model { stages: List<Stage>, efforts: Map<(Int, Int, Int), Int> = Map() }
+type Model {
+  stages: List<Stage> = List.filled(proposals, Stage.absent),
+  lasts: List<Int> = List.filled(proposals, months - 1),
+  efforts: Map<(Int, Int, Int), Int> = Map(),
+  amends: Map<Int, Link> = Map(),
+}
+
+fn Model.effort(self, proposal: Int, person: Int, month: Int) -> Int {
+  @efforts.get((proposal, person, month)) else 0
+}
+
+fn Model.contents(self, proposal: Int) -> List<Int> {
+  [@lasts[proposal]]
+    + List.filled_by(people.size * months, i => @effort(proposal, i / months, i % months))
+}
+
+fn Model.is_outdated(self, proposal: Int) -> Bool {
+  @amends.get(proposal) is some(link)
+    and (@stages[link.award] is not :awarded or @contents(link.award) != link.copied)
+}
 
 fn Model.load(self, stage: Stage, person: Int, month: Int) -> Int {
   var total = 0
@@ -59,8 +84,10 @@ fn Model.conflicts(self, checked: Int? = none) -> List<Text> {
     for month in 0..months {
       var awarded = 0, pending = 0, ids = List<Text>(), has_part = checked is none
       for proposal, stage in @stages {
-        effort = @efforts.get((proposal, person, month)) else 0
-        if effort == 0 or (stage is :draft and checked != proposal) { continue }
+        var effort = @effort(proposal, person, month)
+        if @amends.get(proposal) is some(link) { effort -= @effort(link.award, person, month) }
+        if effort <= 0 or stage is :absent | :replaced { continue }
+        if stage is :draft and checked != proposal { continue }
         if stage is :awarded { awarded += effort } else { pending += effort }
         if checked == proposal { has_part = true }
         ids.push(id_of(proposal).text())
@@ -83,12 +110,24 @@ table Move | verb: Str  | from: Stage | to: Stage {
   withdraw | "WITHDRAW" | :pending    | :draft
   award    | "AWARD"    | :pending    | :awarded
   revoke   | "REVOKE"   | :awarded    | :pending
+  delete   | "DELETE"   | :draft      | :absent
 }
 
 fn try_move(edit state: State, edit model: Model, proposal: Int, move: Move) {
   var moved = copy model
   moved.stages[proposal] = move.to
-  is_allowed = model.stages[proposal] == move.from and not moved.is_overbooked()
+  if move is :award and model.amends.get(proposal) is some(link) {
+    moved.stages[link.award] = :replaced
+  }
+
+  if move is :award | :delete { _ = moved.amends.swap_remove(proposal) }
+
+  is_held =
+    model.amends.any((other, link) => link.award == proposal and model.stages[other] is :pending)
+  is_allowed = model.stages[proposal] == move.from
+    and not moved.is_overbooked()
+    and not (move is :submit and model.is_outdated(proposal))
+    and not (move is :revoke and is_held)
   id = id_of(proposal)
   reply = if move is :award | :revoke {
     run(edit state, "fay", "{move.verb} {id.text()}")
@@ -106,19 +145,53 @@ fn try_effort(edit state: State, edit model: Model, proposal: Int) {
   id = id_of(proposal)
   line = "EFFORT {id.name} {people[person]} 2027-0{first + 1} 2027-0{last + 1} {effort}"
   is_allowed = model.stages[proposal] is :draft
+    and first >= (model.amends.get(proposal)?.from else 0)
+    and last <= model.lasts[proposal]
   expect (run(edit state, id.writer, line) is not none) == is_allowed
   if is_allowed {
     for month in first..=last { model.efforts[(proposal, person, month)] = effort }
   }
 }
 
-fn expect_reports(edit state: State, model: Model) {
+fn try_amend(edit state: State, edit model: Model, award: Int) {
+  (proposal, from, last) = (award / 4 * 4 + Sim.below(4), Sim.below(months - 1), Sim.below(months))
+  id = id_of(proposal)
+  line = "AMEND {id_of(award).name} {id.name} 2027-0{from + 1} 2027-0{last + 1}"
+  is_allowed = model.stages[award] is :awarded
+    and model.stages[proposal] is :absent
+    and not model.amends.any((_, link) => link.award == award)
+    and from <= last
+  expect (run(edit state, id.writer, line) is not none) == is_allowed
+  if not is_allowed { return }
+
+  _ = run(edit state, id.writer, "CEILING {id.name} 1000000")
+  model.stages[proposal] = :draft
+  model.lasts[proposal] = last
+  model.amends[proposal] = Link { award, from, copied: model.contents(award) }
+  for person in 0..people.size {
+    for month in 0..months {
+      model.efforts[(proposal, person, month)] = if month <= last {
+        model.effort(award, person, month)
+      } else {
+        0
+      }
+    }
+  }
+}
+
+fn expect_reports(edit state: State, model: Model, proposal: Int) {
   for user in ["ann", "bo", "fay"] {
     expect run(edit state, user, "CONFLICTS 2026-12 2027-12") == model.conflicts()
   }
 
-  (proposal, person, first) = (Sim.below(proposals), Sim.below(people.size), Sim.below(months))
+  (person, first) = (Sim.below(people.size), Sim.below(months))
   (id, name, last) = (id_of(proposal), people[person], first + Sim.below(months - first))
+  if model.stages[proposal] is :absent or model.is_outdated(proposal) {
+    expect model.stages[proposal] is :absent | :draft
+    expect run(edit state, id.writer, "CHECK {id.name}") is none
+    return
+  }
+
   expect run(edit state, id.writer, "CHECK {id.name}") == model.conflicts(proposal)
 
   // Asking for a part of either report gives just that part of the whole.
@@ -139,31 +212,81 @@ fn expect_reports(edit state: State, model: Model) {
     and solved.ends_with(" free={free}.00")
 }
 
+// SOLVE of a draft amendment counts its award's time as free.
+fn expect_free_time(edit state: State, model: Model, proposal: Int) {
+  link = model.amends.get(proposal) else return
+  (id, person, month) =
+    (id_of(proposal), Sim.below(people.size), Sim.below(model.lasts[proposal] + 1))
+  reply = run(
+    edit state,
+    id.writer,
+    "SOLVE {id.name} {people[person]} 2027-0{month + 1} 2027-0{month + 1}",
+  )
+  if model.stages[proposal] is :draft and not model.is_outdated(proposal) and month >= link.from {
+    free = 100 - model.load(:awarded, person, month) + model.effort(link.award, person, month)
+    expect reply is some([solved]) and solved.ends_with(" free={free}.00")
+  } else {
+    expect reply is none
+  }
+}
+
+fn draft_proposals() -> (State, Model) {
+  var state = State.new(), model = Model {}
+  _ = run(edit state, "fay", "FUNDER ford 10")
+  for name in people {
+    _ = run(edit state, "fay", "PERSON {name} 60000 25 3 2027-07")
+  }
+
+  _ = run(edit state, "fay", "NEW spare ford 2027-01 2027-0{months}")
+  _ = run(edit state, "fay", "CEILING spare 1000000")
+  for proposal in first_drafts {
+    id = id_of(proposal)
+    _ = run(edit state, id.writer, "NEW {id.name} ford 2027-01 2027-0{months}")
+    _ = run(edit state, id.writer, "CEILING {id.name} 1000000")
+    model.stages[proposal] = :draft
+    for _ in 0..2 { try_effort(edit state, edit model, proposal) }
+  }
+
+  (state, model)
+}
+
 test "an award is refused just when it would overbook someone, and every conflict is shown" {
   simulate(() => {
-    var state = State.new(), model = Model { stages: List.filled(proposals, Stage.draft) }
-    _ = run(edit state, "fay", "FUNDER ford 10")
-    for name in people {
-      _ = run(edit state, "fay", "PERSON {name} 60000 25 3 2027-07")
-    }
-
-    _ = run(edit state, "fay", "NEW spare ford 2027-01 2027-0{months}")
-    _ = run(edit state, "fay", "CEILING spare 1000000")
-    for proposal in 0..proposals {
-      id = id_of(proposal)
-      _ = run(edit state, id.writer, "NEW {id.name} ford 2027-01 2027-0{months}")
-      for _ in 0..2 { try_effort(edit state, edit model, proposal) }
-    }
-
+    var (state, model) = draft_proposals()
     for _ in 0..40 {
-      proposal = Sim.below(proposals)
+      proposal = sim.one_of(first_drafts)
       if Sim.below(4) == 0 {
         try_effort(edit state, edit model, proposal)
       } else {
-        try_move(edit state, edit model, proposal, sim.one_of(Move.all))
+        try_move(
+          edit state,
+          edit model,
+          proposal,
+          sim.one_of(Move.all.filter(it => it is not :delete)),
+        )
       }
 
-      expect_reports(edit state, model)
+      expect_reports(edit state, model, sim.one_of(first_drafts))
+    }
+  })
+}
+
+test "however awards are amended, each grant's time is counted once and never let go" {
+  simulate(() => {
+    var (state, model) = draft_proposals()
+    for _ in 0..150 {
+      // Most steps take a proposal forward, so that amendments get awarded and amended in turn.
+      proposal = Sim.below(proposals)
+      match (Sim.below(6), model.stages[proposal]) {
+        (0, _) => try_move(edit state, edit model, proposal, sim.one_of(Move.all))
+        (1, _) | (_, :awarded) => try_amend(edit state, edit model, proposal)
+        (2 | 3, _) => try_effort(edit state, edit model, proposal)
+        (_, :draft) => try_move(edit state, edit model, proposal, :submit)
+        else => try_move(edit state, edit model, proposal, :award)
+      }
+
+      expect_reports(edit state, model, proposal)
+      expect_free_time(edit state, model, proposal)
     }
   })
 }

@@ -1,6 +1,7 @@
 import ./calendar { Period }
 import ./funder { Category }
 import ./plan { Expense }
+import ./samples { Offset, Sample }
 
 const january = 2027 * 12
 const half_year = Period { first: january, last: january + 5 }
@@ -148,6 +149,28 @@ test "an amendment keeps the overhead that its award won on an excluded category
   } else {
     expect state.award("fay", revised) fails :stale(named) and named == category.name
   }
+}
+
+test "an amendment that changes nothing costs what its award does, and can be awarded" (
+  won: Sample,
+  today: Sample,
+  from: Offset,
+) {
+  var state = State.new()
+  set_rates(edit state, won.rates())
+  state.add_draft(reading, won.plan())
+  total = state.submit(reading)
+  state.award("fay", reading)
+  set_rates(edit state, today.rates())
+
+  state.add_amendment(revised, "reading", samples.start + from, none)
+  expect state.submit(revised) == total
+  expect state.award("fay", revised, total) succeeds
+}
+
+fn set_rates(edit state: State, rates: Rates) {
+  state.set_funder("ford", rates.funder)
+  for person, pay in rates.pay { state.set_person(person, pay) }
 }
 
 // ## The limit on submitted proposals
