@@ -247,6 +247,7 @@ fn outsiders_replies() -> List<Text> {
     for request in [
       "DELETE secret",
       "WITHDRAW secret",
+      "AMEND secret other 2027-01",
       "NEW secret ford 2027-01 2027-03",
       "EFFORT secret maya 2027-02 2027-03 50",
       "EXPENSE secret trip travel 2027-01 2027-01 5",
@@ -1090,6 +1091,31 @@ test "a draft amendment is outdated unless its award comes back with the same pl
   })
 }
 
+test "nobody else can tell whether an award has a draft amendment" {
+  var replies = List<List<Text>>()
+  for has_draft in [false, true] {
+    with_clinic(() => {
+      if has_draft { send_all("ann", extension + ["SUBMIT c2", "WITHDRAW c2"]) }
+      propose("fay", "clinic", "2027-12 2028-01", "80")
+      requests = [
+        "PROPOSALS",
+        "FETCH 1",
+        "CHECK clinic",
+        "FETCH 2",
+        "CHECK ann/c2",
+        "AWARD ann/c2",
+        "REVOKE ann/clinic",
+        "CHECK ann/c2",
+        "AWARD clinic",
+        "AMEND clinic c2 2028-01",
+      ]
+      replies.push(requests.map(request => send("fay", request)))
+    })
+  }
+
+  expect replies[0] == replies[1] and replies[0][8..] == ["OK", "OK"]
+}
+
 test "an amendment starts with no ceiling if its award is above the highest" {
   (extra, ceiling) = each(("0", "1000000000000.00"), ("0.01", "none"))
   with_server(() => {
@@ -1150,6 +1176,33 @@ test "whatever fails, a confirmed award is kept, and its time isn't awarded agai
   })
 }
 
+test "whatever fails, just one of an award and its amendment holds the staff's time" {
+  with_clinic(() => {
+    send_all("ann", extension + ["SUBMIT c2"])
+    propose("bo", "rival", "2027-12 2027-12", "80")
+    reply = simulate(() => send("fay", "AWARD ann/c2"))
+    if reply.is_empty() { wait_for_unanswered_write() }
+
+    sign_in("later", "fay")
+    was_saved = status_of("later", "ann/c2") == "awarded"
+    if reply == "OK" { expect was_saved }
+    if reply.starts_with("ERR unsaved") { expect not was_saved }
+
+    (status, held) = if was_saved { ("replaced", 25) } else { ("awarded", 60) }
+    expect status_of("later", "ann/clinic") == status
+    expect send("later", "AWARD bo/rival")
+      == "ERR overcommitted person=maya month=2027-12 awarded={held}.00 wanted=80.00"
+    if not was_saved {
+      expect send("later", "REVOKE ann/clinic") == "ERR pending amendment=ann/c2"
+    }
+  })
+}
+
+fn status_of(connection: Str, proposal: Str) -> Text {
+  fields = report(connection, "SHOW {proposal}")[0].cut_text("status=").1 else panic("it has one")
+  fields.cut(' ').0
+}
+
 // All that's stored, as Ann sees it.
 fn everything(connection: Str) -> List<Text> {
   ["PEOPLE", "FUNDERS", "PROPOSALS", "SHOW reading", "BUDGET reading", "BUDGET won"].flat_map(
@@ -1169,6 +1222,7 @@ fn with_proposals(scenario: fn()) {
 test "whatever fails, each kind of write is saved whole or not at all, as its reply says" {
   (user, request) = each(
     ("ann", "NEW next ford 2029-01 2029-12"),
+    ("ann", "AMEND won longer 2027-02 2027-03"),
     ("ann", "EFFORT reading lee 2027-04 2027-06 25"),
     ("ann", "EXPENSE reading trip travel 2027-05 2027-05 900"),
     ("ann", "DROP reading van"),
@@ -1217,6 +1271,44 @@ test "an award that races with a withdrawal and an exclusion ends as its replies
       expect replies[1..] == ["OK", "OK"]
       expect total.ends_with("overhead=125.00 total=6375.00")
     }
+  })
+}
+
+// Sends each request at the same moment, on a connection of its own.
+fn race(requests: List<(Text, Text)>) -> List<Text> {
+  for i, (user, _) in requests { sign_in("racer-{i}", user) }
+  simulate(only: [], () => tasks.map_index(requests.size, i => send("racer-{i}", requests[i].1)))
+}
+
+test "when an amendment is submitted as its award is revoked, only one of them goes through" {
+  with_clinic(() => {
+    send_all("ann", extension)
+    replies = race([("ann", "SUBMIT c2"), ("fay", "REVOKE ann/clinic")])
+    if replies[1] == "OK" {
+      expect replies[0].starts_with("ERR outdated")
+    } else {
+      expect replies == ["OK total=56368.13", "ERR pending amendment=ann/c2"]
+    }
+  })
+}
+
+test "a rival that races with an amendment's award never gets the time that the grant keeps" {
+  with_clinic(() => {
+    send_all("ann", extension + ["SUBMIT c2"])
+    propose("bo", "rival", "2027-09 2027-09", "41")
+    replies =
+      race([("fay", "AWARD ann/c2"), ("fay", "AWARD bo/rival"), ("fay", "REVOKE ann/clinic")])
+    expect replies[..2]
+      == ["OK", "ERR overcommitted person=maya month=2027-09 awarded=60.00 wanted=41.00"]
+    expect replies[2] == "ERR pending amendment=ann/c2"
+      or replies[2] == "ERR status the proposal's status is replaced"
+  })
+}
+
+test "when two sessions amend one award at once, only one gets a draft" {
+  with_clinic(() => {
+    expect race([("ann", "AMEND clinic a 2027-10"), ("ann", "AMEND clinic b 2027-10")]).sorted()
+      == ["ERR exists you already have an amendment of that award", "OK"]
   })
 }
 

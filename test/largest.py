@@ -1,5 +1,5 @@
 #!/usr/bin/env python3
-"""Runs the largest proposal and a crowd of clients through the built server.
+"""Runs the largest proposal and amendment, and a crowd of clients, through the built server.
 
 RIVALS is how many other proposals want the same staff.
 """
@@ -54,6 +54,29 @@ def check_largest_budget(finance, writer):
     assert writer.timed("SUBMIT big").startswith("OK")
 
 
+def check_largest_amendment(finance):
+    """Amends all that a proposal can hold, and then swaps every person for one who's not on it."""
+    finance.run([f"NEW won ford {DECADE}"])
+    finance.run(f"EFFORT won person-{i} {DECADE} 100" for i in range(100, 200))
+    finance.run(f"EXPENSE won {i:032} travel {DECADE} 100000000" for i in range(500))
+    submitted = finance.ask("SUBMIT won")
+    finance.run(["AWARD won", "FUNDER ford 1 travel salary"])
+
+    assert finance.timed("AMEND won same 2199-12") == "OK"
+    assert finance.report("BUDGET same months") == finance.report("BUDGET won months")
+    assert finance.timed("EXPENSE same more travel 2199-11 2199-12 1").startswith("ERR locked")
+    assert finance.timed("SUBMIT same") == submitted
+    assert finance.report("CHECK same") == []
+    assert finance.timed("REVOKE won") == "ERR pending amendment=fay/same"
+    assert finance.timed(f"AWARD same {fields(submitted)['total']}") == "OK"
+
+    assert finance.timed("AMEND same other 2190-01 2199-11") == "OK"
+    finance.run(f"EFFORT other person-{i} 2190-01 2199-11 0" for i in range(100, 200))
+    finance.run(f"EFFORT other person-{i} 2190-01 2199-11 100" for i in range(200, 300))
+    assert finance.timed("SUBMIT other").startswith("OK")
+    assert finance.timed("AWARD other") == "OK"
+
+
 def submit_rivals(writer):
     client = Client(writer)
     for i in range(RIVALS // len(WRITERS)):
@@ -85,3 +108,4 @@ def check_crowd(finance):
 with running_server(WRITERS):
     check_largest_budget(Client("fay"), Client("fay"))
     check_crowd(Client("fay"))
+    check_largest_amendment(Client("fay"))
