@@ -6,7 +6,7 @@ import ./proposal { Proposal, ProposalId }
 import ./protocol { FinanceCommand, Report, WriterCommand }
 import ./rejection { Rejection }
 import ./reports
-import ./state { State, hidden_draft_is_not_listed }
+import ./state { State, hidden_draft_amends_nothing, hidden_draft_is_not_listed }
 import ./units { Name }
 
 // A refusal could give a draft away too, so it's compared like any other reply.
@@ -103,6 +103,12 @@ pub fn no_writer_command_tells(
   prove identical(one.stored(id), other.stored(id))
   proof {
     if one.stored(id) is some(asked) { rates_agree(one, other, secret, asked) }
+    if command is :amend(award, _, _) {
+      prove identical(one.stored(id.sibling(award)), other.stored(id.sibling(award)))
+      hidden_draft_amends_nothing(one, other, secret, id.sibling(award))
+    }
+
+    if one.amended_by(id) is some(award) { prove identical(one.stored(award), other.stored(award)) }
   }
 
   writer_outcome(edit one, id, command) == writer_outcome(edit other, id, command)
@@ -122,5 +128,9 @@ pub fn no_finance_command_tells(
   claim one.differs_by_draft(other, secret)
 
   proof hidden_draft_is_not_listed(one, other, secret, user)
+  proof {
+    if command is :revoke(award) { hidden_draft_amends_nothing(one, other, secret, award) }
+  }
+
   finance_outcome(edit one, user, command) == finance_outcome(edit other, user, command)
 }

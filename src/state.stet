@@ -1,4 +1,6 @@
 // The stored data, and the rules that every change to it has to follow.
+part proofs/state
+
 import server/saved_state
 import server/store
 import ./amendment { Amendment }
@@ -258,15 +260,41 @@ pub fn State.visible_besides(self, user: Name, amended: ProposalId?) -> List<Ent
     }
   }
 
-  var entries = @visible_to(user)
-  entries.retain(((id, _)) => amended != id)
-  entries
+  visible = @visible_to(user)
+  award = amended else return visible
+  prove every person: Name {
+    every month: Int {
+      awarded_effort(visible.filter(((id, _)) => id != award), person, month)
+        == @awarded_besides(award, person, month)
+    }
+  } by {
+    one_award_is_left_out(self, user, award, person, month)
+  }
+
+  visible.filter(((id, _)) => id != award)
 }
 
 pub proof fn hidden_draft_is_not_listed(one: State, other: State, secret: ProposalId, user: Name) {
   require one.differs_by_draft(other, secret) and secret.writer != user
 
   claim identical(one.visible_to(user), other.visible_to(user))
+}
+
+// Someone else's draft makes no difference to what REVOKE or AMEND finds.
+pub proof fn hidden_draft_amends_nothing(
+  one: State,
+  other: State,
+  secret: ProposalId,
+  award: ProposalId,
+) {
+  require one.differs_by_draft(other, secret)
+
+  claim one.pending_amendment(award) == other.pending_amendment(award)
+  claim secret.writer == award.writer or one.amendment_count(award) == other.amendment_count(award)
+
+  prove every id: ProposalId {
+    one.is_pending_amendment(id, award) == other.is_pending_amendment(id, award)
+  }
 }
 
 // ## Drafts
@@ -281,15 +309,17 @@ pub fn State.add_amendment(edit self, id: ProposalId, award: Name, from: Month, 
   found = @proposal(id.writer, id.sibling(award))
   :awarded(rates) = found.status else fail Rejection.status(found.status.word())
   @check_is_unused(id)
-  if @proposals.count_by(it => it.amended, id.sibling(award)) > 0 {
-    fail Rejection.exists("an amendment of that award")
-  }
+  if @amendment_count(id.sibling(award)) > 0 { fail Rejection.exists("an amendment of that award") }
 
   var plan = found.plan.ending_in(last else found.plan.period.last)
   if not plan.period.has(from) { fail Rejection.bad("a month within the amendment's period") }
   plan.ceiling = Ceiling.of(Budget(found.plan, rates).costs.total)
   amendment = Amendment { award, from, plan: found.plan, rates }
   @insert_draft(id, Proposal { plan, amends: Frozen.of(amendment) })
+}
+
+fn State.amendment_count(self, award: ProposalId) -> Int {
+  @proposals.count_by(it => it.amended, award)
 }
 
 fn State.check_is_unused(self, id: ProposalId) {
@@ -460,8 +490,17 @@ pub fn State.revoke(edit self, user: Name, id: ProposalId) {
   @proposals.put(id, Frozen.of(Proposal { ..found, status: :pending(rates) }))
 }
 
+spec fn State.is_pending_amendment(self, id: ProposalId, award: ProposalId) -> Bool {
+  @amended_by(id) == award and @stored(id)?.status is some(:pending(_))
+}
+
 // A draft is private, so it mustn't make a difference to REVOKE.
 fn State.pending_amendment(self, award: ProposalId) -> ProposalId? {
+  claim if result is some(id) { @is_pending_amendment(id, award) }
+  claim every id: ProposalId {
+    if @is_pending_amendment(id, award) { result is some(first) and first <= id }
+  }
+
   amendments = @proposals.all_with_key(it => it.amended, award).to_list()
   amendments.first_where(((_, each)) => each.status is :pending(_))?.0
 }
