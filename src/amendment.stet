@@ -1,7 +1,7 @@
 // What makes a proposal an amendment, until it's awarded.
-import ./calendar { Month }
+import ./calendar { Month, Period }
 import ./plan { Expense, Plan }
-import ./pricing { Rates }
+import ./pricing { Rates, matching_months_cost_the_same, price }
 import ./units { Name }
 
 pub data Amendment {
@@ -10,6 +10,41 @@ pub data Amendment {
   // The award's plan and rates are copied, since a draft can outlive its award.
   plan: Plan,
   rates: Rates,
+}
+
+// The plan has its award's funder and start, and the same effort and expenses in the closed months.
+pub spec fn Amendment.is_kept_by(self, plan: Plan) -> Bool {
+  plan.funder == @plan.funder
+    and plan.period.first == @plan.period.first
+    and plan.period.has(@from)
+    and plan.matches(@plan, plan.period.first, @from - 1)
+}
+
+// The rates have the award's terms, and its pay for those of the plan's staff who are on it.
+pub spec fn Amendment.lends_rates(self, plan: Plan, rates: Rates) -> Bool {
+  rates.funder == @rates.funder and every person, _ in plan.staff {
+    if @rates.pay.has(person) { rates.pay.get(person) == @rates.pay.get(person) }
+  }
+}
+
+// Any run of closed months costs what it does in the award, in each category and in overhead.
+pub proof fn closed_months_keep_their_price(
+  award: Amendment,
+  plan: Plan,
+  rates: Rates,
+  months: Period,
+) {
+  require award.is_kept_by(plan) and award.lends_rates(plan, rates)
+  require plan.period.first <= months.first and months.last < award.from
+
+  claim if price(plan, rates, months) returns now
+      and price(award.plan, award.rates, months) returns was {
+    now == was
+  }
+
+  if price(plan, rates, months) returns now and price(award.plan, award.rates, months) returns was {
+    matching_months_cost_the_same(plan, rates, award.plan, award.rates, months, now, was)
+  }
 }
 
 // What an expense spends in the closed months. An expense of 0 is the same as none.

@@ -15,6 +15,21 @@ pub fn Assignment.effort(self, month: Int) -> Effort {
   if @first <= month < @first + @efforts.size { @efforts[month - @first] } else { 0 }
 }
 
+// The effort in each month of a period, or none if there isn't any.
+fn Assignment.within(self, period: Period) -> Assignment? {
+  claim every month: Int {
+    (result?.effort(month) else 0)
+      == if period.first <= month <= period.last { @effort(month) } else { 0 }
+  }
+
+  efforts = period.months().map(month => @effort(month))
+  prove every month in period.first..=period.last {
+    efforts[month - period.first] == @effort(month)
+  }
+
+  if efforts.any(each => each > 0) { Assignment { first: period.first, efforts } } else { none }
+}
+
 // What this adds to the other in each month, which is never less than nothing.
 pub fn Assignment.above(self, other: Assignment) -> Assignment {
   claim every month: Int {
@@ -28,6 +43,10 @@ pub fn Assignment.above(self, other: Assignment) -> Assignment {
 
 // The amount is spent in every month of the period.
 pub data Expense { category: Category, period: Period, monthly: Amount }
+
+pub spec fn Expense.spent(self, month: Int, category: Category) -> Int {
+  if @category == category and @period.first <= month <= @period.last { @monthly } else { 0 }
+}
 
 // The part of the expense that's spent by the end of a month.
 pub fn Expense.through(self, last: Int) -> Expense? {
@@ -49,6 +68,23 @@ pub fn Plan.new(funder: Name, period: Period) -> Plan { Plan { funder, period } 
 
 pub fn Plan.effort(self, person: Name, month: Int) -> Effort {
   if @staff.get(person) is some(assignment) { assignment.effort(month) } else { 0 }
+}
+
+// What's spent under a label in one month and category.
+pub spec fn Plan.spent(self, label: Name, month: Int, category: Category) -> Int {
+  @expenses.get(label)?.spent(month, category) else 0
+}
+
+// The plans have the same effort and expenses in each of these months.
+pub spec fn Plan.matches(self, other: Plan, first: Int, last: Int) -> Bool {
+  every month in first..=last {
+    (every person: Name { @effort(person, month) == other.effort(person, month) })
+      and every label: Name {
+        every category: Category {
+          @spent(label, month, category) == other.spent(label, month, category)
+        }
+      }
+  }
 }
 
 pub spec fn Plan.staff_besides(self, person: Name) -> List<MapEntry<Name, Assignment>> {
@@ -128,13 +164,43 @@ pub fn Plan.drop_expense(edit self, label: Name) {
 // The same plan with another last month. An earlier one cuts off the effort and expenses after it,
 // and a later one adds empty months.
 pub fn Plan.ending_in(self, last: Month) -> Plan {
+  claim succeeds == (@period.first <= last < @period.first + 120)
+  claim if succeeds {
+    result.funder == @funder and result.period.first == @period.first and result.period.last == last
+  }
+
+  claim if succeeds {
+    every person: Name {
+      every month: Int {
+        result.effort(person, month)
+          == if @period.first <= month <= last { @effort(person, month) } else { 0 }
+      }
+    }
+  }
+
+  claim if succeeds {
+    every label: Name {
+      result.expenses.get(label) == @expenses.get(label)?.through(last)
+    }
+  }
+
   period = calendar.period_between(@period.first, last)
     else fail Rejection.bad("a last month that leaves the period from 1 to 120 months")
 
   var staff = Map<Name, Assignment>(), expenses = Map<Name, Expense>()
   for person, assignment in @staff {
-    efforts = period.months().map(month => assignment.effort(month))
-    if efforts.any(each => each > 0) { staff[person] = Assignment { first: period.first, efforts } }
+    invariant every name: Name {
+      every month: Int {
+        (staff.get(name)?.effort(month) else 0)
+          == if not _rest.has(name) and period.first <= month <= last {
+            @effort(name, month)
+          } else {
+            0
+          }
+      }
+    }
+
+    if assignment.within(period) is some(kept) { staff[person] = kept }
   }
 
   for label, expense in @expenses {

@@ -1,5 +1,7 @@
 // Prices a run of months. Each person's salary and benefits, and the overhead, are rounded once for
 // the whole run, so that a year at full time costs exactly a year's salary.
+part proofs/pricing
+
 import ./calendar { Month, Period }
 import ./costs { Costs, Direct }
 import ./funder { Category, Funder }
@@ -12,6 +14,10 @@ pub data Rates { funder: Funder, pay: Map<Name, Pay> }
 
 pub fn Rates.pay_of(self, person: Name) -> Pay {
   @pay.get(person) else panic("the rates cover everyone in the plan")
+}
+
+pub spec fn Rates.cover(self, plan: Plan) -> Bool {
+  every person, _ in plan.staff { @pay.has(person) }
 }
 
 // ## What the costs should be
@@ -113,6 +119,7 @@ pub fn staff_cost(pay: Pay, assignment: Assignment, months: Period) -> StaffCost
 pub fn price(plan: Plan, rates: Rates, months: Period) -> Costs {
   claim if can_be_priced(plan, rates) { succeeds }
   claim if succeeds { is_price_of(result, plan, rates, months) }
+  claim if succeeds { rates.cover(plan) }
 
   costs.with_overhead(direct_costs(plan, rates, months), rates.funder)
 }
@@ -147,4 +154,36 @@ pub proof fn no_price_is_negative(amounts: Costs, plan: Plan, rates: Rates, mont
 
   prove every category: Category { amounts.of(category) >= 0 }
   prove costs.allowed(amounts.direct, rates.funder) >= 0
+}
+
+// ## Comparing plans
+
+// The terms are the same, and so is the pay of anyone who's in both plans.
+pub spec fn are_alike(one: Plan, one_rates: Rates, other: Plan, other_rates: Rates) -> Bool {
+  one_rates.funder == other_rates.funder and every person, _ in one.staff {
+    if other.staff.has(person) { one_rates.pay.get(person) == other_rates.pay.get(person) }
+  }
+}
+
+pub proof fn matching_months_cost_the_same(
+  one: Plan,
+  one_rates: Rates,
+  other: Plan,
+  other_rates: Rates,
+  months: Period,
+  first: Costs,
+  second: Costs,
+) {
+  require one.matches(other, months.first, months.last)
+  require are_alike(one, one_rates, other, other_rates)
+  require is_price_of(first, one, one_rates, months)
+    and is_price_of(second, other, other_rates, months)
+
+  claim first == second
+
+  prove every category: Category { first.of(category) == second.of(category) } by {
+    direct_costs_match(one, one_rates, other, other_rates, months, category)
+  }
+
+  prove first.direct == second.direct
 }

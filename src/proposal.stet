@@ -52,17 +52,35 @@ pub fn can_see(user: Name, id: ProposalId, proposal: Proposal) -> Bool {
 
 // ## Edits, which have to leave an amendment's closed months alone
 
+pub spec fn Proposal.keeps_closed_months(self) -> Bool {
+  amendment = @amends else return true
+  amendment.is_kept_by(@plan)
+    and if @submitted_rates() is some(rates) { amendment.lends_rates(@plan, rates) } else { true }
+}
+
 pub fn Proposal.assign(edit self, person: Name, months: Period, effort: Effort) {
+  claim if succeeds and @status is :draft and (old self).keeps_closed_months() {
+    @keeps_closed_months()
+  }
+
   @check_is_open(months)
   @plan.assign(person, months, effort)
 }
 
 pub fn Proposal.set_expense(edit self, label: Name, expense: Expense) {
+  claim if succeeds and @status is :draft and (old self).keeps_closed_months() {
+    @keeps_closed_months()
+  }
+
   @check_can_become(label, expense)
   @plan.set_expense(label, expense)
 }
 
 pub fn Proposal.drop_expense(edit self, label: Name) {
+  claim if succeeds and @status is :draft and (old self).keeps_closed_months() {
+    @keeps_closed_months()
+  }
+
   @check_can_become(label, none)
   @plan.drop_expense(label)
 }

@@ -64,6 +64,7 @@ pub State is saved_state.Stored {
     if not tx.skips_proof {
       proved require if before.nobody_is_overbooked() { after.nobody_is_overbooked() }
       proved require if before.knows_all_staff() { after.knows_all_staff() }
+      proved require if before.keeps_closed_months() { after.keeps_closed_months() }
       proved require every id: ProposalId { submits_at_current_rates(before, after, id) }
       proved require every id: ProposalId { awards_within_exclusions(before, after, id) }
     }
@@ -91,6 +92,14 @@ spec fn State.knows_all_staff(self) -> Bool {
 }
 
 pub proof fn starts_knowing_all_staff() { claim State {}.knows_all_staff() }
+
+// Each amendment has its award's effort and expenses in the months before its `from`, and is
+// submitted at its award's rates.
+spec fn State.keeps_closed_months(self) -> Bool {
+  every id: ProposalId { @stored(id)?.keeps_closed_months() else true }
+}
+
+pub proof fn starts_keeping_closed_months() { claim State {}.keeps_closed_months() }
 
 spec fn submits_at_current_rates(before: State, after: State, id: ProposalId) -> Bool {
   if before.stored(id) is some(was) and was.status is not :draft { return true }
@@ -163,6 +172,7 @@ pub fn State.current_rates(self, draft: Proposal) -> Rates {
     == (@funders.row(draft.plan.funder) is not none
       and every person, _ in draft.plan.staff { @people.row(person) is not none })
   claim if succeeds { @are_current(result, draft) }
+  claim if succeeds and draft.amends is some(award) { award.lends_rates(draft.plan, result) }
 
   var pay = Map<Name, Pay>()
   for person, _ in draft.plan.staff { pay[person] = @current_pay(draft, person) }
@@ -306,6 +316,22 @@ pub fn State.add_draft(edit self, id: ProposalId, take plan: Plan) {
 
 // Starts a draft that's a copy of the same writer's award, and ends in `last` if that's given.
 pub fn State.add_amendment(edit self, id: ProposalId, award: Name, from: Month, last: Month?) {
+  // It starts with the award's effort and expenses, in all of the months that it keeps.
+  claim if succeeds {
+    (old self).stored(id.sibling(award)) is some(original)
+      and @stored(id) is some(draft)
+      and draft.status is :draft
+      and draft.amends is some(copied)
+      and copied.award == award
+      and copied.from == from
+      and identical(copied.plan, original.plan)
+      and original.status is :awarded(won)
+      and identical(copied.rates, won)
+      and draft.plan.period.last == (last else original.plan.period.last)
+      and draft.plan.matches(original.plan, draft.plan.period.first, draft.plan.period.last)
+      and draft.keeps_closed_months()
+  }
+
   found = @proposal(id.writer, id.sibling(award))
   :awarded(rates) = found.status else fail Rejection.status(found.status.word())
   @check_is_unused(id)
