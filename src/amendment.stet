@@ -1,5 +1,7 @@
 // What makes a proposal an amendment, until it's awarded.
+import ./budget { Budget }
 import ./calendar { Month, Period }
+import ./funder { Category }
 import ./plan { Expense, Plan }
 import ./pricing { Rates, matching_months_cost_the_same, price }
 import ./units { Name }
@@ -44,6 +46,36 @@ pub proof fn closed_months_keep_their_price(
 
   if price(plan, rates, months) returns now and price(award.plan, award.rates, months) returns was {
     matching_months_cost_the_same(plan, rates, award.plan, award.rates, months, now, was)
+  }
+}
+
+// The plan has its award's period, effort and expenses, whatever its ceiling.
+pub spec fn Amendment.is_unchanged_in(self, plan: Plan) -> Bool {
+  plan.period == @plan.period and plan.staff == @plan.staff and plan.expenses == @plan.expenses
+}
+
+pub proof fn unchanged_plan_keeps_its_price(award: Amendment, plan: Plan, rates: Rates) {
+  require award.is_unchanged_in(plan) and award.lends_rates(plan, rates)
+
+  claim if Budget(plan, rates) returns now and Budget(award.plan, award.rates) returns was {
+    now.costs == was.costs
+  }
+
+  if Budget(plan, rates) returns now and Budget(award.plan, award.rates) returns was {
+    prove every i, year in now.years { year.costs == was.years[i].costs } by {
+      matching_months_cost_the_same(
+        plan,
+        rates,
+        award.plan,
+        award.rates,
+        year.period,
+        year.costs,
+        was.years[i].costs,
+      )
+    }
+
+    prove every category: Category { now.costs.of(category) == was.costs.of(category) }
+    prove now.costs.direct == was.costs.direct
   }
 }
 

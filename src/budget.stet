@@ -43,6 +43,8 @@ pub spec fn Year.is_priced_from(self, plan: Plan, rates: Rates) -> Bool {
 pub fn Budget.new(plan: Plan, rates: Rates) -> Budget {
   claim if can_be_priced(plan, rates) { succeeds }
 
+  claim if succeeds { rates.cover(plan) }
+
   // It has each of the plan's grant years, in order, with the plan's costs.
   claim if succeeds {
     result.years.map(year => year.period) == plan.period.grant_years()
@@ -71,6 +73,7 @@ pub fn Budget.new(plan: Plan, rates: Rates) -> Budget {
 fn price_year(plan: Plan, rates: Rates, period: Period) -> Year {
   claim if can_be_priced(plan, rates) { succeeds }
   claim if succeeds { result.follows(rates.funder) }
+  claim if succeeds { rates.cover(plan) }
   claim if succeeds {
     result.period == period and result.is_priced_from(plan, rates)
   }
@@ -80,6 +83,7 @@ fn price_year(plan: Plan, rates: Rates, period: Period) -> Year {
     // Both ends of a month are within half a cent, which keeps the month itself within one.
     invariant so_far.has_exact_overhead(rates.funder)
     invariant months.size == done
+    invariant done == 0 or rates.cover(plan)
     invariant every category: Category {
       months.sum(month => month.of(category)) == so_far.of(category)
     }

@@ -13,6 +13,12 @@ pub fn run_for_writer(edit state: State, id: ProposalId, command: WriterCommand)
     other == id or identical(state.stored(other), (old state).stored(other))
   }
 
+  claim every person: Name {
+    every month: Int {
+      state.awarded(person, month) == (old state).awarded(person, month)
+    }
+  }
+
   match command {
     :create(funder, period) => {
       _ = state.funder(funder)

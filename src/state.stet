@@ -65,6 +65,8 @@ pub State is saved_state.Stored {
       proved require if before.nobody_is_overbooked() { after.nobody_is_overbooked() }
       proved require if before.knows_all_staff() { after.knows_all_staff() }
       proved require if before.keeps_closed_months() { after.keeps_closed_months() }
+      proved require if before.amendments_are_in_order() { after.amendments_are_in_order() }
+      proved require every id: ProposalId { hands_over_in_one_step(before, after, id) }
       proved require every id: ProposalId { submits_at_current_rates(before, after, id) }
       proved require every id: ProposalId { awards_within_exclusions(before, after, id) }
     }
@@ -74,7 +76,7 @@ pub State is saved_state.Stored {
 // Awarded work never takes more than all of a person's time in any month.
 spec fn State.nobody_is_overbooked(self) -> Bool {
   every person: Name {
-    every month: Month {
+    every month: Int {
       awarded_effort(@proposals.entries(), person, month) <= hundred_percent
     }
   }
@@ -100,6 +102,40 @@ spec fn State.keeps_closed_months(self) -> Bool {
 }
 
 pub proof fn starts_keeping_closed_months() { claim State {}.keeps_closed_months() }
+
+// An award has at most one amendment. While that's pending, the award is in force as it was copied.
+spec fn State.amendments_are_in_order(self) -> Bool {
+  every id: ProposalId {
+    if @stored(id) is some(each) and each.amends is not none {
+      (each.status is :draft
+          or (each.status is :pending(_)
+            and not @is_outdated(id)
+            and @funders.row(each.plan.funder) is not none))
+        and every other: ProposalId { other == id or @amended_by(other) != @amended_by(id) }
+    }
+  }
+}
+
+pub proof fn starts_with_amendments_in_order() { claim State {}.amendments_are_in_order() }
+
+// An award is replaced in just the change that awards its amendment.
+spec fn hands_over_in_one_step(before: State, after: State, id: ProposalId) -> Bool {
+  if before.stored(id)?.status is some(:awarded(_) | :replaced(_, _))
+      and identical(after.stored(id), before.stored(id)) {
+    return true
+  }
+
+  match after.stored(id)?.status {
+    some(:awarded(_)) => {
+      award = before.amended_by(id) else return true
+      after.stored(award)?.status is some(:replaced(_, by)) and by == id.name
+    }
+    some(:replaced(_, by)) => before.is_awarded(id)
+      and before.is_pending_amendment(id.sibling(by), id)
+      and after.is_awarded(id.sibling(by))
+    else => true
+  }
+}
 
 spec fn submits_at_current_rates(before: State, after: State, id: ProposalId) -> Bool {
   if before.stored(id) is some(was) and was.status is not :draft { return true }
@@ -345,6 +381,8 @@ pub fn State.add_amendment(edit self, id: ProposalId, award: Name, from: Month, 
 }
 
 fn State.amendment_count(self, award: ProposalId) -> Int {
+  claim (result > 0) == any id: ProposalId { @amended_by(id) == award }
+
   @proposals.count_by(it => it.amended, award)
 }
 
@@ -469,6 +507,18 @@ pub fn State.award(edit self, user: Name, id: ProposalId, expected_total: Int? =
       and if expected_total is some(total) { (old self).comes_to(id, total) } else { true })
   claim if succeeds and expected_total is some(total) { @comes_to(id, total) }
   claim if succeeds { @is_awarded(id) }
+
+  // Its staff's time takes the place of what any award that it amends had.
+  claim if succeeds and (old self).stored(id) is some(sent) {
+    every person: Name {
+      every month: Int {
+        @awarded(person, month)
+          == (old self).awarded_besides((old self).amended_by(id), person, month)
+            + sent.plan.effort(person, month)
+      }
+    }
+  }
+
   claim if fails { identical(self, old self) }
 
   // A wrong total for a pending proposal is refused as that, whatever else is in the way.
@@ -497,8 +547,23 @@ pub fn State.award(edit self, user: Name, id: ProposalId, expected_total: Int? =
 
   @check_exclusions(found.plan.funder, budget, rates.funder, won)
   check_staff_have_time(@visible_besides(user, amended?.0), found.plan)
+  prove every person: Name {
+    every month: Int {
+      found.plan.effort(person, month) == 0
+        or @awarded_besides(amended?.0, person, month) + found.plan.effort(person, month)
+          <= hundred_percent
+    }
+  }
+
   if amended is some((award_id, award)) {
     @proposals.put(award_id, Frozen.of(award.replaced_by(id.name)))
+  }
+
+  prove identical(@stored(id), some(found)) and amended?.0 == (old self).amended_by(id)
+  prove every person: Name {
+    every month: Int {
+      @awarded(person, month) == (old self).awarded_besides(amended?.0, person, month)
+    }
   }
 
   @proposals.put(id, Frozen.of(Proposal {
@@ -506,6 +571,36 @@ pub fn State.award(edit self, user: Name, id: ProposalId, expected_total: Int? =
     status: :awarded(rates),
     amends: none,
   }))
+
+  prove every person: Name {
+    every month: Int {
+      @awarded(person, month)
+        == (old self).awarded_besides(amended?.0, person, month) + found.plan.effort(person, month)
+    }
+  }
+}
+
+// An amendment that changes nothing costs what its award does, and nothing holds it up.
+pub proof fn unchanged_amendment_can_be_awarded(state: State, id: ProposalId) {
+  require state.nobody_is_overbooked()
+    and state.keeps_closed_months()
+    and state.amendments_are_in_order()
+
+  claim if state.stored(id) is some(sent)
+      and sent.status is :pending(rates)
+      and sent.amends is some(award)
+      and award.is_unchanged_in(sent.plan)
+      and Budget(sent.plan, rates) returns now
+      and Budget(award.plan, award.rates) returns was {
+    now.costs == was.costs and state.can_award(id)
+  }
+
+  if state.stored(id) is some(sent)
+      and sent.status is :pending(rates)
+      and sent.amends is some(award)
+      and award.is_unchanged_in(sent.plan) {
+    amendment.unchanged_plan_keeps_its_price(award, sent.plan, rates)
+  }
 }
 
 // Takes back an award, which frees its staff's time and leaves the proposal pending.

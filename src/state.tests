@@ -164,6 +164,8 @@ test "an amendment that changes nothing costs what its award does, and can be aw
   set_rates(edit state, today.rates())
 
   state.add_amendment(revised, "reading", samples.start + from, none)
+  draft = state.draft(revised).plan
+  expect draft.staff == won.plan().staff and draft.expenses == won.plan().expenses
   expect state.submit(revised) == total
   expect state.award("fay", revised, total) succeeds
 }
