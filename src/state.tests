@@ -126,6 +126,22 @@ test "an award that's revoked has to suit the exclusions again" {
 
 const revised = reading.sibling("revised")
 
+test "the store refuses any change to a replaced award" {
+  var before = submitted_on(Funder { overhead: 0, excluded: [] }, none)
+  before.award("fay", reading)
+  before.add_amendment(revised, "reading", january, none)
+  _ = before.submit(revised)
+  before.award("fay", revised)
+
+  replaced = before.proposal("ann", reading)
+  rates = replaced.submitted_rates() else panic("it was submitted")
+  status: proposal.Status = each(:draft, :pending(rates), :awarded(rates))
+  var after = copy before, tx = saved_state.fake_tx("", Moment.epoch())
+  after.proposals.put(reading, Frozen.of(Proposal { ..replaced, status }))
+  saved_state.run_rules(before, after, edit tx)
+  expect tx.broken_rule is not none
+}
+
 test "an amendment keeps the overhead that its award won on an excluded category, and gains none" {
   (category, extra) = (each(Category.all.filter(each => each.is_expense())), each(0, 1))
   var state = submitted_on(Funder { overhead: 100_00, excluded: [] }, none)
