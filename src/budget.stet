@@ -139,6 +139,8 @@ pub proof fn later_exclusions_are_honored(plan: Plan, rates: Rates, excluded: Li
       2 * year.costs.overhead_error(Funder { ..rates.funder, excluded }) <= hundred_percent
     } by {
       prove year.costs.overhead <= budget.costs.overhead
+
+      // A category that the whole budget spends nothing on is empty in each year too.
       prove every category: Category { year.costs.of(category) <= budget.costs.of(category) }
       costs.uncharged_costs_can_be_excluded(year.costs, rates.funder, Funder {
         ..rates.funder,

@@ -184,6 +184,4 @@ pub proof fn matching_months_cost_the_same(
   prove every category: Category { first.of(category) == second.of(category) } by {
     direct_costs_match(one, one_rates, other, other_rates, months, category)
   }
-
-  prove first.direct == second.direct
 }

@@ -109,8 +109,6 @@ proof fn sums_match<V>(
   claim one.entry_list().sum(f) == other.entry_list().sum(g)
 
   if (one.entry_list().first() else other.entry_list().first()) is some(entry) {
-    map_sum_without(one.entry_list(), entry.key, f)
-    map_sum_without(other.entry_list(), entry.key, g)
     sums_match(one.without(entry.key), other.without(entry.key), f, g)
   }
 }

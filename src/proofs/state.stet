@@ -13,27 +13,9 @@ proof fn one_award_is_left_out(
   claim awarded_effort(visible.filter(((id, _)) => id != award), person, month)
     == state.awarded_besides(award, person, month)
 
+  // No id is in the table twice.
   entries = state.proposals.entries()
-  prove awarded_effort(visible.filter(((id, _)) => id != award), person, month)
-    == entries.sum(((id, each)) => if id != award and each.status is :awarded(_) {
-      each.plan.effort(person, month)
-    } else {
-      0
-    })
-
   if entries.find_where(((id, _)) => id == award) is some(at) {
     prove every i, entry in entries { i == at or entry.0 != award }
-    sum_differs_at(
-      entries,
-      at,
-      ((id, each)) => if id != award and each.status is :awarded(_) {
-        each.plan.effort(person, month)
-      } else {
-        0
-      },
-      ((_, each)) => if each.status is :awarded(_) { each.plan.effort(person, month) } else { 0 },
-    )
-  } else {
-    prove state.stored(award) is none
   }
 }
