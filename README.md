@@ -13,7 +13,8 @@ which pending proposals could overcommit someone. It saves each change before it
 `TOKENS` lists everyone who may sign in. Make each token from 16 random bytes. Every user can write
 proposals, and those named by `--finance` (which can be repeated) also set pay and funders' terms,
 and record awards. The data goes in the folder that `DATA` names, or in `data`. There's no TLS, so
-listen on this machine or behind a tunnel.
+listen on this machine or behind a tunnel. Data from before amendments opens as it is, but a build
+from before them can't open the data afterwards, so back it up before you upgrade.
 
 Connect with any client that sends lines, such as `nc 127.0.0.1 7400`. Here `>` marks what you send.
 Fay sets up a person and a funder, and awards a project at the total in the funder's letter:
@@ -61,6 +62,38 @@ Ann then drafts a proposal whose grant years begin in April, and finds that it o
     ROW conflict person=maya month=2027-05 awarded=60.00 pending=50.00 total=110.00 proposals=ann/reading,fay/clinic
     OK left=0
 
+### Extending an award
+
+Say that the only proposal is Ann's award `health`, which takes 60% of Maya's time and 500 a month in
+rent through 2027, and comes to 56,842.50. The funder gives her three more months, and no more money.
+She amends the award from October, which closes the months before that:
+
+    > AMEND health health-2 2027-10 2028-03
+    OK
+    > EXPENSE health-2 rent other 2027-01 2028-03 500
+    OK
+    > EFFORT health-2 maya 2027-09 2028-03 25
+    ERR locked the months before 2027-10 are closed
+    > SOLVE health-2 maya 2027-10 2028-03
+    OK effort=26.11 total=56839.75 free=100.00
+    > EFFORT health-2 maya 2027-10 2028-03 25
+    OK
+    > SUBMIT health-2
+    OK total=56368.13
+
+The award keeps Maya's time until Fay awards the amendment in its place:
+
+    > REVOKE ann/health
+    ERR pending amendment=ann/health-2
+    > AWARD ann/health-2 56368.13
+    OK
+    > PROPOSALS
+    OK cursor=1 rows=2
+    > FETCH 1
+    ROW proposal id=ann/health status=replaced funder=ford first=2027-01 last=2027-12 ceiling=none by=ann/health-2
+    ROW proposal id=ann/health-2 status=awarded funder=ford first=2027-01 last=2028-03 ceiling=56842.50
+    OK left=0
+
 ## The protocol
 
 A request is one line of words, and the first has to be `LOGIN token`. A reply ends with a line that
@@ -68,18 +101,20 @@ begins `OK` or `ERR code`. Money and percentages have up to two decimal places. 
 are months, and both are included. The categories are salary, benefits, travel, equipment,
 supplies, contracts, participants and other.
 
-A proposal goes from draft to pending to awarded. A writer changes only their own, by its name, and
-can read someone else's as `writer/name` once it's submitted.
+A proposal goes from draft to pending to awarded, and is replaced if an amendment of it is awarded. A
+writer changes only their own, by its name, and can read someone else's as `writer/name` once it's
+submitted.
 
 | Writers | |
 |-|-|
 | `NEW proposal funder first last` | Starts a draft. Its grant years count from `first`. |
+| `AMEND award proposal from [last]` | Starts a draft that amends your award from that month on. `last` moves its end. |
 | `EFFORT proposal person first last percent` | Sets someone's effort in those months. 0 clears it. |
 | `EXPENSE proposal label category first last amount` | Spends the amount in each of those months, replacing any expense with that label. |
 | `DROP proposal label` | Removes an expense. |
 | `CEILING proposal amount` | Limits the total. `none` lifts the limit. |
 | `SOLVE proposal person first last` | Gives the most effort, the same in each of those months, that fits the ceiling, and the time that awards leave `free`. It doesn't change the draft. |
-| `SUBMIT proposal` | Makes a draft pending, at today's rates, if it fits its ceiling. |
+| `SUBMIT proposal` | Makes a draft pending, if it fits its ceiling, and fixes the rates that it's priced at. |
 | `WITHDRAW proposal` | Makes a pending proposal a draft again. |
 | `DELETE proposal` | Deletes a draft. |
 | `QUIT` | Ends the session. |
@@ -90,13 +125,29 @@ can read someone else's as `writer/name` once it's submitted.
 | `FUNDER name overhead% [category...]` | Sets a funder's rate, and the categories that it excludes. |
 | `AWARD writer/proposal [total]` | Awards a pending proposal, if it comes to the total that you name and all of its staff have the time. |
 | `DECLINE writer/proposal` | Returns a pending proposal to its writer's drafts. |
-| `REVOKE writer/proposal` | Makes an award pending again, which frees its staff's time. |
+| `REVOKE writer/proposal` | Makes an award pending again, which frees its staff's time. It's refused while an amendment is pending. |
 
 A writer can withdraw, change and resubmit a proposal after you've read it, so name the total that
 you expect. It's compared, to the cent, with the budget as last submitted, which is the figure that
 SUBMIT gave and BUDGET shows. If they differ, the reply is `ERR mismatch total=T expected=E`. Only
 the total is compared, so a resubmission that costs exactly the same goes through, even with other
 staff or months. With no total, AWARD takes the proposal as it stands.
+
+An amendment starts as a copy of its award, with the award's total as its ceiling, and its row ends
+`amends=writer/name from=month` until it's awarded. An award can have one at a time.
+
+- It's priced at the award's terms and pay. Only someone who isn't on the award gets today's pay.
+- The months before `from` are closed. EFFORT and SOLVE give `ERR locked` if they name one, and so do
+  EXPENSE and DROP if they'd change one. To change an expense from `from` on, end it the month
+  before, and add the rest under another label.
+- The award still counts in full, so CONFLICTS and CHECK count only what the amendment adds to it.
+  SOLVE's `free` and AWARD's `overcommitted` leave the award out.
+- AWARD replaces the award in one step, and a total that you name is that of the whole amended
+  budget. It's `stale` only if it spends more than the award in a category that it charges overhead
+  on and that the funder now excludes. The old award can still be read, and its row ends
+  `by=writer/name`.
+- A draft doesn't stop REVOKE. Its SUBMIT, SOLVE and CHECK give `ERR outdated` whenever its award
+  isn't awarded with just the plan and rates that were copied.
 
 | Cursors | |
 |-|-|
@@ -122,9 +173,10 @@ The numbers are those of the rules in NOTES.md.
    can make an award or undo one.
 2. **Overhead.** A year's overhead is the funder's rate on just the categories that aren't excluded,
    to the nearest cent, and a month's is less than a cent from that. A draft is priced, solved and
-   submitted at today's terms and pay, and any other proposal is priced at those it was sent with.
-   Nothing is awarded with overhead on a category that its funder excludes at that time. An
-   exclusion doesn't change a budget that's already been sent (see NOTES.md).
+   submitted at today's terms and pay, or an amendment at its award's where that has them. Any other
+   proposal is priced at those it was sent with. Nothing is awarded with overhead on a category that
+   its funder excludes at that time, except an amendment that spends no more there than its award.
+   An exclusion doesn't change a budget that's already been sent (see NOTES.md).
    *Only tested:* which way a month's overhead is rounded.
 3. **Totals.** A budget has each of its plan's grant years and months. Its salaries, raises,
    benefits and expenses are what the plan comes to, rounded as NOTES.md says. The months add up to
@@ -136,18 +188,22 @@ The numbers are those of the rules in NOTES.md.
    finds that none fits, none does. *Only tested:* that a valid SOLVE isn't refused for another
    reason.
 5. **Conflicts.** CONFLICTS has a row for each person and month asked about in which all writers'
-   awarded and pending effort is over 100%, and adds no others. CHECK does the same for the people
-   and months of one proposal, or those of them that are asked about, and counts it even as a draft.
-   Building either report fails only if it's too long, or the user can see no such person or
-   proposal. SOLVE's `free` is what all awards leave of the person's busiest month.
-   *Only tested:* the rows' order, that none is repeated, and their lists of proposals.
+   awarded and pending effort is over 100%, and adds no others. An amendment counts for what it adds
+   to its award, and a replaced award for nothing. CHECK does the same for the people and months
+   that one proposal counts in, or those of them that are asked about, and counts it even as a draft.
+   Building either report fails only if it's too long, the user can see no such person or proposal,
+   or the amendment is outdated. SOLVE's `free` is what all awards leave of the person's busiest
+   month, apart from one that it's told to leave out.
+   *Only tested:* the rows' order, that none is repeated, and their lists of proposals. So is that
+   SOLVE leaves out the right award, and that it and CHECK refuse an outdated amendment.
 6. **Privacy.** No report, SOLVE or write gives a different reply or refusal because of another
    writer's draft, whether it's there or what's in it, and no write changes that draft. A session
    acts only as its own user, and runs finance commands only in that role. This doesn't cover how
    long a reply takes, or a server that runs short of memory or disk, which all drafts share.
    *Only tested:* that sign-in finds the right user and role, and that cursors aren't shared.
 7. **Saved data.** No command changes a submitted proposal's plan or rates, or deletes it, before
-   it's a draft again. That's also checked as each change is saved.
+   it's a draft again, and none changes a replaced award at all. That's also checked as each change
+   is saved.
    *Only tested:* that each kind of write, once confirmed, survives crashes and power failures.
 8. **A named total.** No command makes an award but an AWARD of that proposal. If it names a total,
    the budget that's awarded comes to just that, at the rates that it was submitted with. Any other
@@ -156,10 +212,22 @@ The numbers are those of the rules in NOTES.md.
    change at a time.
 9. **The right total.** An award goes through with the right total just when it would with none.
 10. **Totals and drafts.** The proof of rule 6 covers AWARD with any total.
+11. **Closed months.** An amendment starts with its award's effort and expenses, up to its own end.
+    No command changes them in a month before its `from`, and any run of those months is priced just
+    as the award's is, in each category and in overhead.
+    *Only tested:* that BUDGET's rows for those months are then the same, that an edit of open
+    months isn't refused, and the ceiling that an amendment starts with.
+12. **Time that's counted once.** An award has at most one amendment, and while that's pending, the
+    award stays in force with the plan and rates that were copied. It's replaced in just the change
+    that awards the amendment, whose effort takes the place of the award's.
+    *Only tested:* that a crash leaves all of that change or none, which relies on the store.
+13. **An unchanged amendment.** A pending amendment with its award's period, effort and expenses
+    costs what the award does, and passes all of AWARD's checks, whatever has been excluded since.
+    *Only tested:* that AMEND followed by SUBMIT gives such an amendment.
 
 The proofs begin after a request is parsed, and stop before its figures are printed. Parsing,
 printing, paging, the limits on sizes, and that each command calls the right operation are only
 tested. The proofs rely on the store's library working as it's documented, and say nothing of a
-request that panics. Three things are tested on the built server: the largest proposal doesn't
-overflow, reports still work when drafts fill the memory, and one user's cursors leave room for
-everyone else's.
+request that panics. Three things are tested on the built server: the largest proposal and
+amendment don't overflow, reports still work when drafts fill the memory, and one user's cursors
+leave room for everyone else's.
