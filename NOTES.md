@@ -68,8 +68,8 @@ None.
 - A yearly salary, even after raises, or a monthly expense is at most 100,000,000. A ceiling is at
   most 1,000,000,000,000, and a rate 200%.
 - There's room for 2,000 people, 10,000 funders and 10,000 proposals that are pending, awarded or
-  replaced. A writer may have 1,000 proposals, counting drafts and replaced awards. A proposal has up
-  to 100 people and 500 expenses.
+  replaced. A writer may have 1,000 proposals, counting drafts and replaced awards. A proposal has
+  up to 100 people and 500 expenses.
 - There's no limit on everyone's drafts together. A server that runs short of memory refuses
   whatever would add data. It still gives reports, but may hang up on a session that asks for a very
   large one.

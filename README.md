@@ -64,9 +64,9 @@ Ann then drafts a proposal whose grant years begin in April, and finds that it o
 
 ### Extending an award
 
-Say that the only proposal is Ann's award `health`, which takes 60% of Maya's time and 500 a month in
-rent through 2027, and comes to 56,842.50. The funder gives her three more months, and no more money.
-She amends the award from October, which closes the months before that:
+Say that the only proposal is Ann's award `health`, which takes 60% of Maya's time and 500 a month
+in rent through 2027, and comes to 56,842.50. The funder gives her three more months, and no more
+money. She amends the award from October, which closes the months before that:
 
     > AMEND health health-2 2027-10 2028-03
     OK
@@ -101,8 +101,8 @@ begins `OK` or `ERR code`. Money and percentages have up to two decimal places. 
 are months, and both are included. The categories are salary, benefits, travel, equipment,
 supplies, contracts, participants and other.
 
-A proposal goes from draft to pending to awarded, and is replaced if an amendment of it is awarded. A
-writer changes only their own, by its name, and can read someone else's as `writer/name` once it's
+A proposal goes from draft to pending to awarded, and is replaced if an amendment of it is awarded.
+A writer changes only their own, by its name, and can read someone else's as `writer/name` once it's
 submitted.
 
 | Writers | |
@@ -137,8 +137,8 @@ An amendment starts as a copy of its award, with the award's total as its ceilin
 `amends=writer/name from=month` until it's awarded. An award can have one at a time.
 
 - It's priced at the award's terms and pay. Only someone who isn't on the award gets today's pay.
-- The months before `from` are closed. EFFORT and SOLVE give `ERR locked` if they name one, and so do
-  EXPENSE and DROP if they'd change one. To change an expense from `from` on, end it the month
+- The months before `from` are closed. EFFORT and SOLVE give `ERR locked` if they name one, and so
+  do EXPENSE and DROP if they'd change one. To change an expense from `from` on, end it the month
   before, and add the rest under another label.
 - The award still counts in full, so CONFLICTS and CHECK count only what the amendment adds to it.
   SOLVE's `free` and AWARD's `overcommitted` leave the award out.
@@ -190,12 +190,11 @@ The numbers are those of the rules in NOTES.md.
 5. **Conflicts.** CONFLICTS has a row for each person and month asked about in which all writers'
    awarded and pending effort is over 100%, and adds no others. An amendment counts for what it adds
    to its award, and a replaced award for nothing. CHECK does the same for the people and months
-   that one proposal counts in, or those of them that are asked about, and counts it even as a draft.
-   Building either report fails only if it's too long, the user can see no such person or proposal,
-   or the amendment is outdated. SOLVE's `free` is what all awards leave of the person's busiest
-   month, apart from one that it's told to leave out.
-   *Only tested:* the rows' order, that none is repeated, and their lists of proposals. So is that
-   SOLVE leaves out the right award, and that it and CHECK refuse an outdated amendment.
+   that one proposal counts in, or those of them that are asked about, and counts it even as a
+   draft. Building either report fails only if it's too long, the user can see no such person or
+   proposal, or the amendment is outdated. SOLVE's `free` is what all awards leave of the person's
+   busiest month, apart from the one being amended. SOLVE and CHECK refuse a draft that's outdated.
+   *Only tested:* the rows' order, that none is repeated, and their lists of proposals.
 6. **Privacy.** No report, SOLVE or write gives a different reply or refusal because of another
    writer's draft, whether it's there or what's in it, and no write changes that draft. A session
    acts only as its own user, and runs finance commands only in that role. This doesn't cover how

@@ -117,6 +117,8 @@ pub fn of_proposal(
     or state.is_outdated(id)
     or (only is some(person) and state.people.row(person) is none)
 
+  claim if succeeds and state.stored(id)?.status is some(:draft) { not state.is_outdated(id) }
+
   proposal = state.proposal(user, id)
   if proposal.status is :draft { _ = state.amended_award(id, proposal) }
   plan = proposal.plan

@@ -58,6 +58,10 @@ pub fn solve(state: State, id: ProposalId, person: Name, months: Period) -> Text
       and state.has_current_pay(asked.rates, found, person)
   }
 
+  // Only the draft's own award is left out of the free time, and that award has to be in force.
+  claim before free_time(_, _, left_out, _, _) { left_out == state.amended_by(id) }
+  claim if succeeds { not state.is_outdated(id) }
+
   draft = state.draft(id)
   amended = state.amended_award(id, draft)?.0
   draft.check_is_open(months)

@@ -66,6 +66,7 @@ pub State is saved_state.Stored {
       proved require if before.knows_all_staff() { after.knows_all_staff() }
       proved require if before.keeps_closed_months() { after.keeps_closed_months() }
       proved require if before.amendments_are_in_order() { after.amendments_are_in_order() }
+      proved require every id: ProposalId { stays_an_amendment(before, after, id) }
       proved require every id: ProposalId { hands_over_in_one_step(before, after, id) }
       proved require every id: ProposalId { submits_at_current_rates(before, after, id) }
       proved require every id: ProposalId { awards_within_exclusions(before, after, id) }
@@ -117,6 +118,13 @@ spec fn State.amendments_are_in_order(self) -> Bool {
 }
 
 pub proof fn starts_with_amendments_in_order() { claim State {}.amendments_are_in_order() }
+
+// An amendment keeps its `from` and its copy of the award, until it's awarded or deleted.
+spec fn stays_an_amendment(before: State, after: State, id: ProposalId) -> Bool {
+  was = before.stored(id) else return true
+  now = after.stored(id) else return true
+  now.status is :awarded(_) or identical(now.amends, was.amends)
+}
 
 // An award is replaced in just the change that awards its amendment.
 spec fn hands_over_in_one_step(before: State, after: State, id: ProposalId) -> Bool {
