@@ -1,7 +1,9 @@
 # Notes
 
 ## Open questions about the spec
-None.
+- Should MOVE work on an amendment whose grant is under way? Its ticket says that any draft can be
+  moved, but that would change months before `from`, which rule 11 forbids. For now the rule wins,
+  and just those moves are `locked` (see below).
 
 ## Rules that must always hold
 1. Awarded work never takes more than all of a person's time in any month.
@@ -21,6 +23,9 @@ None.
     across a crash.
 13. An amendment that changes nothing costs exactly what its award does, and once submitted can
     always be awarded.
+14. A moved draft has just the effort and expenses that it had, month for month from its start, and
+    costs what it would if I'd typed it with those dates.
+15. Moving a draft and moving it back gives the draft that I began with.
 
 ## Other rules
 - A person's salary and benefits, and the overhead, are rounded once for each grant year, to the
@@ -58,8 +63,13 @@ None.
   still stops a second amendment of an award with that name.
 - Once awarded, an amendment is an ordinary proposal. So if it's revoked it has to suit all of the
   exclusions, and if it's then withdrawn all of its months are open, and priced at today's rates.
-- A draft's funder and period are fixed, so AMEND is the only way to move an end. People and funders
-  can be changed, but not removed.
+- A draft's funder is fixed, and MOVE keeps its length, so AMEND is the only way to change that.
+  People and funders can be changed, but not removed.
+- MOVE's refusals come in the order `missing`, `status`, `bad` and `locked`, once its words have
+  been read. Like a writer's other commands, it takes a name, and not `writer/name`.
+- MOVE leaves an amendment's `from` where it is, even outside the new period. It's `locked` if it
+  would take effort or spending out of a month before `from`, or put any into one. So an amendment
+  can get another start only if it has nothing before `from`, both before and after the move.
 - Commands can be in either case, but categories and `none` are in lower case. Names have up to 32
   of a-z, 0-9, dot, dash and underscore. Blank lines after LOGIN are ignored.
 - The server hangs up after a failed sign-in, an unknown command, a line of over 1,024 bytes,
