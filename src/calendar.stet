@@ -14,6 +14,12 @@ pub fn period_between(first: Month, last: Month) -> Period? {
 
 pub fn Period.has(self, month: Int) -> Bool { @first <= month <= @last }
 
+// The period that's this many months later, or earlier if that's negative. Returns none if it would
+// run off the calendar.
+pub fn Period.shifted(self, months: Int) -> Period? {
+  Period { first: try Month.of(@first + months), last: try Month.of(@last + months) }
+}
+
 pub fn Period.months_in_common(self, other: Period) -> Int {
   claim result == range_list(@first, @last + 1).count(month => other.first <= month <= other.last)
 

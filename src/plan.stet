@@ -210,6 +210,16 @@ pub fn Plan.ending_in(self, last: Month) -> Plan {
   Plan { ..self, period, staff, expenses }
 }
 
+// Moves the period, and all of the effort and expenses with it, so that it starts in `first`.
+pub fn Plan.move_to(edit self, first: Month) {
+  shift = first - @period.first
+  @period = @period.shifted(shift) else fail Rejection.bad("a period that ends by 2199-12")
+  for _, edit assignment in @staff { assignment.first += shift }
+  for _, edit expense in @expenses {
+    expense.period = expense.period.shifted(shift) else panic("an expense is within the period")
+  }
+}
+
 fn Plan.check_covers(self, months: Period) {
   if not (@period.has(months.first) and @period.has(months.last)) {
     fail Rejection.bad("months within the proposal's period")

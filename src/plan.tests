@@ -1,3 +1,5 @@
+import ./samples { Sample }
+
 const january = 2027 * 12
 
 fn months(first: Int, last: Int) -> Period {
@@ -70,4 +72,29 @@ test "moving the end gives the plan that would have been written for that period
 
 test "a plan whose end is moved still has from 1 to 120 months" {
   expect half_year_plan().ending_in(january + each(-1, 120)) fails :bad(_)
+}
+
+test "a moved plan is the one that would have been typed with those dates, and can be moved back" (
+  sample: Sample,
+  first: Month,
+) {
+  var plan = sample.plan()
+  if first + samples.length > 2200 * 12 {
+    expect plan.move_to(first) fails :bad(_)
+  } else {
+    plan.move_to(first)
+    expect plan == sample.plan(first)
+    plan.move_to(samples.start)
+  }
+
+  expect plan == sample.plan()
+}
+
+test "a plan can be moved to either end of the calendar, and no further" {
+  var plan = half_year_plan()
+  plan.move_to(2000 * 12)
+  expect plan.effort("maya", 2000 * 12) == 60_00
+  plan.move_to(2199 * 12 + 6)
+  expect plan.expenses["trip"].period == Period { first: 2199 * 12 + 10, last: 2199 * 12 + 11 }
+  expect plan.move_to(2199 * 12 + 7) fails :bad(_)
 }

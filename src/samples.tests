@@ -1,5 +1,5 @@
 // Plans and rates for tests to generate.
-import ./calendar { Period }
+import ./calendar { Month, Period }
 import ./funder { Category, Funder }
 import ./pay { Pay }
 import ./plan { Expense, Plan }
@@ -16,8 +16,8 @@ pub data Person { salary: Salary, benefits: Rate, raise: Rate, next_raise: Offse
 pub type Line = work(is_maya: Bool, effort: Effort) | spend(category: Category, monthly: Amount)
 pub data Sample { maya: Person, lee: Person, funder: Funder, lines: List<(Line, Offset, Offset)> }
 
-pub fn between(one_end: Offset, other_end: Offset) -> Period {
-  Period { first: start + min(one_end, other_end), last: start + max(one_end, other_end) }
+pub fn between(one_end: Offset, other_end: Offset, first: Month = start) -> Period {
+  Period { first: first + min(one_end, other_end), last: first + max(one_end, other_end) }
 }
 
 fn Person.pay(self) -> Pay {
@@ -28,10 +28,11 @@ pub fn Sample.rates(self) -> Rates {
   Rates { funder: @funder, pay: Map.of_pairs([("maya", @maya.pay()), ("lee", @lee.pay())]) }
 }
 
-pub fn Sample.plan(self) -> Plan {
-  var plan = Plan("ford", Period { first: start, last: start + length - 1 })
+// The plan as it's typed with a start in `first`.
+pub fn Sample.plan(self, first: Month = start) -> Plan {
+  var plan = Plan("ford", Period { first, last: first + length - 1 })
   for i, (line, one_end, other_end) in @lines {
-    period = between(one_end, other_end)
+    period = between(one_end, other_end, first)
     match line {
       :work(is_maya, effort) => plan.assign(if is_maya { "maya" } else { "lee" }, period, effort)
       :spend(category, monthly) => if category.is_expense() {
