@@ -87,6 +87,12 @@ pub spec fn Plan.matches(self, other: Plan, first: Int, last: Int) -> Bool {
   }
 }
 
+// Whether there's no effort or spending before a month. An expense of 0 is the same as none.
+pub fn Plan.is_empty_before(self, month: Month) -> Bool {
+  @staff.all((_, each) => every earlier in each.first..month { each.effort(earlier) == 0 })
+    and @expenses.all((_, each) => each.monthly == 0 or each.period.first >= month)
+}
+
 pub spec fn Plan.staff_besides(self, person: Name) -> List<MapEntry<Name, Assignment>> {
   @staff.entry_list().filter(each => each.key != person)
 }

@@ -1,6 +1,6 @@
 // A proposal, who may see it, and which of its months may be edited.
 import ./amendment { Amendment }
-import ./calendar { Period }
+import ./calendar { Month, Period }
 import ./plan { Expense, Plan }
 import ./pricing { Rates }
 import ./rejection { Rejection }
@@ -83,6 +83,21 @@ pub fn Proposal.drop_expense(edit self, label: Name) {
 
   @check_can_become(label, none)
   @plan.drop_expense(label)
+}
+
+// An amendment's closed months stay on the calendar. If they have anything in them, before the move
+// or after it, then the earliest such month would change.
+pub fn Proposal.move_to(edit self, first: Month) {
+  if first == @plan.period.first { return }
+
+  var moved = copy @plan
+  moved.move_to(first)
+  if @amends is some(amendment)
+      and not (@plan.is_empty_before(amendment.from) and moved.is_empty_before(amendment.from)) {
+    fail Rejection.locked(amendment.from)
+  }
+
+  @plan = moved
 }
 
 pub fn Proposal.check_is_open(self, months: Period) {

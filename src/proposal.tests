@@ -52,3 +52,39 @@ test "no edit of an amendment changes a closed month, and an expense is locked o
     }
   }
 }
+
+// Everyone's effort in a month, and what's spent in it.
+fn contents(plan: Plan, month: Int) -> (Effort, Effort, Set<Text>) {
+  (plan.effort("maya", month), plan.effort("lee", month), spending(plan, month))
+}
+
+type Shift = Int where -samples.length <= it <= samples.length
+
+test "moving an amendment is locked just when it would change a closed month" (
+  sample: Sample,
+  from: Offset,
+  shift: Shift,
+) {
+  (won, first) = (sample.plan(), samples.start + shift)
+  amendment = Amendment {
+    award: "won",
+    from: samples.start + from,
+    plan: won,
+    rates: sample.rates(),
+  }
+
+  original = Proposal { plan: won, amends: Frozen.of(amendment) }
+  typed = sample.plan(first)
+  earliest = min(first, samples.start)
+
+  var draft = copy original
+  if any month in earliest..amendment.from { contents(typed, month) != contents(won, month) } {
+    expect draft.move_to(first) fails :locked(named) and named == amendment.from
+  } else {
+    draft.move_to(first)
+    expect draft == Proposal { ..original, plan: typed }
+    draft.move_to(samples.start)
+  }
+
+  expect draft == original
+}
