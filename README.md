@@ -113,6 +113,7 @@ submitted.
 | `EXPENSE proposal label category first last amount` | Spends the amount in each of those months, replacing any expense with that label. |
 | `DROP proposal label` | Removes an expense. |
 | `CEILING proposal amount` | Limits the total. `none` lifts the limit. |
+| `MOVE proposal first` | Makes a draft start in that month, and moves all of its effort and expenses with it. Raises stay on the calendar, so the total may change, even to above the ceiling. |
 | `SOLVE proposal person first last` | Gives the most effort, the same in each of those months, that fits the ceiling, and the time that awards leave `free`. It doesn't change the draft. |
 | `SUBMIT proposal` | Makes a draft pending, if it fits its ceiling, and fixes the rates that it's priced at. |
 | `WITHDRAW proposal` | Makes a pending proposal a draft again. |
@@ -140,6 +141,8 @@ An amendment starts as a copy of its award, with the award's total as its ceilin
 - The months before `from` are closed. EFFORT and SOLVE give `ERR locked` if they name one, and so
   do EXPENSE and DROP if they'd change one. To change an expense from `from` on, end it the month
   before, and add the rest under another label.
+- MOVE leaves `from` where it is, and gives `ERR locked` if it would take effort or spending out of
+  a closed month, or put any into one. So a grant that's under way keeps its start.
 - The award still counts in full, so CONFLICTS and CHECK count only what the amendment adds to it.
   SOLVE's `free` and AWARD's `overcommitted` leave the award out.
 - AWARD replaces the award in one step, and a total that you name is that of the whole amended

@@ -32,6 +32,7 @@ pub fn run_for_writer(edit state: State, id: ProposalId, command: WriterCommand)
     :set_expense(label, expense) => state.edit_draft(id, draft => draft.set_expense(label, expense))
     :drop_expense(label) => state.edit_draft(id, draft => draft.drop_expense(label))
     :set_ceiling(ceiling) => state.edit_draft(id, draft => { draft.plan.ceiling = ceiling })
+    :move(first) => state.edit_draft(id, draft => draft.move_to(first))
     :delete => state.delete_draft(id)
     :submit => return "OK total={two_places(state.submit(id))}"
     :withdraw => state.return_to_draft(id.writer, id)

@@ -25,6 +25,7 @@ pub type WriterCommand =
   | set_expense(label: Name, expense: Expense)
   | drop_expense(label: Name)
   | set_ceiling(Ceiling?)
+  | move(first: Month)
   | delete
   | submit
   | withdraw
@@ -59,6 +60,7 @@ const forms: List<Text> = [
   "EXPENSE proposal label category first-month last-month monthly-amount",
   "DROP proposal label",
   "CEILING proposal amount|none",
+  "MOVE proposal first-month",
   "DELETE proposal",
   "SOLVE proposal person first-month last-month",
   "SUBMIT proposal",
@@ -125,6 +127,7 @@ pub fn parse(line: [u8], user: Name) -> Request {
     ("DROP", [name, label]) => :write(parse_name(name), :drop_expense(parse_name(label)))
     ("CEILING", [name, "none"]) => :write(parse_name(name), :set_ceiling(none))
     ("CEILING", [name, amount]) => :write(parse_name(name), :set_ceiling(parse_ceiling(amount)))
+    ("MOVE", [name, first]) => :write(parse_name(name), :move(parse_month(first)))
     ("DELETE", [name]) => :write(parse_name(name), :delete)
     ("SOLVE", [name, person, first, last]) =>
       :solve(parse_name(name), parse_name(person), parse_period(first, last))
