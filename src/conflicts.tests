@@ -6,7 +6,8 @@ import ./reports
 
 const people = ["lee", "maya"]
 const proposals = 8
-const months = 4
+const months = 6
+const length = 4  // No proposal is longer, which leaves room to move it.
 
 // Ann has the first four proposals, and Bo has four with the same names.
 fn id_of(proposal: Int) -> ProposalId {
@@ -45,7 +46,8 @@ type Link { award: Int, from: Int, copied: List<Int> }
 // Efforts are whole percentages, by proposal, person and month.
 type Model {
   stages: List<Stage> = List.filled(proposals, Stage.absent),
-  lasts: List<Int> = List.filled(proposals, months - 1),
+  firsts: List<Int> = List.filled(proposals, 0),
+  lasts: List<Int> = List.filled(proposals, length - 1),
   efforts: Map<(Int, Int, Int), Int> = Map(),
   amends: Map<Int, Link> = Map(),
 }
@@ -55,7 +57,7 @@ fn Model.effort(self, proposal: Int, person: Int, month: Int) -> Int {
 }
 
 fn Model.contents(self, proposal: Int) -> List<Int> {
-  [@lasts[proposal]]
+  [@firsts[proposal], @lasts[proposal]]
     + List.filled_by(people.size * months, i => @effort(proposal, i / months, i % months))
 }
 
@@ -74,7 +76,7 @@ fn Model.load(self, stage: Stage, person: Int, month: Int) -> Int {
 }
 
 fn Model.is_overbooked(self) -> Bool {
-  @efforts.any((key, _) => @load(:awarded, key.1, key.2) > 100)
+  any person in 0..people.size { any month in 0..months { @load(:awarded, person, month) > 100 } }
 }
 
 // The rows of CONFLICTS, or of CHECK for the proposal `checked`.
@@ -105,43 +107,44 @@ fn Model.conflicts(self, checked: Int? = none) -> List<Text> {
   rows
 }
 
-table Move | verb: Str  | from: Stage | to: Stage {
-  submit   | "SUBMIT"   | :draft      | :pending
-  withdraw | "WITHDRAW" | :pending    | :draft
-  award    | "AWARD"    | :pending    | :awarded
-  revoke   | "REVOKE"   | :awarded    | :pending
-  delete   | "DELETE"   | :draft      | :absent
+table Transition | verb: Str  | from: Stage | to: Stage {
+  submit         | "SUBMIT"   | :draft      | :pending
+  withdraw       | "WITHDRAW" | :pending    | :draft
+  award          | "AWARD"    | :pending    | :awarded
+  revoke         | "REVOKE"   | :awarded    | :pending
+  delete         | "DELETE"   | :draft      | :absent
 }
 
-fn try_move(edit state: State, edit model: Model, proposal: Int, move: Move) {
-  var moved = copy model
-  moved.stages[proposal] = move.to
-  if move is :award and model.amends.get(proposal) is some(link) {
-    moved.stages[link.award] = :replaced
+fn try_transition(edit state: State, edit model: Model, proposal: Int, transition: Transition) {
+  var next = copy model
+  next.stages[proposal] = transition.to
+  if transition is :award and model.amends.get(proposal) is some(link) {
+    next.stages[link.award] = :replaced
   }
 
-  if move is :award | :delete { _ = moved.amends.swap_remove(proposal) }
+  if transition is :award | :delete { _ = next.amends.swap_remove(proposal) }
 
   is_held =
     model.amends.any((other, link) => link.award == proposal and model.stages[other] is :pending)
-  is_allowed = model.stages[proposal] == move.from
-    and not moved.is_overbooked()
-    and not (move is :submit and model.is_outdated(proposal))
-    and not (move is :revoke and is_held)
+  is_allowed = model.stages[proposal] == transition.from
+    and not next.is_overbooked()
+    and not (transition is :submit and model.is_outdated(proposal))
+    and not (transition is :revoke and is_held)
   id = id_of(proposal)
-  reply = if move is :award | :revoke {
-    run(edit state, "fay", "{move.verb} {id.text()}")
+  reply = if transition is :award | :revoke {
+    run(edit state, "fay", "{transition.verb} {id.text()}")
   } else {
-    run(edit state, id.writer, "{move.verb} {id.name}")
+    run(edit state, id.writer, "{transition.verb} {id.name}")
   }
 
   expect (reply is not none) == is_allowed
-  if is_allowed { model = moved }
+  if is_allowed { model = next }
 }
 
 fn try_effort(edit state: State, edit model: Model, proposal: Int) {
-  (person, first) = (Sim.below(people.size), Sim.below(months))
-  (last, effort) = (first + Sim.below(months - first), sim.one_of([0, 1, 49, 50, 51, 100]))
+  start = model.firsts[proposal]
+  (person, first) = (Sim.below(people.size), start + Sim.below(length))
+  (last, effort) = (first + Sim.below(start + length - first), sim.one_of([0, 1, 49, 50, 51, 100]))
   id = id_of(proposal)
   line = "EFFORT {id.name} {people[person]} 2027-0{first + 1} 2027-0{last + 1} {effort}"
   is_allowed = model.stages[proposal] is :draft
@@ -154,7 +157,8 @@ fn try_effort(edit state: State, edit model: Model, proposal: Int) {
 }
 
 fn try_amend(edit state: State, edit model: Model, award: Int) {
-  (proposal, from, last) = (award / 4 * 4 + Sim.below(4), Sim.below(months - 1), Sim.below(months))
+  (proposal, start) = (award / 4 * 4 + Sim.below(4), model.firsts[award])
+  (from, last) = (start + Sim.below(length - 1), start + Sim.below(length))
   id = id_of(proposal)
   line = "AMEND {id_of(award).name} {id.name} 2027-0{from + 1} 2027-0{last + 1}"
   is_allowed = model.stages[award] is :awarded
@@ -166,6 +170,7 @@ fn try_amend(edit state: State, edit model: Model, award: Int) {
 
   _ = run(edit state, id.writer, "CEILING {id.name} 1000000")
   model.stages[proposal] = :draft
+  model.firsts[proposal] = start
   model.lasts[proposal] = last
   model.amends[proposal] = Link { award, from, copied: model.contents(award) }
   for person in 0..people.size {
@@ -177,6 +182,26 @@ fn try_amend(edit state: State, edit model: Model, award: Int) {
       }
     }
   }
+}
+
+fn try_move(edit state: State, edit model: Model, proposal: Int) {
+  first = Sim.below(months - length + 1)
+  shift = first - model.firsts[proposal]
+  var next = copy model, is_allowed = model.stages[proposal] is :draft
+  next.firsts[proposal] = first
+  next.lasts[proposal] += shift
+  for person in 0..people.size {
+    for month in 0..months {
+      effort = model.effort(proposal, person, month - shift)
+      next.efforts[(proposal, person, month)] = effort
+      is_closed = month < (model.amends.get(proposal)?.from else 0)
+      if is_closed and effort != model.effort(proposal, person, month) { is_allowed = false }
+    }
+  }
+
+  id = id_of(proposal)
+  expect (run(edit state, id.writer, "MOVE {id.name} 2027-0{first + 1}") is not none) == is_allowed
+  if is_allowed { model = next }
 }
 
 fn expect_reports(edit state: State, model: Model, proposal: Int) {
@@ -215,8 +240,8 @@ fn expect_reports(edit state: State, model: Model, proposal: Int) {
 // SOLVE of a draft amendment counts its award's time as free.
 fn expect_free_time(edit state: State, model: Model, proposal: Int) {
   link = model.amends.get(proposal) else return
-  (id, person, month) =
-    (id_of(proposal), Sim.below(people.size), Sim.below(model.lasts[proposal] + 1))
+  (id, person, first) = (id_of(proposal), Sim.below(people.size), model.firsts[proposal])
+  month = first + Sim.below(model.lasts[proposal] - first + 1)
   reply = run(
     edit state,
     id.writer,
@@ -241,7 +266,7 @@ fn draft_proposals() -> (State, Model) {
   _ = run(edit state, "fay", "CEILING spare 1000000")
   for proposal in first_drafts {
     id = id_of(proposal)
-    _ = run(edit state, id.writer, "NEW {id.name} ford 2027-01 2027-0{months}")
+    _ = run(edit state, id.writer, "NEW {id.name} ford 2027-01 2027-0{length}")
     _ = run(edit state, id.writer, "CEILING {id.name} 1000000")
     model.stages[proposal] = :draft
     for _ in 0..2 { try_effort(edit state, edit model, proposal) }
@@ -258,11 +283,11 @@ test "an award is refused just when it would overbook someone, and every conflic
       if Sim.below(4) == 0 {
         try_effort(edit state, edit model, proposal)
       } else {
-        try_move(
+        try_transition(
           edit state,
           edit model,
           proposal,
-          sim.one_of(Move.all.filter(it => it is not :delete)),
+          sim.one_of(Transition.all.filter(it => it is not :delete)),
         )
       }
 
@@ -271,18 +296,19 @@ test "an award is refused just when it would overbook someone, and every conflic
   })
 }
 
-test "however awards are amended, each grant's time is counted once and never let go" {
+test "however awards are amended and moved, each grant's time is counted once and never let go" {
   simulate(() => {
     var (state, model) = draft_proposals()
     for _ in 0..150 {
       // Most steps take a proposal forward, so that amendments get awarded and amended in turn.
       proposal = Sim.below(proposals)
+      if Sim.below(4) == 0 { try_move(edit state, edit model, proposal) }
       match (Sim.below(6), model.stages[proposal]) {
-        (0, _) => try_move(edit state, edit model, proposal, sim.one_of(Move.all))
+        (0, _) => try_transition(edit state, edit model, proposal, sim.one_of(Transition.all))
         (1, _) | (_, :awarded) => try_amend(edit state, edit model, proposal)
         (2 | 3, _) => try_effort(edit state, edit model, proposal)
-        (_, :draft) => try_move(edit state, edit model, proposal, :submit)
-        else => try_move(edit state, edit model, proposal, :award)
+        (_, :draft) => try_transition(edit state, edit model, proposal, :submit)
+        else => try_transition(edit state, edit model, proposal, :award)
       }
 
       expect_reports(edit state, model, proposal)
