@@ -76,7 +76,9 @@ fn Model.load(self, stage: Stage, person: Int, month: Int) -> Int {
 }
 
 fn Model.is_overbooked(self) -> Bool {
-  any person in 0..people.size { any month in 0..months { @load(:awarded, person, month) > 100 } }
+  any person in 0..people.size {
+    any month in 0..months { @load(:awarded, person, month) > 100 }
+  }
 }
 
 // The rows of CONFLICTS, or of CHECK for the proposal `checked`.

@@ -247,11 +247,13 @@ fn outsiders_replies() -> List<Text> {
     for request in [
       "DELETE secret",
       "WITHDRAW secret",
+      "MOVE secret 2028-01",
       "AMEND secret other 2027-01",
       "NEW secret ford 2027-01 2027-03",
       "EFFORT secret maya 2027-02 2027-03 50",
       "EXPENSE secret trip travel 2027-01 2027-01 5",
       "DROP secret van",
+      "MOVE secret 2027-01",
       "CEILING secret 9000",
       "SOLVE secret maya 2027-01 2027-03",
       "SUBMIT secret",
@@ -961,6 +963,7 @@ test "an amendment replaces its award, which can then be read but never changed"
       ("ann", "WITHDRAW clinic"),
       ("ann", "SUBMIT clinic"),
       ("ann", "CEILING clinic 1"),
+      ("ann", "MOVE clinic 2027-02"),
       ("ann", "EFFORT clinic maya 2027-12 2027-12 1"),
     ] {
       expect send("{user}-again", request) == "ERR status the proposal's status is replaced"
@@ -1393,6 +1396,7 @@ test "whatever fails, each kind of write is saved whole or not at all, as its re
     ("ann", "EXPENSE reading trip travel 2027-05 2027-05 900"),
     ("ann", "DROP reading van"),
     ("ann", "CEILING reading 90000"),
+    ("ann", "MOVE reading 2027-11"),
     ("ann", "DELETE spare"),
     ("ann", "SUBMIT reading"),
     ("ann", "WITHDRAW sent"),
@@ -1475,6 +1479,28 @@ test "when two sessions amend one award at once, only one gets a draft" {
   with_clinic(() => {
     expect race([("ann", "AMEND clinic a 2027-10"), ("ann", "AMEND clinic b 2027-10")]).sorted()
       == ["ERR exists you already have an amendment of that award", "OK"]
+  })
+}
+
+test "a move that races with an edit and a submission ends as their replies say" {
+  with_office(() => {
+    send_all("ann", ["NEW a ford 2027-01 2027-01", "EFFORT a maya 2027-01 2027-01 100"])
+    replies = race([
+      ("ann", "MOVE a 2027-07"),
+      ("ann", "EXPENSE a van equipment 2027-01 2027-01 1000"),
+      ("ann", "SUBMIT a"),
+    ])
+
+    too_late = "ERR status the proposal's status is pending"
+    (was_moved, has_van) = (replies[0] == "OK", replies[1] == "OK")
+    expect was_moved or replies[0] == too_late
+    expect has_van or replies[1] == too_late or (was_moved and replies[1].starts_with("ERR bad"))
+
+    (month, staff) = if was_moved { ("2027-07", 7_081_25) } else { ("2027-01", 6_875_00) }
+    expect replies[2] == "OK total={two_places(staff + if has_van { 1_000_00 } else { 0 })}"
+    rows = report("ann", "SHOW a")
+    expect rows.size == if has_van { 3 } else { 2 }
+    expect rows.all(row => row.contains(" first={month} last={month} "))
   })
 }
 

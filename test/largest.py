@@ -34,7 +34,14 @@ def check_largest_budget(finance, writer):
         for kind in ["month", "year"]:
             assert sum(cents(row, field) for row in rows if row.startswith(kind)) == cents(total, field)
     assert len(writer.report("BUDGET big staff")) == 10 * 100 + 10 + 1
-    assert len(writer.report("SHOW big")) == 1 + 100 + 500
+    shown = writer.report("SHOW big")
+    assert len(shown) == 1 + 100 + 500
+
+    assert writer.timed("MOVE big 2190-02").startswith("ERR bad")
+    assert writer.timed("MOVE big 2000-01") == "OK"
+    assert writer.report("SHOW big") == [row.replace("=219", "=200") for row in shown]
+    assert writer.timed("MOVE big 2190-01") == "OK"
+    assert writer.report("BUDGET big months") == [*rows, total]
 
     amount = fields(total)["total"]
     assert writer.timed("SUBMIT big") == f"OK total={amount}"
@@ -65,6 +72,7 @@ def check_largest_amendment(finance):
     assert finance.timed("AMEND won same 2199-12") == "OK"
     assert finance.report("BUDGET same months") == finance.report("BUDGET won months")
     assert finance.timed("EXPENSE same more travel 2199-11 2199-12 1").startswith("ERR locked")
+    assert finance.timed("MOVE same 2000-01").startswith("ERR locked")
     assert finance.timed("SUBMIT same") == submitted
     assert finance.report("CHECK same") == []
     assert finance.timed("REVOKE won") == "ERR pending amendment=fay/same"
