@@ -14,12 +14,13 @@ pub data Amendment {
   rates: Rates,
 }
 
-// The plan has its award's funder and start, and the same effort and expenses in the closed months.
+// The plan has its award's funder, and the same effort and expenses in the closed months. Unless
+// those are empty, it has the same start too, so that they're in the same grant years.
 pub spec fn Amendment.is_kept_by(self, plan: Plan) -> Bool {
   plan.funder == @plan.funder
-    and plan.period.first == @plan.period.first
-    and plan.period.has(@from)
-    and plan.matches(@plan, plan.period.first, @from - 1)
+    and plan.matches(@plan, 2000 * 12, @from - 1)
+    and (@plan.has_nothing_before(@from)
+      or (plan.period.first == @plan.period.first and plan.period.has(@from)))
 }
 
 // The rates have the award's terms, and its pay for those of the plan's staff who are on it.
@@ -37,7 +38,7 @@ pub proof fn closed_months_keep_their_price(
   months: Period,
 ) {
   require award.is_kept_by(plan) and award.lends_rates(plan, rates)
-  require plan.period.first <= months.first and months.last < award.from
+  require months.last < award.from
 
   claim if price(plan, rates, months) returns now
       and price(award.plan, award.rates, months) returns was {

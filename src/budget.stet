@@ -110,6 +110,33 @@ fn price_year(plan: Plan, rates: Rates, period: Period) -> Year {
   Year { period, months, costs: so_far }
 }
 
+// A moved plan costs what any other does that has the same effort and expenses from the same start.
+pub proof fn moved_plan_costs_as_if_typed(original: Plan, moved: Plan, typed: Plan, rates: Rates) {
+  require moved.has_schedule_of(original) and typed.has_schedule_of(original)
+  require moved.period.first == typed.period.first
+
+  claim if Budget(moved, rates) returns one and Budget(typed, rates) returns other {
+    one.costs == other.costs and every i, year in one.years { year.costs == other.years[i].costs }
+  }
+
+  if Budget(moved, rates) returns one and Budget(typed, rates) returns other {
+    prove every i, year in one.years { year.costs == other.years[i].costs } by {
+      pricing.matching_months_cost_the_same(
+        moved,
+        rates,
+        typed,
+        rates,
+        year.period,
+        year.costs,
+        other.years[i].costs,
+      )
+    }
+
+    prove every category: Category { one.costs.of(category) == other.costs.of(category) }
+    prove one.costs.direct == other.costs.direct
+  }
+}
+
 // ## Exclusions that come later
 
 // `terms` are those that the budget was priced with.

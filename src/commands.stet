@@ -19,6 +19,10 @@ pub fn run_for_writer(edit state: State, id: ProposalId, command: WriterCommand)
     }
   }
 
+  claim if succeeds and ((old state).stored(id)?.keeps_closed_months() else true) {
+    state.stored(id)?.keeps_closed_months() else true
+  }
+
   match command {
     :create(funder, period) => {
       _ = state.funder(funder)

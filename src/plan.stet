@@ -15,6 +15,16 @@ pub fn Assignment.effort(self, month: Int) -> Effort {
   if @first <= month < @first + @efforts.size { @efforts[month - @first] } else { 0 }
 }
 
+// Returns none if there's no effort in any month.
+fn Assignment.first_worked(self) -> Int? {
+  claim if result is some(first) { @effort(first) > 0 }
+  claim every month: Int {
+    @effort(month) == 0 or (result is some(first) and first <= month)
+  }
+
+  @first + try @efforts.find_where(each => each > 0)
+}
+
 // The effort in each month of a period, or none if there isn't any.
 fn Assignment.within(self, period: Period) -> Assignment? {
   claim every month: Int {
@@ -61,6 +71,13 @@ pub type Plan {
   pub readonly staff: Map<Name, Assignment> = Map(),
   pub readonly expenses: Map<Name, Expense> = Map(),  // by label
 }
+  // All of the effort and expenses are within the period.
+  claim every _, each in @staff {
+    each.first == @period.first and each.efforts.size == @period.last - @period.first + 1
+  }
+  claim every _, each in @expenses {
+    @period.first <= each.period.first and each.period.last <= @period.last
+  }
 
 pub Plan is store.Row, Equal
 
@@ -87,10 +104,48 @@ pub spec fn Plan.matches(self, other: Plan, first: Int, last: Int) -> Bool {
   }
 }
 
+// This has the other's effort and expenses, month for month from the start of each.
+pub spec fn Plan.has_schedule_of(self, other: Plan) -> Bool {
+  shift = @period.first - other.period.first
+  @period.last == other.period.last + shift and every month in @period.first..=@period.last {
+    (every person: Name {
+      @effort(person, month) == other.effort(person, month - shift)
+    })
+      and every label: Name {
+        every category: Category {
+          @spent(label, month, category) == other.spent(label, month - shift, category)
+        }
+      }
+  }
+}
+
+pub spec fn Plan.has_nothing_before(self, end: Month) -> Bool {
+  every month in 2000 * 12..end {
+    (every person: Name { @effort(person, month) == 0 }) and every label: Name {
+      every category: Category { @spent(label, month, category) == 0 }
+    }
+  }
+}
+
 // Whether there's no effort or spending before a month. An expense of 0 is the same as none.
 pub fn Plan.is_empty_before(self, month: Month) -> Bool {
-  @staff.all((_, each) => every earlier in each.first..month { each.effort(earlier) == 0 })
-    and @expenses.all((_, each) => each.monthly == 0 or each.period.first >= month)
+  claim result == @has_nothing_before(month)
+
+  for person, assignment in @staff {
+    if assignment.first_worked() is some(first) and first < month {
+      prove @effort(person, first) > 0
+      return false
+    }
+  }
+
+  for label, expense in @expenses {
+    if expense.monthly > 0 and expense.period.first < month {
+      prove @spent(label, expense.period.first, expense.category) > 0
+      return false
+    }
+  }
+
+  true
 }
 
 pub spec fn Plan.staff_besides(self, person: Name) -> List<MapEntry<Name, Assignment>> {
@@ -218,6 +273,11 @@ pub fn Plan.ending_in(self, last: Month) -> Plan {
 
 // Moves the period, and all of the effort and expenses with it, so that it starts in `first`.
 pub fn Plan.move_to(edit self, first: Month) {
+  claim never panics
+  claim succeeds == (first + (old @period).last - (old @period).first < 2200 * 12)
+  claim if succeeds { @period.first == first and @has_schedule_of(old self) }
+  claim @funder == old @funder and @ceiling == old @ceiling
+
   shift = first - @period.first
   @period = @period.shifted(shift) else fail Rejection.bad("a period that ends by 2199-12")
   for _, edit assignment in @staff { assignment.first += shift }

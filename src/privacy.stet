@@ -96,9 +96,9 @@ pub fn no_writer_command_tells(
 ) -> Bool fails nothing {
   proved require one.differs_by_draft(other, secret) and secret.writer != id.writer
 
-  claim result
+  claim result by { cases command }
   claim identical(one.stored(secret), (old one).stored(secret))
-  claim one.differs_by_draft(other, secret)
+  claim one.differs_by_draft(other, secret) by { cases command }
 
   prove identical(one.stored(id), other.stored(id))
   proof {

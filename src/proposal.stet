@@ -88,6 +88,23 @@ pub fn Proposal.drop_expense(edit self, label: Name) {
 // An amendment's closed months stay on the calendar. If they have anything in them, before the move
 // or after it, then the earliest such month would change.
 pub fn Proposal.move_to(edit self, first: Month) {
+  claim if succeeds and @status is :draft and (old self).keeps_closed_months() {
+    @keeps_closed_months()
+  }
+
+  claim if succeeds {
+    @plan.period.first == first and @plan.has_schedule_of(old @plan)
+  }
+
+  claim @plan.funder == old @plan.funder and @plan.ceiling == old @plan.ceiling
+  claim identical(self, Proposal { ..old self, plan: @plan })
+  claim if fails or first == old @plan.period.first { identical(self, old self) }
+
+  // Nothing but the end of the calendar stops an ordinary draft.
+  claim if @amends is none {
+    succeeds == (first + old @plan.period.last - old @plan.period.first < 2200 * 12)
+  }
+
   if first == @plan.period.first { return }
 
   var moved = copy @plan
@@ -98,6 +115,16 @@ pub fn Proposal.move_to(edit self, first: Month) {
   }
 
   @plan = moved
+}
+
+// Any move can be undone, and that leaves the draft as it was, down to the order of its lines.
+// Nothing calls this proof.
+pub fn moving_back_restores(edit draft: Proposal, first: Month) {
+  claim succeeds and identical(draft, old draft)
+
+  start = draft.plan.period.first
+  draft.move_to(first) catch _ { return }
+  draft.move_to(start)
 }
 
 pub fn Proposal.check_is_open(self, months: Period) {
