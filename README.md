@@ -62,6 +62,14 @@ Ann then drafts a proposal whose grant years begin in April, and finds that it o
     ROW conflict person=maya month=2027-05 awarded=60.00 pending=50.00 total=110.00 proposals=ann/reading,fay/clinic
     OK left=0
 
+If the start slips to November, she moves the draft. Its effort and expenses go with it and the
+conflict is gone, but more of it now comes after Maya's raises:
+
+    > MOVE reading 2027-11
+    OK
+    > SUBMIT reading
+    OK total=84793.45
+
 ### Extending an award
 
 Say that the only proposal is Ann's award `health`, which takes 60% of Maya's time and 500 a month
@@ -226,6 +234,14 @@ The numbers are those of the rules in NOTES.md.
 13. **An unchanged amendment.** A pending amendment with its award's period, effort and expenses
     costs what the award does, and passes all of AWARD's checks, whatever has been excluded since.
     *Only tested:* that AMEND followed by SUBMIT gives such an amendment.
+14. **A moved draft.** It starts in the month that was named, and keeps its length, funder and
+    ceiling. Counting from its start, each month has just the effort and spending that it had. At
+    the same rates, it costs what any plan with those dates, effort and spending does, in each grant
+    year and in all. A draft that isn't an amendment is refused only if it would end after 2199-12.
+    The proof of rule 11 covers MOVE.
+    *Only tested:* that an amendment is `locked` only if a closed month would change.
+15. **Moving back.** A draft that has just been moved can always be moved back, and is then exactly
+    as it was. A move to the month that it starts in changes nothing.
 
 The proofs begin after a request is parsed, and stop before its figures are printed. Parsing,
 printing, paging, the limits on sizes, and that each command calls the right operation are only
