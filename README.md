@@ -150,7 +150,9 @@ An amendment starts as a copy of its award, with the award's total as its ceilin
   do EXPENSE and DROP if they'd change one. To change an expense from `from` on, end it the month
   before, and add the rest under another label.
 - MOVE leaves `from` where it is, and gives `ERR locked` if it would take effort or spending out of
-  a closed month, or put any into one. So a grant that's under way keeps its start.
+  a closed month, or put any into one. The server doesn't look at today's date, so only `from`
+  protects months that are already spent. An amendment from its award's first month can change any
+  of them, or put off the whole grant.
 - The award still counts in full, so CONFLICTS and CHECK count only what the amendment adds to it.
   SOLVE's `free` and AWARD's `overcommitted` leave the award out.
 - AWARD replaces the award in one step, and a total that you name is that of the whole amended
@@ -176,18 +178,23 @@ changed nothing. NOTES.md has the rules for rounding, and the limits.
 
 ## What's proved
 
-The numbers are those of the rules in NOTES.md.
+The numbers are those of the rules in NOTES.md. The proofs cover the operations behind the commands.
+The steps around those are only tested, for every rule:
+
+- reading a request, and passing its proposal, person, months and amounts to the right operation
+- saving a draft once it has been edited or moved
+- printing and paging the answer, and the limits on sizes
 
 1. **Awards.** No sequence of commands leaves anyone with awards for more than all of their time in
-   a month. The checks on a pending proposal refuse its award only if it would do that, or for an
-   exclusion or a wrong total, as below. An AWARD that succeeds is recorded, and no writer's command
-   can make an award or undo one.
+   a month. A pending proposal is refused its award only if it would overbook someone, or for an
+   exclusion (rule 2) or a wrong total (rule 8). An AWARD that succeeds is recorded, and no writer's
+   command can make an award or undo one.
 2. **Overhead.** A year's overhead is the funder's rate on just the categories that aren't excluded,
-   to the nearest cent, and a month's is less than a cent from that. A draft is priced, solved and
-   submitted at today's terms and pay, or an amendment at its award's where that has them. Any other
-   proposal is priced at those it was sent with. Nothing is awarded with overhead on a category that
-   its funder excludes at that time, except an amendment that spends no more there than its award.
-   An exclusion doesn't change a budget that's already been sent (see NOTES.md).
+   to the nearest cent. A month's is less than a cent from that rate. A draft is priced, solved and
+   submitted at today's terms and pay, except that an amendment keeps its award's terms, and the pay
+   of those on the award. A submitted budget keeps its rates, even after a new exclusion. Nothing is
+   awarded with overhead on a category that its funder excludes at that time, except an amendment
+   that spends no more there than its award.
    *Only tested:* which way a month's overhead is rounded.
 3. **Totals.** A budget has each of its plan's grant years and months. Its salaries, raises,
    benefits and expenses are what the plan comes to, rounded as NOTES.md says. The months add up to
@@ -200,12 +207,13 @@ The numbers are those of the rules in NOTES.md.
    reason.
 5. **Conflicts.** CONFLICTS has a row for each person and month asked about in which all writers'
    awarded and pending effort is over 100%, and adds no others. An amendment counts for what it adds
-   to its award, and a replaced award for nothing. CHECK does the same for the people and months
-   that one proposal counts in, or those of them that are asked about, and counts it even as a
-   draft. Building either report fails only if it's too long, the user can see no such person or
-   proposal, or the amendment is outdated. SOLVE's `free` is what all awards leave of the person's
-   busiest month, apart from the one being amended. SOLVE and CHECK refuse a draft that's outdated.
-   *Only tested:* the rows' order, that none is repeated, and their lists of proposals.
+   to its award, and a replaced award for nothing. CHECK does the same for the conflicts that one
+   proposal has a part in, even if it's a draft. Building either report fails only if it's too long,
+   the user can see no such person or proposal, or the amendment is outdated. SOLVE's `free` is what
+   awards leave of the person's busiest month, not counting an award that the draft amends. SOLVE
+   and CHECK refuse a draft that's outdated.
+   *Only tested:* the rows' order, that none is repeated, their lists of proposals, and that `free`
+   is for the person and months that were named.
 6. **Privacy.** No report, SOLVE or write gives a different reply or refusal because of another
    writer's draft, whether it's there or what's in it, and no write changes that draft. A session
    acts only as its own user, and runs finance commands only in that role. This doesn't cover how
@@ -221,12 +229,14 @@ The numbers are those of the rules in NOTES.md.
    *Only tested:* an AWARD that races with a resubmission, which relies on the store making one
    change at a time.
 9. **The right total.** An award goes through with the right total just when it would with none.
-10. **Totals and drafts.** The proof of rule 6 covers AWARD with any total.
+10. **Totals and drafts.** Whatever total it names, an AWARD of another writer's draft gets the same
+    reply as one of a proposal that doesn't exist.
 11. **Closed months.** An amendment starts with its award's effort and expenses, up to its own end.
-    No command changes them in a month before its `from`, and any run of those months is priced just
-    as the award's is, in each category and in overhead.
-    *Only tested:* that BUDGET's rows for those months are then the same, that an edit of open
-    months isn't refused, and the ceiling that an amendment starts with.
+    No command, even MOVE, changes them in a month before its `from`. Any run of those months costs
+    what it does in the award, in each category and in overhead. This ends once it's awarded: it's
+    then an ordinary award, and another amendment, or revoking and withdrawing it, can reopen them.
+    *Only tested:* that BUDGET's rows for the closed months are the same as the award's, that an
+    edit of open months isn't refused, and the first month and ceiling that AMEND gives it.
 12. **Time that's counted once.** An award has at most one amendment, and while that's pending, the
     award stays in force with the plan and rates that were copied. It's replaced in just the change
     that awards the amendment, whose effort takes the place of the award's.
@@ -236,16 +246,13 @@ The numbers are those of the rules in NOTES.md.
     *Only tested:* that AMEND followed by SUBMIT gives such an amendment.
 14. **A moved draft.** It starts in the month that was named, and keeps its length, funder and
     ceiling. Counting from its start, each month has just the effort and spending that it had. At
-    the same rates, it costs what any plan with those dates, effort and spending does, in each grant
-    year and in all. A draft that isn't an amendment is refused only if it would end after 2199-12.
-    The proof of rule 11 covers MOVE.
+    the same rates, it costs what it would if it had been typed with those dates, in each grant year
+    and in all. A draft that isn't an amendment is refused only if it would end after 2199-12.
     *Only tested:* that an amendment is `locked` only if a closed month would change.
 15. **Moving back.** A draft that has just been moved can always be moved back, and is then exactly
     as it was. A move to the month that it starts in changes nothing.
 
-The proofs begin after a request is parsed, and stop before its figures are printed. Parsing,
-printing, paging, the limits on sizes, and that each command calls the right operation are only
-tested. The proofs rely on the store's library working as it's documented, and say nothing of a
-request that panics. Three things are tested on the built server: the largest proposal and
-amendment don't overflow, reports still work when drafts fill the memory, and one user's cursors
-leave room for everyone else's.
+The proofs rely on the store's library working as it's documented. They say nothing of a request
+that panics, or a write that's refused for lack of memory or disk. Three things are tested on the
+built server: the largest proposal and amendment don't overflow, reports still work when drafts fill
+the memory, and one user's cursors leave room for everyone else's.
