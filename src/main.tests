@@ -125,6 +125,34 @@ test "a malformed command is explained, and the session goes on" {
   })
 }
 
+test "a dot for thousands is refused, and saves nothing" {
+  with_server(() => {
+    refusal = "ERR bad expected a number with up to two decimal places"
+    for request in [
+      "PERSON kim 60.000 25 3 2027-07",
+      "PERSON kim 60000 25.000 3 2027-07",
+      "FUNDER ford 10.000 equipment",
+    ] {
+      expect send("fay", request) == refusal
+    }
+
+    expect report("ann", "PEOPLE") == [] and report("ann", "FUNDERS") == []
+    send_all("fay", ["PERSON kim 60000.00 25.0 3 2027-07", "FUNDER ford 10 equipment"])
+    send_all("ann", ["NEW k ford 2027-01 2027-12", "EFFORT k kim 2027-01 2027-12 50"])
+    for request in [
+      "EXPENSE k fee other 2027-01 2027-01 1.250",
+      "CEILING k 85.000",
+      "EFFORT k kim 2027-01 2027-12 40.000",
+    ] {
+      expect send("ann", request) == refusal
+    }
+
+    expect send("ann", "SUBMIT k") == "OK total=41868.75"
+    expect send("fay", "AWARD ann/k 41868.750") == refusal
+    expect send("fay", "AWARD ann/k 41868.75") == "OK"
+  })
+}
+
 test "a write that can't be saved says so, and works later" {
   with_server(() => {
     set_disk_fault(:full)
