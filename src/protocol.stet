@@ -226,3 +226,36 @@ test "any line is parsed or rejected" (form: Size, arguments: List<Text>) {
     expect e is :usage(_) | :bad(_) | :unknown
   }
 }
+
+type Digit = Int where 0 <= it <= 9
+type Places = List<Digit> where it.size <= 5
+
+// Each place where a request has an amount or a percentage.
+const lines_with_numbers = [
+  "PERSON kim # 25 3 2027-07",
+  "PERSON kim 60000 # 3 2027-07",
+  "PERSON kim 60000 25 # 2027-07",
+  "FUNDER ford # equipment",
+  "EFFORT k kim 2027-01 2027-12 #",
+  "EXPENSE k fee other 2027-01 2027-12 #",
+  "CEILING k #",
+  "AWARD ann/k #",
+]
+
+test "a number is read at its value if it has up to two places, and is otherwise refused" (
+  tens: Digit,
+  ones: Digit,
+  places: Places,
+) {
+  word = "{tens}{ones}.{places.map(digit => "{digit}").join("")}"
+  for form in lines_with_numbers {
+    line = form.replace("#", word)
+    if places.size <= 2 {
+      expect parse(line, "ann") succeeds
+      expect parse_hundredths(word)
+        == 1_000 * tens + 100 * ones + 10 * (places.get(0) else 0) + (places.get(1) else 0)
+    } else {
+      expect parse(line, "ann") fails :bad("a number with up to two decimal places")
+    }
+  }
+}
