@@ -105,9 +105,9 @@ The award keeps Maya's time until Fay awards the amendment in its place:
 ## The protocol
 
 A request is one line of words, and the first has to be `LOGIN token`. A reply ends with a line that
-begins `OK` or `ERR code`. Money and percentages have up to two decimal places. `first` and `last`
-are months, and both are included. The categories are salary, benefits, travel, equipment,
-supplies, contracts, participants and other.
+begins `OK` or `ERR code`. Money and percentages have up to two decimal places, and a third is
+refused even if it's 0, as in `60.000`. `first` and `last` are months, and both are included. The
+categories are salary, benefits, travel, equipment, supplies, contracts, participants and other.
 
 A proposal goes from draft to pending to awarded, and is replaced if an amendment of it is awarded.
 A writer changes only their own, by its name, and can read someone else's as `writer/name` once it's

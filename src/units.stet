@@ -44,9 +44,11 @@ pub fn share(cents: Int, rate: Rate) -> Int { divide_to_nearest(cents * rate, hu
 
 type Hundredths = Decimal(2)
 
-// Reads money as cents, or a percentage as hundredths. It never rounds.
+// Reads money as cents, or a percentage as hundredths. It never rounds, and refuses a third place
+// even if that's 0, since 60.000 may mean sixty thousand.
 pub fn read_hundredths(word: Str) -> Int? {
   if not word.bytes.all(c => c is '0'..='9' | '.') { return none }
+  if word.cut('.').1 is some(places) and places.size > 2 { return none }
   Hundredths.read(word)?.units
 }
 
