@@ -31,6 +31,16 @@ fn send_all(connection: Str, requests: List<Text>) {
   for request in requests { expect send(connection, request).starts_with("OK") }
 }
 
+// Cuts the power, starts the server again, and signs everyone back in.
+fn restart() {
+  power_loss()
+  start([])
+  for user in ["ann", "bo", "fay"] {
+    scenarios.close(user)
+    sign_in(user, user)
+  }
+}
+
 // Starts a server that has two people and a funder.
 fn with_office(scenario: fn()) {
   with_server(() => {
@@ -107,6 +117,31 @@ test "finance staff set each funder's overhead rate and exclusions" {
       "funder name=city overhead=0.00 excluded=",
       "funder name=ford overhead=12.50 excluded=travel,equipment",
     ]
+  })
+}
+
+test "changing a funder's rate keeps its exclusions" {
+  with_office(() => {
+    send_all("fay", ["FUNDER ford 12"])
+    restart()
+    expect report("ann", "FUNDERS") == ["funder name=ford overhead=12.00 excluded=equipment"]
+    send_all("ann", ["NEW v ford 2027-01 2027-12", "EXPENSE v van equipment 2027-05 2027-05 20000"])
+    expect send("ann", "SUBMIT v") == "OK total=20000.00"
+  })
+}
+
+test "categories replace a funder's exclusions, and `none` by itself clears them" {
+  with_office(() => {
+    send_all("fay", ["FUNDER ford 12 travel"])
+    for words in ["none travel", "travel none", "none none", "NONE"] {
+      expect send("fay", "FUNDER ford 15 {words}").starts_with("ERR bad ")
+    }
+
+    expect report("ann", "FUNDERS") == ["funder name=ford overhead=12.00 excluded=travel"]
+    send_all("fay", ["FUNDER ford 10 none", "FUNDER gates 8"])
+    restart()
+    expect report("ann", "FUNDERS")
+      == ["funder name=ford overhead=10.00 excluded=", "funder name=gates overhead=8.00 excluded="]
   })
 }
 
