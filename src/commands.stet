@@ -1,5 +1,6 @@
 // The commands that write. Each one edits a copy of the State, which is discarded if the command is
 // rejected, and returns its reply.
+import ./funder { Funder }
 import ./plan { Plan }
 import ./proposal { ProposalId }
 import ./protocol { FinanceCommand, WriterCommand }
@@ -19,6 +20,7 @@ pub fn run_for_writer(edit state: State, id: ProposalId, command: WriterCommand)
     }
   }
 
+  claim identical(state.funders, (old state).funders)
   claim if succeeds and ((old state).stored(id)?.keeps_closed_months() else true) {
     state.stored(id)?.keeps_closed_months() else true
   }
@@ -55,9 +57,23 @@ pub fn run_for_finance(edit state: State, user: Name, command: FinanceCommand) -
     }
   }
 
+  // A funder's exclusions change only when they're named, and then to just those.
+  claim every funder: Name {
+    if succeeds and command is :set_funder(name, _, some(named)) and name == funder {
+      state.exclusions(funder) == named
+    } else {
+      state.exclusions(funder) == (old state).exclusions(funder)
+    }
+  }
+
+  claim if succeeds and command is :set_funder(name, overhead, _) {
+    state.funders.row(name)?.overhead == overhead
+  }
+
   match command {
     :set_person(name, pay) => state.set_person(name, pay)
-    :set_funder(name, funder) => state.set_funder(name, funder)
+    :set_funder(name, overhead, named) =>
+      state.set_funder(name, Funder { overhead, excluded: named else [] })
     :decline(id) => state.return_to_draft(user, id)
     :award(id, expected_total) => state.award(user, id, expected_total)
     :revoke(id) => state.revoke(user, id)

@@ -1,7 +1,7 @@
 // Parses a line into a request. README.md describes the commands.
 import ./calendar { Month, Period }
 import ./cursors { PageSize }
-import ./funder { Category, Funder }
+import ./funder { Category }
 import ./pay { Pay }
 import ./plan { Expense }
 import ./proposal { ProposalId }
@@ -33,7 +33,7 @@ pub type WriterCommand =
 // The changes that only finance staff may make.
 pub type FinanceCommand =
   | set_person(name: Name, pay: Pay)
-  | set_funder(name: Name, funder: Funder)
+  | set_funder(name: Name, overhead: Rate, excluded: List<Category>?)  // none if it doesn't say
   | decline(ProposalId)
   | award(id: ProposalId, expected_total: Int?)
   | revoke(ProposalId)
@@ -101,9 +101,8 @@ pub fn parse(line: [u8], user: Name) -> Request {
       :finance(:set_person(parse_name(name), pay))
     }
     ("FUNDER", [name, overhead, ..]) => {
-      named = words[3..].map(word => parse_category(word))
-      excluded = Category.all.filter(category => named.has(category))
-      :finance(:set_funder(parse_name(name), Funder { overhead: parse_rate(overhead), excluded }))
+      excluded = parse_exclusions(words[3..])
+      :finance(:set_funder(parse_name(name), parse_rate(overhead), excluded))
     }
     ("NEW", [name, funder, first, last]) =>
       :write(parse_name(name), :create(parse_name(funder), parse_period(first, last)))
@@ -186,6 +185,13 @@ fn parse_period(first: Str, last: Str) -> Period {
 fn parse_category(word: Str) -> Category {
   Category.from_name(word)
     else fail Rejection.bad("one of {Category.all.map(category => category.name).join(", ")}")
+}
+
+// Returns none if there are no words, which isn't the same as a list with no categories.
+fn parse_exclusions(words: [Str]) -> List<Category>? {
+  if words.is_empty() { return none }
+  named = words.map(word => parse_category(word))
+  Category.all.filter(category => named.has(category))
 }
 
 fn parse_view(word: Str) -> View {

@@ -7,7 +7,7 @@ import ./amendment { Amendment }
 import ./budget { Budget }
 import ./calendar { Month }
 import ./costs { Costs }
-import ./funder { Funder }
+import ./funder { Category, Funder }
 import ./pay { Pay }
 import ./plan { Plan }
 import ./pricing { Rates }
@@ -192,6 +192,11 @@ pub fn State.pay(self, person: Name) -> Pay {
 
 pub fn State.funder(self, name: Name) -> Funder {
   @funders.get(name) else fail Rejection.missing("funder")
+}
+
+// A funder that hasn't been entered yet excludes nothing.
+pub spec fn State.exclusions(self, funder: Name) -> List<Category> {
+  @funders.row(funder)?.excluded else []
 }
 
 // Whether these are the rates that a draft has to be priced at today. An amendment has its award's
