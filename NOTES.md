@@ -26,6 +26,7 @@
 14. A moved draft has just the effort and expenses that it had, month for month from its start, and
     costs what it would if I'd typed it with those dates.
 15. Moving a draft and moving it back gives the draft that I began with.
+16. A funder's exclusions change only when finance names categories or `none`.
 
 ## Other rules
 - A person's salary and benefits, and the overhead, are rounded once for each grant year, to the

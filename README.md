@@ -131,7 +131,7 @@ submitted.
 | Finance staff | |
 |-|-|
 | `PERSON name salary benefits% raise% month` | Sets someone's yearly salary. The raise comes in that month, and every 12 months after. |
-| `FUNDER name overhead% [category...]` | Sets a funder's rate, and the categories that it excludes. |
+| `FUNDER name overhead% [category...\|none]` | Sets a funder's rate. Categories replace those that it excludes, `none` by itself clears them, and with neither they stay as they are. A new funder starts with none. |
 | `AWARD writer/proposal [total]` | Awards a pending proposal, if it comes to the total that you name and all of its staff have the time. |
 | `DECLINE writer/proposal` | Returns a pending proposal to its writer's drafts. |
 | `REVOKE writer/proposal` | Makes an award pending again, which frees its staff's time. It's refused while an amendment is pending. |
@@ -251,6 +251,8 @@ The steps around those are only tested, for every rule:
     *Only tested:* that an amendment is `locked` only if a closed month would change.
 15. **Moving back.** A draft that has just been moved can always be moved back, and is then exactly
     as it was. A move to the month that it starts in changes nothing.
+16. **Exclusions.** No command changes a funder's exclusions but a FUNDER that names categories or
+    `none`, and they're then just those. Any FUNDER that succeeds sets the rate.
 
 The proofs rely on the store's library working as it's documented. They say nothing of a request
 that panics, or a write that's refused for lack of memory or disk. Three things are tested on the

@@ -72,8 +72,10 @@ pub fn run_for_finance(edit state: State, user: Name, command: FinanceCommand) -
 
   match command {
     :set_person(name, pay) => state.set_person(name, pay)
-    :set_funder(name, overhead, named) =>
-      state.set_funder(name, Funder { overhead, excluded: named else [] })
+    :set_funder(name, overhead, named) => {
+      excluded = named else state.funders.get(name)?.excluded else []
+      state.set_funder(name, Funder { overhead, excluded })
+    }
     :decline(id) => state.return_to_draft(user, id)
     :award(id, expected_total) => state.award(user, id, expected_total)
     :revoke(id) => state.revoke(user, id)

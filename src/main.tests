@@ -329,6 +329,7 @@ fn outsiders_replies() -> List<Text> {
       "DECLINE ann/secret",
       "PERSON maya 61000 25 3 2027-07",
       "FUNDER ford 10",
+      "FUNDER ford 10 none",
       "SHOW ann/secret",
       "BUDGET ann/secret",
       "CHECK ann/secret",
@@ -472,7 +473,7 @@ test "a submitted proposal is seen by everyone, and its budget stays as it was s
     send_all("ann", reading_draft)
     sent = report("ann", "BUDGET reading months")
     expect send("ann", "SUBMIT reading") == "OK total=84400.54"
-    send_all("fay", ["PERSON maya 90000 30 5 2027-01", "FUNDER ford 50"])
+    send_all("fay", ["PERSON maya 90000 30 5 2027-01", "FUNDER ford 50 none"])
     for request in [
       "EFFORT reading maya 2027-04 2027-04 1",
       "DROP reading van",
@@ -1139,7 +1140,7 @@ test "a draft amendment is outdated unless its award comes back with the same pl
     ("ann", "EXPENSE clinic rent supplies 2027-01 2027-12 500"),
     ("ann", "CEILING clinic 60000"),
     ("fay", "PERSON maya 60000.01 25 3 2027-07"),
-    ("fay", "FUNDER ford 10"),
+    ("fay", "FUNDER ford 10 none"),
   )
   with_clinic(() => {
     send_all("ann", extension)

@@ -53,7 +53,7 @@ const default_page_size = 100
 
 const forms: List<Text> = [
   "PERSON name salary benefits% raise% next-raise-month",
-  "FUNDER name overhead% [excluded-category...]",
+  "FUNDER name overhead% [excluded-category...|none]",
   "NEW proposal funder first-month last-month",
   "AMEND award proposal from-month [last-month]",
   "EFFORT proposal person first-month last-month effort%",
@@ -190,6 +190,7 @@ fn parse_category(word: Str) -> Category {
 // Returns none if there are no words, which isn't the same as a list with no categories.
 fn parse_exclusions(words: [Str]) -> List<Category>? {
   if words.is_empty() { return none }
+  if words is ["none"] { return List<Category>() }
   named = words.map(word => parse_category(word))
   Category.all.filter(category => named.has(category))
 }
