@@ -1196,6 +1196,55 @@ test "an amendment starts with no ceiling if its award is above the highest" {
   })
 }
 
+// ## Amendments and later exclusions
+
+// Ann's `g` won overhead on a year's rent, which Ford has excluded since. Her draft `g2` extends
+// it.
+fn with_excluded_rent(scenario: fn()) {
+  with_server(() => {
+    send_all("fay", ["FUNDER ford 10 none"])
+    send_all("ann", ["NEW g ford 2027-01 2027-12", "EXPENSE g rent other 2027-01 2027-12 500"])
+    expect send("ann", "SUBMIT g") == "OK total=6600.00"
+    send_all("fay", ["AWARD ann/g", "FUNDER ford 10 other"])
+    send_all("ann", ["AMEND g g2 2027-10 2028-03"])
+    scenario()
+  })
+}
+
+// Submits `g2` with its award's rent, and a trip.
+fn submit_trip() {
+  send_all("ann", [
+    "CEILING g2 none",
+    "EXPENSE g2 rent other 2027-01 2027-12 500",
+    "EXPENSE g2 trip travel 2028-02 2028-02 1000",
+  ])
+  expect send("ann", "SUBMIT g2") == "OK total=7700.00"
+}
+
+test "a stale amendment stays a draft, whatever its ceiling" {
+  with_excluded_rent(() => {
+    stale = "ERR stale this spends more than its award on other, which the funder now excludes"
+    send_all("ann", ["EXPENSE g2 rent other 2027-01 2028-03 500"])
+    expect send("ann", "SUBMIT g2") == stale
+    send_all("ann", ["CEILING g2 none"])
+    expect send("ann", "SUBMIT g2") == stale
+    expect status_of("ann", "g2") == "draft" and totals("ann", "g2")[2] == "8250.00"
+    submit_trip()
+  })
+}
+
+test "AWARD gives the true reason why an amendment is stale, and another once it's revoked" {
+  with_excluded_rent(() => {
+    submit_trip()
+    send_all("fay", ["FUNDER ford 10 travel other"])
+    expect send("fay", "AWARD ann/g2")
+      == "ERR stale this spends more than its award on travel, which the funder now excludes"
+    send_all("fay", ["FUNDER ford 10 other", "AWARD ann/g2 7700", "REVOKE ann/g2"])
+    expect send("fay", "AWARD ann/g2")
+      == "ERR stale this charges overhead on other, which the funder now excludes"
+  })
+}
+
 // ## Moving a draft
 
 // Ann's draft `reading` runs for 18 months from April 2027, and is just under its ceiling.
