@@ -69,6 +69,7 @@ pub State is saved_state.Stored {
       proved require every id: ProposalId { stays_an_amendment(before, after, id) }
       proved require every id: ProposalId { hands_over_in_one_step(before, after, id) }
       proved require every id: ProposalId { submits_at_current_rates(before, after, id) }
+      proved require every id: ProposalId { submits_within_exclusions(before, after, id) }
       proved require every id: ProposalId { awards_within_exclusions(before, after, id) }
     }
   }
@@ -152,6 +153,14 @@ spec fn submits_at_current_rates(before: State, after: State, id: ProposalId) ->
     :draft => true
     :pending(rates) | :awarded(rates) | :replaced(rates, _) => before.are_current(rates, now)
   }
+}
+
+// Nothing is submitted that AWARD would call stale at that moment.
+spec fn submits_within_exclusions(before: State, after: State, id: ProposalId) -> Bool {
+  if before.stored(id) is some(was) and was.status is not :draft { return true }
+  now = after.stored(id) else return true
+  :pending(rates) = now.status else return true
+  after.suits_exclusions(now.plan, rates, now.amends)
 }
 
 spec fn awards_within_exclusions(before: State, after: State, id: ProposalId) -> Bool {

@@ -186,6 +186,40 @@ test "an amendment that changes nothing costs what its award does, and can be aw
   expect state.award("fay", revised, total) succeeds
 }
 
+test "SUBMIT refuses an amendment just when AWARD would call it stale, and both say why" (
+  won: Sample,
+  wanted: Sample,
+  excluded: List<Category>,
+) {
+  var state = State.new()
+  rates = won.rates()
+  set_rates(edit state, rates)
+  state.add_draft(reading, won.plan())
+  _ = state.submit(reading)
+  state.award("fay", reading)
+  state.add_amendment(revised, "reading", samples.start, none)
+  state.edit_draft(revised, draft => { draft.plan = wanted.plan() })
+
+  // In `early`, it's submitted before the exclusions change.
+  var early = copy state
+  _ = early.submit(revised)
+  today = Funder { ..rates.funder, excluded }
+  early.set_funder("ford", today)
+  state.set_funder("ford", today)
+
+  (was, now) = (Budget(won.plan(), rates).costs, Budget(wanted.plan(), rates).costs)
+  grown = excluded.filter(each => now.of(each) > was.of(each) and not won.funder.excluded.has(each))
+  if now.overhead > 0 and grown.first() is some(category) {
+    reason =
+      "stale this spends more than its award on {category.name}, which the funder now excludes"
+    expect state.submit(revised) fails refusal and "{refusal}" == reason
+    expect early.award("fay", revised) fails refusal and "{refusal}" == reason
+  } else {
+    expect state.submit(revised) == now.total
+    expect state.award("fay", revised) succeeds and early.award("fay", revised) succeeds
+  }
+}
+
 fn set_rates(edit state: State, rates: Rates) {
   state.set_funder("ford", rates.funder)
   for person, pay in rates.pay { state.set_person(person, pay) }
