@@ -27,6 +27,7 @@
     costs what it would if I'd typed it with those dates.
 15. Moving a draft and moving it back gives the draft that I began with.
 16. A funder's exclusions change only when finance names categories or `none`.
+17. Nothing is submitted that AWARD would call `stale` at that moment.
 
 ## Other rules
 - A person's salary and benefits, and the overhead, are rounded once for each grant year, to the
@@ -58,6 +59,11 @@
 - Only what an amendment adds above its award, for each person and month, counts as pending.
 - An amendment is `stale` only if it spends more than its award in a category that it charges
   overhead on and that's now excluded. It keeps the award's terms, so resubmitting doesn't help.
+- SUBMIT's refusals come in the order `missing`, `status`, `outdated`, `range`, `stale`, `ceiling`
+  and `full`.
+- `stale` names the first category at fault, in README.md's order. It says that an amendment "spends
+  more than its award" on it, and that any other proposal, even a revoked amendment, "charges
+  overhead" on it.
 - A draft amendment is `outdated` while the proposal with its award's name isn't awarded with just
   the plan and rates that were copied. That includes the award's own ceiling. `outdated` comes after
   `missing` and `status` for the draft, and before any other refusal. Until the draft is deleted, it

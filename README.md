@@ -123,7 +123,7 @@ submitted.
 | `CEILING proposal amount` | Limits the total. `none` lifts the limit. |
 | `MOVE proposal first` | Makes a draft start in that month, and moves all of its effort and expenses with it. Raises stay on the calendar, so the total may change, even to above the ceiling. |
 | `SOLVE proposal person first last` | Gives the most effort, the same in each of those months, that fits the ceiling, and the time that awards leave `free`. It doesn't change the draft. |
-| `SUBMIT proposal` | Makes a draft pending, if it fits its ceiling, and fixes the rates that it's priced at. |
+| `SUBMIT proposal` | Makes a draft pending, if it fits its ceiling and isn't a stale amendment, and fixes the rates that it's priced at. |
 | `WITHDRAW proposal` | Makes a pending proposal a draft again. |
 | `DELETE proposal` | Deletes a draft. |
 | `QUIT` | Ends the session. |
@@ -156,9 +156,9 @@ An amendment starts as a copy of its award, with the award's total as its ceilin
 - The award still counts in full, so CONFLICTS and CHECK count only what the amendment adds to it.
   SOLVE's `free` and AWARD's `overcommitted` leave the award out.
 - AWARD replaces the award in one step, and a total that you name is that of the whole amended
-  budget. It's `stale` only if it spends more than the award in a category that it charges overhead
-  on and that the funder now excludes. The old award can still be read, and its row ends
-  `by=writer/name`.
+  budget. The old award can still be read, and its row ends `by=writer/name`.
+- SUBMIT and AWARD both refuse it as `stale` if it spends more than the award in a category that it
+  charges overhead on and that the funder now excludes. BUDGET and SOLVE don't check that.
 - A draft doesn't stop REVOKE. Its SUBMIT, SOLVE and CHECK give `ERR outdated` whenever its award
   isn't awarded with just the plan and rates that were copied.
 
@@ -253,6 +253,10 @@ The steps around those are only tested, for every rule:
     as it was. A move to the month that it starts in changes nothing.
 16. **Exclusions.** No command changes a funder's exclusions but a FUNDER that names categories or
     `none`, and they're then just those. Any FUNDER that succeeds sets the rate.
+17. **Stale submissions.** No command submits a proposal that AWARD would call `stale` at that
+    moment. A draft that can be priced and isn't outdated is refused as a stale amendment just when
+    AWARD's rule on exclusions would stop it, whatever its ceiling.
+    *Only tested:* the refusal's words, and which category it names.
 
 The proofs rely on the store's library working as it's documented. They say nothing of a request
 that panics, or a write that's refused for lack of memory or disk. Three things are tested on the

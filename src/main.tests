@@ -561,7 +561,7 @@ test "overhead on a category that has been excluded since has to go before the a
     propose("bo", "no-supplies", "2027-01 2027-12", "10")
     send_all("fay", ["FUNDER ford 10 equipment supplies", "AWARD bo/no-supplies"])
     expect send("fay", "AWARD ann/reading")
-      == "ERR stale the funder has excluded supplies since this was submitted"
+      == "ERR stale this charges overhead on supplies, which the funder now excludes"
     expect send("ann", "WITHDRAW reading") == "OK"
     expect send("ann", "SUBMIT reading") == "OK total=84340.54"
     expect send("fay", "AWARD ann/reading") == "OK"
@@ -642,7 +642,7 @@ test "a mismatch comes after forbidden, missing and status, and before overcommi
     send_all("fay", ["FUNDER ford 10 equipment benefits"])
     expect send("fay", "AWARD ann/youth 19000") == mismatch
     expect send("fay", "AWARD ann/youth 19800.0")
-      == "ERR stale the funder has excluded benefits since this was submitted"
+      == "ERR stale this charges overhead on benefits, which the funder now excludes"
     expect send("ann", "AWARD ann/youth 19000") == "ERR forbidden only finance staff can do that"
   })
 }

@@ -1,4 +1,3 @@
-import ./budget { Budget }
 import ./samples { Line, Offset, Sample }
 
 // What's spent under each label in a month.

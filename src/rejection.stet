@@ -18,6 +18,7 @@ pub type Rejection =
   | mismatch(total: Int, expected: Int)
   | overcommitted(person: Text, month: Month, awarded: Int, wanted: Int)
   | stale(category: Text)
+  | stale_amendment(category: Text)
   | long
   | busy
   | full(what: Text)
@@ -44,7 +45,9 @@ pub Rejection is Shown {
       :overcommitted(person, month, awarded, wanted) =>
         "overcommitted person={person} month={month_text(month)} awarded={two_places(awarded)}"
           + " wanted={two_places(wanted)}"
-      :stale(category) => "stale the funder has excluded {category} since this was submitted"
+      :stale(category) => "stale this charges overhead on {category}, which the funder now excludes"
+      :stale_amendment(category) =>
+        "stale this spends more than its award on {category}, which the funder now excludes"
       :long => "long the report is too long, so ask about one person or fewer months"
       :busy => "busy the server had to stop work on that, so try later"
       :full(what) => "full there's no room for more {what}"

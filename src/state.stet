@@ -476,10 +476,23 @@ pub fn State.submit(edit self, id: ProposalId) -> Int {
       and result <= (sent.plan.ceiling else result)
   }
 
+  // It's refused as stale just when AWARD would be, whatever its ceiling.
+  claim if (old self).stored(id) is some(unsent)
+      and unsent.status is :draft
+      and not (old self).is_outdated(id)
+      and (old self).current_rates(unsent) returns rates
+      and Budget(unsent.plan, rates) returns _
+      and unsent.costs_won() returns _ {
+    (fails Rejection.stale_amendment(_))
+      == not (old self).suits_exclusions(unsent.plan, rates, unsent.amends)
+  }
+
   draft = @draft(id)
   _ = @amended_award(id, draft)
   rates = @current_rates(draft)
-  total = Budget(draft.plan, rates).costs.total
+  budget = Budget(draft.plan, rates)
+  @check_exclusions(draft.plan.funder, budget, rates.funder, draft.costs_won())
+  total = budget.costs.total
   if draft.plan.ceiling is some(ceiling) and total > ceiling {
     fail Rejection.over_ceiling(total, ceiling)
   }
@@ -561,13 +574,7 @@ pub fn State.award(edit self, user: Name, id: ProposalId, expected_total: Int? =
   }
 
   amended = @amended_award(id, found)
-  won = if found.amends is some(award) {
-    Budget(award.plan, award.rates).costs
-  } else {
-    costs.zero()
-  }
-
-  @check_exclusions(found.plan.funder, budget, rates.funder, won)
+  @check_exclusions(found.plan.funder, budget, rates.funder, found.costs_won())
   check_staff_have_time(@visible_besides(user, amended?.0), found.plan)
   prove every person: Name {
     every month: Int {
@@ -648,21 +655,21 @@ fn State.pending_amendment(self, award: ProposalId) -> ProposalId? {
   amendments.first_where(((_, each)) => each.status is :pending(_))?.0
 }
 
-// The funder may have excluded a category since the budget was priced on these terms. Overhead can
-// stay on the costs that have already been `won`.
-fn State.check_exclusions(self, funder: Name, budget: Budget, terms: Funder, won: Costs) {
+// The funder may have excluded a category since these terms were fixed. An amendment can keep its
+// overhead on the costs that its award has `won`.
+fn State.check_exclusions(self, funder: Name, budget: Budget, terms: Funder, won: Costs?) {
   claim succeeds
     == (@funders.row(funder) is some(today) and every category in today.excluded {
       not budget.charges_overhead_on(category, terms)
-        or budget.costs.of(category) <= won.of(category)
+        or (won is some(kept) and budget.costs.of(category) <= kept.of(category))
     })
 
   submitted = budget.costs
   for category in @funder(funder).excluded {
     is_charged =
       submitted.overhead > 0 and submitted.of(category) > 0 and not terms.excluded.has(category)
-    if is_charged and submitted.of(category) > won.of(category) {
-      fail Rejection.stale(category.name)
-    }
+    if not is_charged { continue }
+    kept = won else fail Rejection.stale(category.name)
+    if submitted.of(category) > kept.of(category) { fail Rejection.stale_amendment(category.name) }
   }
 }

@@ -159,11 +159,21 @@ test "an amendment keeps the overhead that its award won on an excluded category
     draft.plan.ceiling = none
   })
 
+  if extra == 0 {
+    _ = state.submit(revised)
+    state.return_to_draft("ann", revised)
+  } else {
+    expect state.submit(revised) fails :stale_amendment(named) and named == category.name
+  }
+
+  // AWARD checks too, since the exclusion can come while it's pending.
+  state.set_funder("ford", Funder { overhead: 0, excluded: [] })
   _ = state.submit(revised)
+  state.set_funder("ford", Funder { overhead: 0, excluded: [category] })
   if extra == 0 {
     expect state.award("fay", revised) succeeds
   } else {
-    expect state.award("fay", revised) fails :stale(named) and named == category.name
+    expect state.award("fay", revised) fails :stale_amendment(named) and named == category.name
   }
 }
 
