@@ -1245,6 +1245,28 @@ test "AWARD gives the true reason why an amendment is stale, and another once it
   })
 }
 
+// ## The names of successors
+
+test "a name that a replaced award gives as its successor stays taken, for that writer alone" {
+  with_excluded_rent(() => {
+    submit_trip()
+    send_all("ann", ["NEW k ford 2027-01 2027-12", "SUBMIT k"])
+    send_all("fay", ["AWARD ann/k", "AWARD ann/g2", "REVOKE ann/g2"])
+    send_all("ann", ["WITHDRAW g2", "DELETE g2"])
+    restart()
+    expect report("ann", "PROPOSALS")[0].ends_with(" by=ann/g2")
+    for request in ["NEW g2 ford 2030-01 2030-02", "AMEND k g2 2027-06", "AMEND k g2 2026-01"] {
+      expect send("ann", request).starts_with("ERR exists ")
+    }
+
+    expect send("ann", "SHOW g2") == "ERR missing there's no such proposal"
+    expect send("fay", "NEW g2 ford 2030-01 2030-02") == "OK"
+
+    // An amendment that was never awarded frees its name.
+    send_all("ann", ["AMEND k k2 2027-06", "DELETE k2", "NEW k2 ford 2030-01 2030-02"])
+  })
+}
+
 // ## Moving a draft
 
 // Ann's draft `reading` runs for 18 months from April 2027, and is just under its ceiling.
