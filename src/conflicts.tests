@@ -50,6 +50,7 @@ type Model {
   lasts: List<Int> = List.filled(proposals, length - 1),
   efforts: Map<(Int, Int, Int), Int> = Map(),
   amends: Map<Int, Link> = Map(),
+  successors: Set<Int> = Set(),  // These have replaced an award, so their names stay taken.
 }
 
 fn Model.effort(self, proposal: Int, person: Int, month: Int) -> Int {
@@ -59,6 +60,10 @@ fn Model.effort(self, proposal: Int, person: Int, month: Int) -> Int {
 fn Model.contents(self, proposal: Int) -> List<Int> {
   [@firsts[proposal], @lasts[proposal]]
     + List.filled_by(people.size * months, i => @effort(proposal, i / months, i % months))
+}
+
+fn Model.is_free(self, proposal: Int) -> Bool {
+  @stages[proposal] is :absent and not @successors.has(proposal)
 }
 
 fn Model.is_outdated(self, proposal: Int) -> Bool {
@@ -122,6 +127,7 @@ fn try_transition(edit state: State, edit model: Model, proposal: Int, transitio
   next.stages[proposal] = transition.to
   if transition is :award and model.amends.get(proposal) is some(link) {
     next.stages[link.award] = :replaced
+    next.successors.add(proposal)
   }
 
   if transition is :award | :delete { _ = next.amends.swap_remove(proposal) }
@@ -164,7 +170,7 @@ fn try_amend(edit state: State, edit model: Model, award: Int) {
   id = id_of(proposal)
   line = "AMEND {id_of(award).name} {id.name} 2027-0{from + 1} 2027-0{last + 1}"
   is_allowed = model.stages[award] is :awarded
-    and model.stages[proposal] is :absent
+    and model.is_free(proposal)
     and not model.amends.any((_, link) => link.award == award)
     and from <= last
   expect (run(edit state, id.writer, line) is not none) == is_allowed
@@ -315,6 +321,30 @@ test "however awards are amended and moved, each grant's time is counted once an
 
       expect_reports(edit state, model, proposal)
       expect_free_time(edit state, model, proposal)
+    }
+  })
+}
+
+test "a name is free just when no proposal has it, and none with it has replaced an award" {
+  simulate(() => {
+    var (state, model) = draft_proposals()
+    for _ in 0..100 {
+      // A proposal is either awarded and amended, or taken all the way back and deleted.
+      proposal = Sim.below(proposals)
+      steps: List<Transition> = if Sim.below(4) == 0 {
+        [:revoke, :withdraw, :delete]
+      } else {
+        [:submit, :award]
+      }
+
+      for step in steps { try_transition(edit state, edit model, proposal, step) }
+      try_amend(edit state, edit model, proposal)
+
+      other = Sim.below(proposals)
+      id = id_of(other)
+      var scratch = copy state
+      reply = run(edit scratch, id.writer, "NEW {id.name} ford 2027-01 2027-01")
+      expect (reply is not none) == model.is_free(other)
     }
   })
 }

@@ -68,6 +68,7 @@ pub State is saved_state.Stored {
       proved require if before.amendments_are_in_order() { after.amendments_are_in_order() }
       proved require every id: ProposalId { stays_an_amendment(before, after, id) }
       proved require every id: ProposalId { hands_over_in_one_step(before, after, id) }
+      proved require every id: ProposalId { takes_no_successors_name(before, after, id) }
       proved require every id: ProposalId { submits_at_current_rates(before, after, id) }
       proved require every id: ProposalId { submits_within_exclusions(before, after, id) }
       proved require every id: ProposalId { awards_within_exclusions(before, after, id) }
@@ -144,6 +145,11 @@ spec fn hands_over_in_one_step(before: State, after: State, id: ProposalId) -> B
       and after.is_awarded(id.sibling(by))
     else => true
   }
+}
+
+// No new proposal gets a name that a replaced award gives as its `by`.
+spec fn takes_no_successors_name(before: State, after: State, id: ProposalId) -> Bool {
+  before.stored(id) is not none or after.stored(id) is none or not before.is_successor(id)
 }
 
 spec fn submits_at_current_rates(before: State, after: State, id: ProposalId) -> Bool {
@@ -439,6 +445,13 @@ pub fn State.draft(self, id: ProposalId) -> Proposal {
 pub spec fn State.amended_by(self, id: ProposalId) -> ProposalId? {
   amendment = try @stored(id)?.amends
   id.sibling(amendment.award)
+}
+
+// Whether some award was replaced by a proposal with this id, which may have been deleted since.
+pub spec fn State.is_successor(self, id: ProposalId) -> Bool {
+  any award: ProposalId {
+    @stored(award)?.status is some(:replaced(_, by)) and award.sibling(by) == id
+  }
 }
 
 // Whether it's an amendment whose award isn't awarded with just the plan and rates that were
