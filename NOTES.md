@@ -28,6 +28,8 @@
 15. Moving a draft and moving it back gives the draft that I began with.
 16. A funder's exclusions change only when finance names categories or `none`.
 17. Nothing is submitted that AWARD would call `stale` at that moment.
+18. Once a proposal has replaced an award, its name is never given to another of that writer's
+    proposals.
 
 ## Other rules
 - A person's salary and benefits, and the overhead, are rounded once for each grant year, to the
@@ -70,6 +72,8 @@
   still stops a second amendment of an award with that name.
 - Once awarded, an amendment is an ordinary proposal. So if it's revoked it has to suit all of the
   exclusions, and if it's then withdrawn all of its months are open, and priced at today's rates.
+- A proposal that took a successor's name before rule 18 keeps it, until it's deleted. A name that's
+  taken with no proposal doesn't count toward a writer's 1,000.
 - A draft's funder is fixed, and MOVE keeps its length, so AMEND is the only way to change that.
   People and funders can be changed, but not removed.
 - MOVE's refusals come in the order `missing`, `status`, `bad` and `locked`, once its words have

@@ -125,7 +125,7 @@ submitted.
 | `SOLVE proposal person first last` | Gives the most effort, the same in each of those months, that fits the ceiling, and the time that awards leave `free`. It doesn't change the draft. |
 | `SUBMIT proposal` | Makes a draft pending, if it fits its ceiling and isn't a stale amendment, and fixes the rates that it's priced at. |
 | `WITHDRAW proposal` | Makes a pending proposal a draft again. |
-| `DELETE proposal` | Deletes a draft. |
+| `DELETE proposal` | Deletes a draft. That frees its name, unless a replaced award gives it as its `by`. |
 | `QUIT` | Ends the session. |
 
 | Finance staff | |
@@ -156,7 +156,8 @@ An amendment starts as a copy of its award, with the award's total as its ceilin
 - The award still counts in full, so CONFLICTS and CHECK count only what the amendment adds to it.
   SOLVE's `free` and AWARD's `overcommitted` leave the award out.
 - AWARD replaces the award in one step, and a total that you name is that of the whole amended
-  budget. The old award can still be read, and its row ends `by=writer/name`.
+  budget. The old award can still be read, and its row ends `by=writer/name`. That name stays
+  taken for that writer, so NEW and AMEND give `ERR exists` even once the proposal is deleted.
 - SUBMIT and AWARD both refuse it as `stale` if it spends more than the award in a category that it
   charges overhead on and that the funder now excludes. BUDGET and SOLVE don't check that.
 - A draft doesn't stop REVOKE. Its SUBMIT, SOLVE and CHECK give `ERR outdated` whenever its award
@@ -257,6 +258,9 @@ The steps around those are only tested, for every rule:
     moment. A draft that can be priced and isn't outdated is refused as a stale amendment just when
     AWARD's rule on exclusions would stop it, whatever its ceiling.
     *Only tested:* the refusal's words, and which category it names.
+18. **Successors' names.** No command gives a new proposal a name that one of its writer's replaced
+    awards gives as its `by`. By rule 7, that award never changes or goes away.
+    *Only tested:* that any other deleted name can be used again.
 
 The proofs rely on the store's library working as it's documented. They say nothing of a request
 that panics, or a write that's refused for lack of memory or disk. Three things are tested on the

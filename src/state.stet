@@ -27,6 +27,7 @@ data ProposalIndexes {
   writer: store.Index<Text>,
   status: store.Index<Text>,
   amended: store.Index<ProposalId>,
+  successor: store.Index<ProposalId>,
 }
 
 ProposalIndexes is store.Indexes<ProposalId, Frozen<Proposal>> {
@@ -34,6 +35,7 @@ ProposalIndexes is store.Indexes<ProposalId, Frozen<Proposal>> {
     @writer.add(id.writer)
     @status.add(if row.status is :draft { "draft" } else { "submitted" })
     if row.amends is some(amendment) { @amended.add(id.sibling(amendment.award)) }
+    if row.status is :replaced(_, by) { @successor.add(id.sibling(by)) }
   }
 }
 
@@ -415,7 +417,12 @@ fn State.amendment_count(self, award: ProposalId) -> Int {
 }
 
 fn State.check_is_unused(self, id: ProposalId) {
+  claim succeeds == (@stored(id) is none and not @is_successor(id))
+
   if @proposals.has(id) { fail Rejection.exists("a proposal with that name") }
+  if @proposals.count_by(it => it.successor, id) > 0 {
+    fail Rejection.exists("an award that was replaced by a proposal with that name")
+  }
 }
 
 fn State.insert_draft(edit self, id: ProposalId, take draft: Proposal) {
