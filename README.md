@@ -265,4 +265,4 @@ The steps around those are only tested, for every rule:
 The proofs rely on the store's library working as it's documented. They say nothing of a request
 that panics, or a write that's refused for lack of memory or disk. Three things are tested on the
 built server: the largest proposal and amendment don't overflow, reports still work when drafts fill
-the memory, and one user's cursors leave room for everyone else's.
+the memory, and one user's cursors and unread replies leave room for everyone else's.

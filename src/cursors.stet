@@ -8,7 +8,9 @@ const max_cursors = 8
 
 pub type PageSize = Int where 1 <= it <= 1_000
 
-pub data Page { rows: List<Text>, rows_left: Size }
+// A page's rows count toward its user's quota until they're sent. An open cursor has room for all
+// of its rows, so only the last page needs `room` of its own.
+pub unique type Page { pub rows: List<Text>, pub rows_left: Size, pub room: Reservation? = none }
 
 unique type Cursor { rows: List<Text>, room: Reservation, position: Size = 0 }
   where position <= rows.size
@@ -32,8 +34,11 @@ pub fn Cursors.fetch(edit self, id: Int, size: PageSize) -> Page {
   rows = copy cursor.rows[cursor.position..].first_items(size)
   cursor.position += rows.size
   rows_left = cursor.rows.size - cursor.position
-  if rows_left == 0 { @close(id) }
-  Page { rows, rows_left }
+  if rows_left > 0 { return Page { rows, rows_left } }
+
+  Cursor { room, .. } = @by_id.swap_remove(id) else panic("it was just read")
+  Quota.shrink(room, rows.sum(row => row.size))
+  Page { rows, rows_left, room }
 }
 
 pub fn Cursors.close(edit self, id: Int) {

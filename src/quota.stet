@@ -1,5 +1,5 @@
-// The memory that each user's open cursors take, in all of their sessions together. It's limited,
-// so that one user can't leave the others with none.
+// The memory that each user's open cursors and unsent rows take, in all of their sessions together.
+// It's limited, so that one user can't leave the others with none.
 must only panic explicitly
 
 import ./units { Name }
@@ -7,7 +7,7 @@ import ./units { Name }
 // It's enough for one session to fill each of its cursors with the longest report.
 pub const max_bytes_per_user = 32 << 20
 
-pub shared port Quota = Ledger { reserve, release }
+pub shared port Quota = Ledger { reserve, shrink, release }
 
 // The room is given back when this is dropped, however its session ends.
 pub unique type Reservation { id: Int } cleanup Quota.release(id)
@@ -30,6 +30,11 @@ fn Ledger.reserve(edit self, user: Name, bytes: Size) -> Reservation? {
   @last_id += 1
   @shares[@last_id] = Share { user, bytes }
   Reservation { id: @last_id }
+}
+
+// Gives back all but this many of a reservation's bytes.
+fn Ledger.shrink(edit self, room: Reservation, bytes: Size) {
+  if edit @shares.get(room.id) is some(share) and bytes < share.bytes { share.bytes = bytes }
 }
 
 fn Ledger.release(edit self, id: Int) { @shares.swap_remove(id) }

@@ -5,6 +5,7 @@ import ./commands
 import ./cursors { Cursors, Page }
 import ./proposal { ProposalId }
 import ./protocol { Request }
+import ./quota { Reservation }
 import ./rejection { Rejection }
 import ./reports
 import ./state { State, database }
@@ -16,8 +17,11 @@ pub unique type Session { pub readonly user: Name, role: Role, cursors: Cursors 
 
 pub fn Session.new(user: Name, role: Role) -> Session { Session { user, role } }
 
-// Returns the reply, without its last newline.
-pub fn Session.respond(edit self, request: Request) -> Text {
+// Keep a Reply until its text is sent, since `room` counts its rows toward the user's quota.
+pub unique type Reply { pub text: Text, pub room: Reservation? = none }
+
+// The reply's text doesn't have its last newline yet.
+pub fn Session.respond(edit self, request: Request) -> Reply {
   // It only ever acts as the user who signed in, and in their role.
   claim before commands.run_for_writer(_, id, _) { id.writer == old @user }
   claim before commands.run_for_finance(_, user, _) {
@@ -33,7 +37,7 @@ pub fn Session.respond(edit self, request: Request) -> Text {
   // no cursor to hold it.
   claim if request is :open_cursor(_) and fails { read_state failed _ or Cursors.open failed _ }
 
-  match request {
+  text = match request {
     :write(name, command) => {
       id = ProposalId { writer: @user, name }
       database.change(
@@ -57,13 +61,15 @@ pub fn Session.respond(edit self, request: Request) -> Text {
       row_count = rows.size
       "OK cursor={@cursors.open(@user, rows)} rows={row_count}"
     }
-    :fetch(cursor, size) => page_reply(@cursors.fetch(cursor, size))
+    :fetch(cursor, size) => return page_reply(@cursors.fetch(cursor, size))
     :close_cursor(cursor) => {
       @cursors.close(cursor)
       "OK"
     }
     :quit => "OK bye"
   }
+
+  Reply { text }
 }
 
 // Reads the State at one moment. That can take seconds, so other sessions are served meanwhile.
@@ -72,8 +78,8 @@ fn read_state<T: Copy + Owned>(look: pure fn(State) -> T fails Rejection) -> T {
   cores.compute(() => look(state)) else fail Rejection.busy
 }
 
-fn page_reply(page: Page) -> Text {
-  var reply = ""
-  for row in page.rows { reply.add("ROW {row}\n") }
-  reply + "OK left={page.rows_left}"
+fn page_reply(take page: Page) -> Reply {
+  var text = ""
+  for row in page.rows { text.add("ROW {row}\n") }
+  Reply { text: text + "OK left={page.rows_left}", room: page.room }
 }
