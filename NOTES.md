@@ -1,9 +1,7 @@
 # Notes
 
 ## Open questions about the spec
-- Should MOVE work on an amendment whose grant is under way? Its ticket says that any draft can be
-  moved, but that would change months before `from`, which rule 11 forbids. For now the rule wins,
-  and just those moves are `locked` (see below).
+None.
 
 ## Rules that must always hold
 1. Awarded work never takes more than all of a person's time in any month.
@@ -84,7 +82,8 @@
 - Commands can be in either case, but categories and `none` are in lower case. Names have up to 32
   of a-z, 0-9, dot, dash and underscore. Blank lines after LOGIN are ignored.
 - The server hangs up after a failed sign-in, an unknown command, a line of over 1,024 bytes,
-  `ERR down`, or an hour's silence (a minute's before sign-in).
+  `ERR down`, or an hour's silence (a minute's before sign-in). It also does if a line takes over
+  30 s to arrive, or a client reads none of a waiting reply for a minute.
 - Months run from 2000-01 to 2199-12, and a proposal or a CONFLICTS request spans up to 120.
 - A yearly salary, even after raises, or a monthly expense is at most 100,000,000. A ceiling is at
   most 1,000,000,000,000, and a rate 200%.
