@@ -6,7 +6,9 @@ import ./proposal { Proposal, ProposalId }
 import ./protocol { FinanceCommand, Report, WriterCommand }
 import ./rejection { Rejection }
 import ./reports
-import ./state { State, hidden_draft_amends_nothing, hidden_draft_is_not_listed }
+import ./state {
+  State, hidden_draft_amends_nothing, hidden_draft_replaces_nothing, hidden_draft_is_not_listed,
+}
 import ./units { Name }
 
 // A refusal could give a draft away too, so it's compared like any other reply.
@@ -96,12 +98,13 @@ pub fn no_writer_command_tells(
 ) -> Bool fails nothing {
   proved require one.differs_by_draft(other, secret) and secret.writer != id.writer
 
-  claim result by { cases command }
+  claim result
   claim identical(one.stored(secret), (old one).stored(secret))
-  claim one.differs_by_draft(other, secret) by { cases command }
+  claim one.differs_by_draft(other, secret)
 
   prove identical(one.stored(id), other.stored(id))
   proof {
+    hidden_draft_replaces_nothing(one, other, secret, id)
     if one.stored(id) is some(asked) { rates_agree(one, other, secret, asked) }
     if command is :amend(award, _, _) {
       prove identical(one.stored(id.sibling(award)), other.stored(id.sibling(award)))
@@ -111,7 +114,11 @@ pub fn no_writer_command_tells(
     if one.amended_by(id) is some(award) { prove identical(one.stored(award), other.stored(award)) }
   }
 
-  writer_outcome(edit one, id, command) == writer_outcome(edit other, id, command)
+  are_alike = writer_outcome(edit one, id, command) == writer_outcome(edit other, id, command)
+  prove are_alike by { cases command }
+  prove identical(one.stored(id), other.stored(id)) by { cases command }
+  prove one.differs_only_at(old one, id) and other.differs_only_at(old other, id)
+  are_alike
 }
 
 pub fn no_finance_command_tells(

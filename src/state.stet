@@ -271,10 +271,15 @@ pub spec fn State.is_hidden_from(self, user: Name, id: ProposalId) -> Bool {
   id.writer != user and @stored(id)?.status is some(:draft)
 }
 
-// The only difference is a draft, which may have any plan in each of them, or not be there at all.
-pub spec fn State.differs_by_draft(self, other: State, id: ProposalId) -> Bool {
+// The people, the funders and every other proposal are the same in both.
+pub spec fn State.differs_only_at(self, other: State, id: ProposalId) -> Bool {
   identical(self, State { ..other, proposals: @proposals })
     and @proposals.differs_only_at(other.proposals, id)
+}
+
+// The only difference is a draft, which may have any plan in each of them, or not be there at all.
+pub spec fn State.differs_by_draft(self, other: State, id: ProposalId) -> Bool {
+  @differs_only_at(other, id)
     and @stored(id)?.status is none | some(:draft)
     and other.stored(id)?.status is none | some(:draft)
 }
@@ -373,6 +378,18 @@ pub proof fn hidden_draft_amends_nothing(
   }
 }
 
+// Nor does it make a difference to which names are taken.
+pub proof fn hidden_draft_replaces_nothing(
+  one: State,
+  other: State,
+  secret: ProposalId,
+  id: ProposalId,
+) {
+  require one.differs_by_draft(other, secret)
+
+  claim one.has_replaced_an_award(id) == other.has_replaced_an_award(id)
+}
+
 // ## Drafts
 
 pub fn State.add_draft(edit self, id: ProposalId, take plan: Plan) {
@@ -416,11 +433,15 @@ fn State.amendment_count(self, award: ProposalId) -> Int {
   @proposals.count_by(it => it.amended, award)
 }
 
-fn State.check_is_unused(self, id: ProposalId) {
-  claim succeeds == (@stored(id) is none and not @is_successor(id))
+fn State.has_replaced_an_award(self, id: ProposalId) -> Bool {
+  claim result == @is_successor(id)
 
+  @proposals.count_by(it => it.successor, id) > 0
+}
+
+fn State.check_is_unused(self, id: ProposalId) {
   if @proposals.has(id) { fail Rejection.exists("a proposal with that name") }
-  if @proposals.count_by(it => it.successor, id) > 0 {
+  if @has_replaced_an_award(id) {
     fail Rejection.exists("an award that was replaced by a proposal with that name")
   }
 }
