@@ -95,8 +95,8 @@ None.
   large one.
 - There's no limit on one user's connections, so a user can take all that the server has room for,
   about one for each 2 MB of its memory.
-- A session has up to 8 open cursors, and all of a user's sessions together up to 32 MiB of rows. That
-  counts all of an open cursor's rows, and a last page until the operating system has taken it all
-  to send. Past that, a new report is `full`, but a FETCH is never refused for room.
+- A session has up to 8 open cursors, and all of a user's sessions together up to 32 MiB of rows.
+  Those are all of each open cursor's rows, and a closed one's last page until the operating system
+  has taken it to send. Past that, a new report is `full`, but a FETCH is never refused for room.
 - A report of over 4 MiB of conflicts is refused, and has to be asked for by person or in fewer
   months.
