@@ -1,6 +1,7 @@
 // These tests run the real main on a simulated network, disk and clock.
 import tasks
 import server/scenarios { checkpoint, power_loss, send_sigterm, set_disk_fault, start, write_bytes }
+import ./row_fields { cents_in, field_in }
 import ./samples { Salary }
 import ./units { Amount, Effort, Rate, two_places }
 
@@ -60,6 +61,21 @@ fn report(connection: Str, request: Str) -> List<Text> {
   lines = send(connection, "FETCH {cursor.cut(' ').0} 1000")
   expect lines.ends_with("OK left=0")
   lines.lines().filter_map(line => line.strip_prefix("ROW ").map(row => Text(row)))
+}
+
+fn status_of(connection: Str, proposal: Str) -> Text {
+  field_in(report(connection, "SHOW {proposal}")[0], "status") else panic("a proposal has one")
+}
+
+// The total of each grant year, and then of the whole budget.
+fn totals(connection: Str, proposal: Str) -> List<Text> {
+  report(connection, "BUDGET {proposal}").filter_map(row => field_in(row, "total"))
+}
+
+// Sends each request at the same moment, on a connection of its own.
+fn race(requests: List<(Text, Text)>) -> List<Text> {
+  for i, (user, _) in requests { sign_in("racer-{i}", user) }
+  simulate(only: [], () => tasks.map_index(requests.size, i => send("racer-{i}", requests[i].1)))
 }
 
 // Sends some lines, and expects the server to give just this reply and hang up.
@@ -406,28 +422,26 @@ test "a budget is shown by the proposal's own grant years" {
   })
 }
 
-// Adds up a field over the rows of one kind, as a reader with a calculator would.
-fn column_sum(rows: [Text], kind: Str, field: Str) -> Int {
-  words = rows.filter(row => row.starts_with(kind)).join(" ")
-  words.words().list().sum(word => {
-    amount = word.strip_prefix("{field}=") else return 0
-    amount.replace(".", "").to_int() else panic("that's an amount")
-  })
-}
-
 test "the figures that are sent agree to the cent" {
   with_office(() => {
     send_all("fay", ["PERSON lee 47123.45 21.37 2.71 2027-09", "FUNDER ford 13.33 equipment"])
     send_all("ann", reading_draft + ["EFFORT reading lee 2027-06 2028-08 33.33"])
-    months = report("ann", "BUDGET reading months")
-    for field in ["salary", "benefits", "equipment", "supplies", "eligible", "overhead", "total"] {
-      expect column_sum(months, "month", field) == column_sum(months, "total", field)
-      expect column_sum(months, "year", field) == column_sum(months, "total", field)
-    }
+    by_month = report("ann", "BUDGET reading months")
+    by_person = report("ann", "BUDGET reading staff")
+    total = by_month.last() else panic("a budget ends with its total")
+    expect total.starts_with("total ")
 
-    staff = report("ann", "BUDGET reading staff")
-    for field in ["salary", "benefits"] {
-      expect column_sum(staff, "staff", field) == column_sum(months, "total", field)
+    staff_fields: List<Text> = ["salary", "benefits"]
+    all_fields = staff_fields + ["equipment", "supplies", "eligible", "overhead", "total"]
+    for (lines, kind, fields) in [
+      (by_month, "month", all_fields),
+      (by_month, "year", all_fields),
+      (by_person, "staff", staff_fields),
+    ] {
+      column = lines.filter(row => row.starts_with(kind))
+      for field in fields {
+        expect column.sum(row => cents_in(row, field)) == cents_in(total, field)
+      }
     }
   })
 }
@@ -570,16 +584,8 @@ test "overhead on a category that has been excluded since has to go before the a
 
 test "when two awards want the same time at once, only one gets it" {
   with_office(() => {
-    for writer in ["ann", "bo"] {
-      propose(writer, "a", "2027-01 2027-12", "60")
-      sign_in("for-{writer}", "fay")
-    }
-
-    replies = simulate(only: [], () => {
-      tasks.map(["ann", "bo"], writer => send("for-{writer}", "AWARD {writer}/a"))
-    })
-
-    expect replies.sorted()
+    for writer in ["ann", "bo"] { propose(writer, "a", "2027-01 2027-12", "60") }
+    expect race([("fay", "AWARD ann/a"), ("fay", "AWARD bo/a")]).sorted()
       == ["ERR overcommitted person=maya month=2027-01 awarded=60.00 wanted=60.00", "OK"]
   })
 }
@@ -602,7 +608,7 @@ test "a budget isn't awarded if its total differs from the one that finance name
         == "ERR mismatch total=75363.75 expected={total}"
     }
 
-    expect report("fay", "SHOW ann/reading")[0].contains("status=pending")
+    expect status_of("fay", "ann/reading") == "pending"
   })
 }
 
@@ -613,11 +619,9 @@ test "the total to name is the one that was submitted, whatever has happened to 
     expect send("fay", "AWARD ann/reading 89100") == "ERR mismatch total=75363.75 expected=89100.00"
     expect send("fay", "AWARD ann/reading 75363.75") == "OK"
 
-    power_loss()
-    start([])
-    sign_in("later", "fay")
-    expect report("later", "SHOW ann/reading")[0].contains("status=awarded")
-    expect send("later", "AWARD ann/reading 1") == "ERR status the proposal's status is awarded"
+    restart()
+    expect status_of("fay", "ann/reading") == "awarded"
+    expect send("fay", "AWARD ann/reading 1") == "ERR status the proposal's status is awarded"
   })
 }
 
@@ -657,7 +661,7 @@ test "a malformed total awards nothing" {
     }
 
     expect send("fay", "AWARD ann/youth 19800 1") == "ERR usage AWARD writer/proposal [total]"
-    expect report("fay", "SHOW ann/youth")[0].contains("status=pending")
+    expect status_of("fay", "ann/youth") == "pending"
   })
 }
 
@@ -683,7 +687,7 @@ test "a total can be 0, or above the highest ceiling" {
 test "a resubmission that costs exactly the same is awarded" {
   with_office(() => {
     propose("ann", "a", "2027-01 2027-02", "10")
-    was_read = shown_total()
+    was_read = totals("fay", "ann/a")[1]
     _ = resubmit(["EFFORT a maya 2027-01 2027-01 20", "EFFORT a maya 2027-02 2027-02 0"])
     expect send("fay", "AWARD ann/a {was_read}") == "OK"
   })
@@ -699,11 +703,6 @@ type Interlude =
 
 type Interludes = List<Interlude> where it.size <= 6
 
-// The total that BUDGET shows Fay for Ann's proposal `a`.
-fn shown_total() -> Text {
-  report("fay", "BUDGET ann/a")[1].cut_last('=').1 else panic("a row ends with its total")
-}
-
 // Withdraws `a`, edits it and submits it again. Returns the total that SUBMIT gives.
 fn resubmit(edits: List<Text>) -> Text {
   send_all("ann", ["WITHDRAW a"] + edits)
@@ -715,7 +714,7 @@ test "whatever has happened since finance read a total, only that total is award
 ) {
   with_office(() => {
     propose("ann", "a", "2027-01 2027-12", "10")
-    was_read = shown_total()
+    was_read = totals("fay", "ann/a")[1]
     var sent = copy was_read
     for interlude in interludes {
       match interlude {
@@ -735,8 +734,8 @@ test "whatever has happened since finance read a total, only that total is award
     }
 
     expect send("fay", "AWARD ann/a {sent}") == "OK"
-    expect report("fay", "SHOW ann/a")[0].contains("status=awarded")
-    expect shown_total() == sent
+    expect status_of("fay", "ann/a") == "awarded"
+    expect totals("fay", "ann/a")[1] == sent
   })
 }
 
@@ -748,21 +747,15 @@ test "an award that races with a resubmission is for the total that it names, or
     enlarge: List<Text> = ["WITHDRAW a", "EFFORT a maya 2027-01 2027-12 90", "SUBMIT a"]
     done = each(0..=enlarge.size)
     send_all("ann", enlarge[..done])
-    (reply, _) = simulate(
-      only: [],
-      () => tasks.all(
-        () => send("fay", "AWARD ann/a 8373.75"),
-        () => send("ann", enlarge[done..].join("\n")),
-      ),
-    )
+    reply = race([("fay", "AWARD ann/a 8373.75"), ("ann", enlarge[done..].join("\n"))])[0]
 
-    shown = report("fay", "SHOW ann/a")[0]
+    found = (status_of("fay", "ann/a"), totals("fay", "ann/a")[1])
     if reply == "OK" {
-      expect shown.contains("status=awarded") and shown_total() == "8373.75"
+      expect found == ("awarded", "8373.75")
     } else {
       expect reply == "ERR missing there's no such proposal"
         or reply == "ERR mismatch total=75363.75 expected=8373.75"
-      expect shown.contains("status=pending") and shown_total() == "75363.75"
+      expect found == ("pending", "75363.75")
     }
   })
 }
@@ -826,12 +819,7 @@ test "solving says how much of the person's time awards have left" {
 
 // Ann's `clinic` is awarded at 56,842.50, and Maya's pay and the funder's rate have gone up since.
 fn with_clinic(scenario: fn()) {
-  with_server(() => {
-    send_all("fay", [
-      "PERSON maya 60000 25 3 2027-07",
-      "PERSON lee 48000 20 0 2028-01",
-      "FUNDER ford 10 equipment",
-    ])
+  with_office(() => {
     send_all("ann", [
       "NEW clinic ford 2027-01 2027-12",
       "EFFORT clinic maya 2027-01 2027-12 60",
@@ -854,11 +842,6 @@ const extension: List<Text> = [
   "EXPENSE c2 rent other 2027-01 2028-03 500",
   "EFFORT c2 maya 2027-10 2028-03 25",
 ]
-
-// The total of each grant year, and then of the whole budget.
-fn totals(connection: Str, proposal: Str) -> List<Text> {
-  report(connection, "BUDGET {proposal}").filter_map(row => row.cut_last('=').1.map(it => Text(it)))
-}
 
 test "an amendment starts as a private copy of its award, at the award's rates and total" {
   with_clinic(() => {
@@ -1009,15 +992,13 @@ fn with_extended_clinic(scenario: fn()) {
 
 test "an amendment replaces its award, which can then be read but never changed" {
   with_extended_clinic(() => {
-    power_loss()
-    start([])
-    for user in ["ann", "fay"] { sign_in("{user}-again", user) }
-    expect report("ann-again", "PROPOSALS")[..2] == [
+    restart()
+    expect report("ann", "PROPOSALS")[..2] == [
       "proposal id=ann/c2 status=awarded funder=ford first=2027-01 last=2028-03 ceiling=56842.50",
       "proposal id=ann/clinic status=replaced funder=ford first=2027-01 last=2027-12 ceiling=none"
         + " by=ann/c2",
     ]
-    expect totals("fay-again", "ann/clinic") == ["56842.50", "56842.50"]
+    expect totals("fay", "ann/clinic") == ["56842.50", "56842.50"]
     for (user, request) in [
       ("fay", "REVOKE ann/clinic"),
       ("fay", "AWARD ann/clinic"),
@@ -1030,7 +1011,7 @@ test "an amendment replaces its award, which can then be read but never changed"
       ("ann", "MOVE clinic 2027-02"),
       ("ann", "EFFORT clinic maya 2027-12 2027-12 1"),
     ] {
-      expect send("{user}-again", request) == "ERR status the proposal's status is replaced"
+      expect send(user, request) == "ERR status the proposal's status is replaced"
     }
   })
 }
@@ -1272,7 +1253,6 @@ test "a name that a replaced award gives as its successor stays taken, for that 
 // Ann's draft `reading` runs for 18 months from April 2027, and is just under its ceiling.
 fn with_april_draft(scenario: fn()) {
   with_office(() => {
-    send_all("fay", ["PERSON lee 48000 20 0 2028-01"])
     send_all("ann", [
       "NEW reading ford 2027-04 2028-09",
       "EFFORT reading maya 2027-04 2028-09 50",
@@ -1289,10 +1269,8 @@ fn with_april_draft(scenario: fn()) {
 test "a moved draft takes its effort and expenses with it, and is still moved after a restart" {
   with_april_draft(() => {
     expect send("ann", "MOVE reading 2027-11") == "OK"
-    power_loss()
-    start([])
-    sign_in("later", "ann")
-    expect report("later", "SHOW reading") == [
+    restart()
+    expect report("ann", "SHOW reading") == [
       "proposal id=ann/reading status=draft funder=ford first=2027-11 last=2029-04 ceiling=97000.00",
       "effort person=maya first=2027-11 last=2029-04 effort=50.00",
       "effort person=lee first=2028-01 last=2028-03 effort=20.00",
@@ -1443,12 +1421,9 @@ test "drafts, submitted rates and awards survive a power failure" {
     requests = ["PEOPLE", "FUNDERS", "PROPOSALS", "SHOW reading", "BUDGET reading months"]
     before = requests.map(request => report("ann", request))
 
-    power_loss()
-    start([])
-    sign_in("ann-again", "ann")
-    sign_in("fay-again", "fay")
-    expect requests.map(request => report("ann-again", request)) == before
-    expect send("fay-again", "AWARD bo/rival").starts_with("ERR overcommitted")
+    restart()
+    expect requests.map(request => report("ann", request)) == before
+    expect send("fay", "AWARD bo/rival").starts_with("ERR overcommitted")
   })
 }
 
@@ -1468,7 +1443,7 @@ test "whatever fails, a confirmed award is kept, and its time isn't awarded agai
     if reply.is_empty() { wait_for_unanswered_write() }
 
     sign_in("later", "fay")
-    was_saved = report("later", "SHOW ann/a")[0].contains("status=awarded")
+    was_saved = status_of("later", "ann/a") == "awarded"
     if reply == "OK" { expect was_saved }
     if reply.starts_with("ERR unsaved") { expect not was_saved }
     expect send("later", "AWARD bo/a")
@@ -1500,11 +1475,6 @@ test "whatever fails, just one of an award and its amendment holds the staff's t
       expect send("later", "REVOKE ann/clinic") == "ERR pending amendment=ann/c2"
     }
   })
-}
-
-fn status_of(connection: Str, proposal: Str) -> Text {
-  fields = report(connection, "SHOW {proposal}")[0].cut_text("status=").1 else panic("it has one")
-  fields.cut(' ').0
 }
 
 // All that's stored, as Ann sees it.
@@ -1563,9 +1533,8 @@ test "whatever fails, each kind of write is saved whole or not at all, as its re
 test "an award that races with a withdrawal and an exclusion ends as its replies say" {
   with_office(() => {
     propose("ann", "a", "2027-01 2027-01", "100")
-    sign_in("terms", "fay")
-    requests = [("fay", "AWARD ann/a"), ("ann", "WITHDRAW a"), ("terms", "FUNDER ford 10 salary")]
-    replies = simulate(only: [], () => tasks.map(requests, ((user, line)) => send(user, line)))
+    replies =
+      race([("fay", "AWARD ann/a"), ("ann", "WITHDRAW a"), ("fay", "FUNDER ford 10 salary")])
 
     total = report("ann", "BUDGET a")[1]
     if replies[0] == "OK" {
@@ -1577,12 +1546,6 @@ test "an award that races with a withdrawal and an exclusion ends as its replies
       expect total.ends_with("overhead=125.00 total=6375.00")
     }
   })
-}
-
-// Sends each request at the same moment, on a connection of its own.
-fn race(requests: List<(Text, Text)>) -> List<Text> {
-  for i, (user, _) in requests { sign_in("racer-{i}", user) }
-  simulate(only: [], () => tasks.map_index(requests.size, i => send("racer-{i}", requests[i].1)))
 }
 
 test "when an amendment is submitted as its award is revoked, only one of them goes through" {
@@ -1642,11 +1605,8 @@ test "a move that races with an edit and a submission ends as their replies say"
 test "two sessions that edit one draft at once both keep their edits" {
   with_office(() => {
     send_all("ann", ["NEW a ford 2027-01 2027-12"])
-    for person in ["maya", "lee"] { sign_in(person, "ann") }
-    replies = simulate(only: [], () => {
-      tasks.map(["maya", "lee"], person => send(person, "EFFORT a {person} 2027-01 2027-12 5"))
-    })
-
+    replies =
+      race([("ann", "EFFORT a maya 2027-01 2027-12 5"), ("ann", "EFFORT a lee 2027-01 2027-12 5")])
     expect replies == ["OK", "OK"]
     expect report("ann", "SHOW a").count(row => row.starts_with("effort")) == 2
   })

@@ -1,10 +1,5 @@
+import ./row_fields { cents_in }
 import ./samples { Sample }
-
-// A field of a printed row, in cents. One that's left out is 0.
-fn cents_in(row: Str, field: Str) -> Int {
-  rest = row.cut_text(" {field}=").1 else return 0
-  rest.cut(' ').0.replace(".", "").to_int() else panic("that's an amount")
-}
 
 fn printed(sample: Sample, view: View, kind: Str) -> List<Text> {
   budget_rows(sample.plan(), sample.rates(), view).filter(row => row.starts_with(kind))
