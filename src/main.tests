@@ -1,8 +1,9 @@
 // These tests run the real main on a simulated network, disk and clock.
-import tasks
-import server/scenarios { checkpoint, power_loss, send_sigterm, set_disk_fault, start, write_bytes }
-import ./row_fields { cents_in, field_in }
+import server/scenarios { checkpoint, send_sigterm, set_disk_fault, write_bytes }
+import ./row_fields { cents_in }
 import ./samples { Salary }
+import ./scenes/client { race, report, restart, send, send_all, sign_in, status_of, totals }
+import ./scenes/office { extension, propose, reading_draft, with_clinic, with_office }
 import ./units { Amount, Effort, Rate, two_places }
 
 with scenarios
@@ -11,71 +12,11 @@ const tokens = "TOKENS=ann:token-of-sixteen-ann,bo:token-of-sixteen-bo,fay:token
 
 // Starts a server for the writers Ann and Bo, and for Fay in finance. Each is signed in on a
 // connection that has their name.
-fn with_server(scenario: fn()) {
+pub fn with_server(scenario: fn()) {
   scenarios.run(main, settings: [tokens, "--listen", "127.0.0.1:8090", "--finance", "fay"], () => {
     for user in ["ann", "bo", "fay"] { sign_in(user, user) }
     scenario()
   })
-}
-
-fn sign_in(connection: Str, user: Str) {
-  expect send(connection, "LOGIN token-of-sixteen-{user}").starts_with("OK user={user}")
-}
-
-// Sends a request on the named connection, which stays open. Returns the reply, which is empty if
-// there wasn't one.
-fn send(connection: Str, request: Str) -> Text {
-  write_bytes(connection, "{request}\n", 10s).bytes().utf8_lossy().trim_end()
-}
-
-fn send_all(connection: Str, requests: List<Text>) {
-  for request in requests { expect send(connection, request).starts_with("OK") }
-}
-
-// Cuts the power, starts the server again, and signs everyone back in.
-fn restart() {
-  power_loss()
-  start([])
-  for user in ["ann", "bo", "fay"] {
-    scenarios.close(user)
-    sign_in(user, user)
-  }
-}
-
-// Starts a server that has two people and a funder.
-fn with_office(scenario: fn()) {
-  with_server(() => {
-    send_all("fay", [
-      "PERSON maya 60000 25 3 2027-07",
-      "PERSON lee 48000 20 0 2027-07",
-      "FUNDER ford 10 equipment",
-    ])
-    scenario()
-  })
-}
-
-// Opens a cursor, and returns all of its rows.
-fn report(connection: Str, request: Str) -> List<Text> {
-  opened = send(connection, request)
-  cursor = opened.strip_prefix("OK cursor=") else panic("no cursor: {opened}")
-  lines = send(connection, "FETCH {cursor.cut(' ').0} 1000")
-  expect lines.ends_with("OK left=0")
-  lines.lines().filter_map(line => line.strip_prefix("ROW ").map(row => Text(row)))
-}
-
-fn status_of(connection: Str, proposal: Str) -> Text {
-  field_in(report(connection, "SHOW {proposal}")[0], "status") else panic("a proposal has one")
-}
-
-// The total of each grant year, and then of the whole budget.
-fn totals(connection: Str, proposal: Str) -> List<Text> {
-  report(connection, "BUDGET {proposal}").filter_map(row => field_in(row, "total"))
-}
-
-// Sends each request at the same moment, on a connection of its own.
-fn race(requests: List<(Text, Text)>) -> List<Text> {
-  for i, (user, _) in requests { sign_in("racer-{i}", user) }
-  simulate(only: [], () => tasks.map_index(requests.size, i => send("racer-{i}", requests[i].1)))
 }
 
 // Sends some lines, and expects the server to give just this reply and hang up.
@@ -397,14 +338,6 @@ test "nobody else can tell whether a draft is there, even one that was once subm
 
 // ## Budgets
 
-// Its grant years begin in April, and Maya's raises come in July.
-const reading_draft: List<Text> = [
-  "NEW reading ford 2027-04 2028-09",
-  "EFFORT reading maya 2027-04 2028-09 50",
-  "EXPENSE reading van equipment 2027-05 2027-05 20000",
-  "EXPENSE reading books supplies 2028-01 2028-06 100",
-]
-
 test "a budget is shown by the proposal's own grant years" {
   with_office(() => {
     send_all("ann", reading_draft)
@@ -525,15 +458,6 @@ test "a proposal can't be submitted over its ceiling" {
 }
 
 // ## Awards
-
-// Submits a proposal that takes some of Maya's time. `months` is the first and the last.
-fn propose(writer: Str, name: Str, months: Str, effort: Str) {
-  send_all(writer, [
-    "NEW {name} ford {months}",
-    "EFFORT {name} maya {months} {effort}",
-    "SUBMIT {name}",
-  ])
-}
 
 test "awards can fill a person's time, but not pass it, even for one month" {
   with_office(() => {
@@ -817,32 +741,6 @@ test "solving says how much of the person's time awards have left" {
 
 // ## Amendments
 
-// Ann's `clinic` is awarded at 56,842.50, and Maya's pay and the funder's rate have gone up since.
-fn with_clinic(scenario: fn()) {
-  with_office(() => {
-    send_all("ann", [
-      "NEW clinic ford 2027-01 2027-12",
-      "EFFORT clinic maya 2027-01 2027-12 60",
-      "EXPENSE clinic rent other 2027-01 2027-12 500",
-    ])
-    expect send("ann", "SUBMIT clinic") == "OK total=56842.50"
-    expect send("ann", "AMEND clinic c2 2027-10") == "ERR status the proposal's status is pending"
-    send_all("fay", [
-      "AWARD ann/clinic",
-      "PERSON maya 72000 25 3 2028-07",
-      "FUNDER ford 15 equipment",
-    ])
-    scenario()
-  })
-}
-
-// Extends the clinic by three months, and pays for them with less of Maya's time from October.
-const extension: List<Text> = [
-  "AMEND clinic c2 2027-10 2028-03",
-  "EXPENSE c2 rent other 2027-01 2028-03 500",
-  "EFFORT c2 maya 2027-10 2028-03 25",
-]
-
 test "an amendment starts as a private copy of its award, at the award's rates and total" {
   with_clinic(() => {
     expect send("ann", "AMEND clinic c2 2027-10 2028-03") == "OK"
@@ -1086,13 +984,6 @@ test "a pending amendment stops its award from being revoked, and a draft doesn'
     send_all(user, [request])
     expect send("fay", "REVOKE ann/clinic") == "OK"
   })
-}
-
-fn expect_outdated(name: Str) {
-  for request in ["SUBMIT {name}", "CHECK {name}", "SOLVE {name} maya 2028-01 2028-01"] {
-    expect send("ann", request)
-      == "ERR outdated the award that this amends has been revoked or changed"
-  }
 }
 
 test "a draft amendment outlives its award, and can still be read, edited and deleted" {
@@ -1610,4 +1501,11 @@ test "two sessions that edit one draft at once both keep their edits" {
     expect replies == ["OK", "OK"]
     expect report("ann", "SHOW a").count(row => row.starts_with("effort")) == 2
   })
+}
+
+fn expect_outdated(name: Str) {
+  for request in ["SUBMIT {name}", "CHECK {name}", "SOLVE {name} maya 2028-01 2028-01"] {
+    expect send("ann", request)
+      == "ERR outdated the award that this amends has been revoked or changed"
+  }
 }
