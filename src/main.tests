@@ -1,10 +1,11 @@
-// These tests run the real main on a simulated network, disk and clock.
-import server/scenarios { checkpoint, send_sigterm, set_disk_fault, write_bytes }
+// These tests run the real main on a simulated network, disk and clock. Those here are about
+// connections and request lines, and src/scenes/ has a file for each other topic.
+import server/scenarios { checkpoint, send_sigterm, write_bytes }
 import ./row_fields { cents_in }
 import ./samples { Salary }
-import ./scenes/client { race, report, restart, send, send_all, sign_in, status_of, totals }
-import ./scenes/office { extension, propose, reading_draft, with_clinic, with_office }
 import ./units { Amount, Effort, Rate, two_places }
+import ./scenes/client { report, restart, send, send_all, sign_in, status_of, totals }
+import ./scenes/office { extension, propose, reading_draft, with_clinic, with_office }
 
 with scenarios
 
@@ -142,23 +143,6 @@ test "a dot for thousands is refused, and saves nothing" {
     expect send("ann", "SUBMIT k") == "OK total=41868.75"
     expect send("fay", "AWARD ann/k 41868.750") == refusal
     expect send("fay", "AWARD ann/k 41868.75") == "OK"
-  })
-}
-
-test "a write that can't be saved says so, and works later" {
-  with_server(() => {
-    set_disk_fault(:full)
-    expect send("fay", "PERSON maya 1 0 0 2027-07") == "ERR unsaved nothing changed, so try later"
-    set_disk_fault(:ok)
-    expect send("fay", "PERSON maya 1 0 0 2027-07") == "OK"
-  })
-}
-
-test "a write is confirmed once it's saved, though more requests are waiting behind it" {
-  with_server(() => {
-    set_disk_fault(:slow(1s))
-    expect send("fay", "FUNDER a 10\nFUNDER b 10\nFUNDER c 10") == "OK"
-    set_disk_fault(:ok)
   })
 }
 
@@ -506,14 +490,6 @@ test "overhead on a category that has been excluded since has to go before the a
   })
 }
 
-test "when two awards want the same time at once, only one gets it" {
-  with_office(() => {
-    for writer in ["ann", "bo"] { propose(writer, "a", "2027-01 2027-12", "60") }
-    expect race([("fay", "AWARD ann/a"), ("fay", "AWARD bo/a")]).sorted()
-      == ["ERR overcommitted person=maya month=2027-01 awarded=60.00 wanted=60.00", "OK"]
-  })
-}
-
 // ## Awards that name a total
 
 // Ann submits `reading` at 8,373.75, and then again with nine times as much of Maya's time.
@@ -660,27 +636,6 @@ test "whatever has happened since finance read a total, only that total is award
     expect send("fay", "AWARD ann/a {sent}") == "OK"
     expect status_of("fay", "ann/a") == "awarded"
     expect totals("fay", "ann/a")[1] == sent
-  })
-}
-
-test "an award that races with a resubmission is for the total that it names, or isn't made" {
-  with_office(() => {
-    propose("ann", "a", "2027-01 2027-12", "10")
-
-    // Fay's request comes at the same moment as one of Ann's three, or after them all.
-    enlarge: List<Text> = ["WITHDRAW a", "EFFORT a maya 2027-01 2027-12 90", "SUBMIT a"]
-    done = each(0..=enlarge.size)
-    send_all("ann", enlarge[..done])
-    reply = race([("fay", "AWARD ann/a 8373.75"), ("ann", enlarge[done..].join("\n"))])[0]
-
-    found = (status_of("fay", "ann/a"), totals("fay", "ann/a")[1])
-    if reply == "OK" {
-      expect found == ("awarded", "8373.75")
-    } else {
-      expect reply == "ERR missing there's no such proposal"
-        or reply == "ERR mismatch total=75363.75 expected=8373.75"
-      expect found == ("pending", "75363.75")
-    }
   })
 }
 
@@ -984,6 +939,13 @@ test "a pending amendment stops its award from being revoked, and a draft doesn'
     send_all(user, [request])
     expect send("fay", "REVOKE ann/clinic") == "OK"
   })
+}
+
+fn expect_outdated(name: Str) {
+  for request in ["SUBMIT {name}", "CHECK {name}", "SOLVE {name} maya 2028-01 2028-01"] {
+    expect send("ann", request)
+      == "ERR outdated the award that this amends has been revoked or changed"
+  }
 }
 
 test "a draft amendment outlives its award, and can still be read, edited and deleted" {
@@ -1300,212 +1262,4 @@ test "a draft amendment is outdated if its award comes back with another start" 
     send_all("fay", ["AWARD ann/clinic"])
     expect send("ann", "SUBMIT c2") == "OK total=56368.13"
   })
-}
-
-// ## Failures
-
-test "drafts, submitted rates and awards survive a power failure" {
-  with_office(() => {
-    send_all("ann", reading_draft + ["SUBMIT reading", "NEW next ford 2029-01 2029-12"])
-    propose("bo", "rival", "2028-09 2029-08", "51")
-    send_all("fay", ["AWARD ann/reading", "PERSON maya 1 0 0 2027-07"])
-    requests = ["PEOPLE", "FUNDERS", "PROPOSALS", "SHOW reading", "BUDGET reading months"]
-    before = requests.map(request => report("ann", request))
-
-    restart()
-    expect requests.map(request => report("ann", request)) == before
-    expect send("fay", "AWARD bo/rival").starts_with("ERR overcommitted")
-  })
-}
-
-// A write that got no reply may still be on its way to the disk. Writes are saved in order, so Bo
-// makes one that nobody else can see, and waits for it.
-fn wait_for_unanswered_write() {
-  sign_in("behind", "bo")
-  send_all("behind", ["NEW behind ford 2027-01 2027-01"])
-}
-
-// This runs many times, each with a different fault inside `simulate`: a crash, a power loss, a
-// full disk or a failed sync.
-test "whatever fails, a confirmed award is kept, and its time isn't awarded again" {
-  with_office(() => {
-    for writer in ["ann", "bo"] { propose(writer, "a", "2027-01 2027-12", "60") }
-    reply = simulate(() => send("fay", "AWARD ann/a"))
-    if reply.is_empty() { wait_for_unanswered_write() }
-
-    sign_in("later", "fay")
-    was_saved = status_of("later", "ann/a") == "awarded"
-    if reply == "OK" { expect was_saved }
-    if reply.starts_with("ERR unsaved") { expect not was_saved }
-    expect send("later", "AWARD bo/a")
-      == if was_saved {
-        "ERR overcommitted person=maya month=2027-01 awarded=60.00 wanted=60.00"
-      } else {
-        "OK"
-      }
-  })
-}
-
-test "whatever fails, just one of an award and its amendment holds the staff's time" {
-  with_clinic(() => {
-    send_all("ann", extension + ["SUBMIT c2"])
-    propose("bo", "rival", "2027-12 2027-12", "80")
-    reply = simulate(() => send("fay", "AWARD ann/c2"))
-    if reply.is_empty() { wait_for_unanswered_write() }
-
-    sign_in("later", "fay")
-    was_saved = status_of("later", "ann/c2") == "awarded"
-    if reply == "OK" { expect was_saved }
-    if reply.starts_with("ERR unsaved") { expect not was_saved }
-
-    (status, held) = if was_saved { ("replaced", 25) } else { ("awarded", 60) }
-    expect status_of("later", "ann/clinic") == status
-    expect send("later", "AWARD bo/rival")
-      == "ERR overcommitted person=maya month=2027-12 awarded={held}.00 wanted=80.00"
-    if not was_saved {
-      expect send("later", "REVOKE ann/clinic") == "ERR pending amendment=ann/c2"
-    }
-  })
-}
-
-// All that's stored, as Ann sees it.
-fn everything(connection: Str) -> List<Text> {
-  ["PEOPLE", "FUNDERS", "PROPOSALS", "SHOW reading", "BUDGET reading", "BUDGET won"].flat_map(
-    request => report(connection, request)
-  )
-}
-
-fn with_proposals(scenario: fn()) {
-  with_office(() => {
-    send_all("ann", reading_draft + ["NEW spare ford 2027-01 2027-01"])
-    for name in ["sent", "won"] { propose("ann", name, "2027-01 2027-01", "10") }
-    send_all("fay", ["AWARD ann/won"])
-    scenario()
-  })
-}
-
-test "whatever fails, each kind of write is saved whole or not at all, as its reply says" {
-  (user, request) = each(
-    ("ann", "NEW next ford 2029-01 2029-12"),
-    ("ann", "AMEND won longer 2027-02 2027-03"),
-    ("ann", "EFFORT reading lee 2027-04 2027-06 25"),
-    ("ann", "EXPENSE reading trip travel 2027-05 2027-05 900"),
-    ("ann", "DROP reading van"),
-    ("ann", "CEILING reading 90000"),
-    ("ann", "MOVE reading 2027-11"),
-    ("ann", "DELETE spare"),
-    ("ann", "SUBMIT reading"),
-    ("ann", "WITHDRAW sent"),
-    ("fay", "PERSON maya 1 0 0 2027-07"),
-    ("fay", "FUNDER ford 20 supplies"),
-    ("fay", "DECLINE ann/sent"),
-    ("fay", "REVOKE ann/won"),
-  )
-
-  var before = List<Text>(), after = List<Text>()
-  with_proposals(() => {
-    before = everything("ann")
-    send_all(user, [request])
-    after = everything("ann")
-  })
-
-  expect after != before
-  with_proposals(() => {
-    reply = simulate(() => send(user, request))
-    if reply.is_empty() { wait_for_unanswered_write() }
-    sign_in("later", "ann")
-    found = everything("later")
-    expect found == before or found == after
-    if reply.starts_with("OK") { expect found == after }
-    if reply.starts_with("ERR") and not reply.starts_with("ERR down") { expect found == before }
-  })
-}
-
-test "an award that races with a withdrawal and an exclusion ends as its replies say" {
-  with_office(() => {
-    propose("ann", "a", "2027-01 2027-01", "100")
-    replies =
-      race([("fay", "AWARD ann/a"), ("ann", "WITHDRAW a"), ("fay", "FUNDER ford 10 salary")])
-
-    total = report("ann", "BUDGET a")[1]
-    if replies[0] == "OK" {
-      expect replies[1..] == ["ERR status the proposal's status is awarded", "OK"]
-      expect total.ends_with("overhead=625.00 total=6875.00")
-    } else {
-      expect replies[0].starts_with("ERR missing") or replies[0].starts_with("ERR stale")
-      expect replies[1..] == ["OK", "OK"]
-      expect total.ends_with("overhead=125.00 total=6375.00")
-    }
-  })
-}
-
-test "when an amendment is submitted as its award is revoked, only one of them goes through" {
-  with_clinic(() => {
-    send_all("ann", extension)
-    replies = race([("ann", "SUBMIT c2"), ("fay", "REVOKE ann/clinic")])
-    if replies[1] == "OK" {
-      expect replies[0].starts_with("ERR outdated")
-    } else {
-      expect replies == ["OK total=56368.13", "ERR pending amendment=ann/c2"]
-    }
-  })
-}
-
-test "a rival that races with an amendment's award never gets the time that the grant keeps" {
-  with_clinic(() => {
-    send_all("ann", extension + ["SUBMIT c2"])
-    propose("bo", "rival", "2027-09 2027-09", "41")
-    replies =
-      race([("fay", "AWARD ann/c2"), ("fay", "AWARD bo/rival"), ("fay", "REVOKE ann/clinic")])
-    expect replies[..2]
-      == ["OK", "ERR overcommitted person=maya month=2027-09 awarded=60.00 wanted=41.00"]
-    expect replies[2] == "ERR pending amendment=ann/c2"
-      or replies[2] == "ERR status the proposal's status is replaced"
-  })
-}
-
-test "when two sessions amend one award at once, only one gets a draft" {
-  with_clinic(() => {
-    expect race([("ann", "AMEND clinic a 2027-10"), ("ann", "AMEND clinic b 2027-10")]).sorted()
-      == ["ERR exists you already have an amendment of that award", "OK"]
-  })
-}
-
-test "a move that races with an edit and a submission ends as their replies say" {
-  with_office(() => {
-    send_all("ann", ["NEW a ford 2027-01 2027-01", "EFFORT a maya 2027-01 2027-01 100"])
-    replies = race([
-      ("ann", "MOVE a 2027-07"),
-      ("ann", "EXPENSE a van equipment 2027-01 2027-01 1000"),
-      ("ann", "SUBMIT a"),
-    ])
-
-    too_late = "ERR status the proposal's status is pending"
-    (was_moved, has_van) = (replies[0] == "OK", replies[1] == "OK")
-    expect was_moved or replies[0] == too_late
-    expect has_van or replies[1] == too_late or (was_moved and replies[1].starts_with("ERR bad"))
-
-    (month, staff) = if was_moved { ("2027-07", 7_081_25) } else { ("2027-01", 6_875_00) }
-    expect replies[2] == "OK total={two_places(staff + if has_van { 1_000_00 } else { 0 })}"
-    rows = report("ann", "SHOW a")
-    expect rows.size == if has_van { 3 } else { 2 }
-    expect rows.all(row => row.contains(" first={month} last={month} "))
-  })
-}
-
-test "two sessions that edit one draft at once both keep their edits" {
-  with_office(() => {
-    send_all("ann", ["NEW a ford 2027-01 2027-12"])
-    replies =
-      race([("ann", "EFFORT a maya 2027-01 2027-12 5"), ("ann", "EFFORT a lee 2027-01 2027-12 5")])
-    expect replies == ["OK", "OK"]
-    expect report("ann", "SHOW a").count(row => row.starts_with("effort")) == 2
-  })
-}
-
-fn expect_outdated(name: Str) {
-  for request in ["SUBMIT {name}", "CHECK {name}", "SOLVE {name} maya 2028-01 2028-01"] {
-    expect send("ann", request)
-      == "ERR outdated the award that this amends has been revoked or changed"
-  }
 }
