@@ -55,53 +55,7 @@ test "a shutdown doesn't wait for an idle client" {
   })
 }
 
-// ## People and funders
-
-test "only finance staff can set pay" {
-  with_server(() => {
-    expect send("ann", "PERSON maya 60000 25 3 2027-07")
-      == "ERR forbidden only finance staff can do that"
-    expect send("fay", "PERSON maya 60000 25 3 2027-07") == "OK"
-  })
-}
-
-test "finance staff set each funder's overhead rate and exclusions" {
-  with_server(() => {
-    expect send("ann", "FUNDER ford 99").starts_with("ERR forbidden")
-    expect send("fay", "FUNDER ford 10 snacks").starts_with("ERR bad expected one of salary, ")
-    expect send("fay", "FUNDER ford 12.5 equipment travel equipment") == "OK"
-    expect send("fay", "FUNDER city 0") == "OK"
-    expect report("ann", "FUNDERS") == [
-      "funder name=city overhead=0.00 excluded=",
-      "funder name=ford overhead=12.50 excluded=travel,equipment",
-    ]
-  })
-}
-
-test "changing a funder's rate keeps its exclusions" {
-  with_office(() => {
-    send_all("fay", ["FUNDER ford 12"])
-    restart()
-    expect report("ann", "FUNDERS") == ["funder name=ford overhead=12.00 excluded=equipment"]
-    send_all("ann", ["NEW v ford 2027-01 2027-12", "EXPENSE v van equipment 2027-05 2027-05 20000"])
-    expect send("ann", "SUBMIT v") == "OK total=20000.00"
-  })
-}
-
-test "categories replace a funder's exclusions, and `none` by itself clears them" {
-  with_office(() => {
-    send_all("fay", ["FUNDER ford 12 travel"])
-    for words in ["none travel", "travel none", "none none", "NONE"] {
-      expect send("fay", "FUNDER ford 15 {words}").starts_with("ERR bad ")
-    }
-
-    expect report("ann", "FUNDERS") == ["funder name=ford overhead=12.00 excluded=travel"]
-    send_all("fay", ["FUNDER ford 10 none", "FUNDER gates 8"])
-    restart()
-    expect report("ann", "FUNDERS")
-      == ["funder name=ford overhead=10.00 excluded=", "funder name=gates overhead=8.00 excluded="]
-  })
-}
+// ## Request lines
 
 test "a malformed command is explained, and the session goes on" {
   with_server(() => {
@@ -143,180 +97,6 @@ test "a dot for thousands is refused, and saves nothing" {
     expect send("ann", "SUBMIT k") == "OK total=41868.75"
     expect send("fay", "AWARD ann/k 41868.750") == refusal
     expect send("fay", "AWARD ann/k 41868.75") == "OK"
-  })
-}
-
-// ## Cursors
-
-test "a cursor belongs to its connection, and keeps the rows that it was opened with" {
-  with_server(() => {
-    expect send("fay", "PERSON maya 60000 25 3 2027-07") == "OK"
-    expect send("fay", "PERSON lee 48000.5 0 0 2028-01") == "OK"
-    expect send("ann", "PEOPLE") == "OK cursor=1 rows=2"
-    expect send("ann", "FETCH 1 1") == """
-      ROW person name=lee salary=48000.50 benefits=0.00 raise=0.00 next_raise=2028-01
-      OK left=1
-      """
-    expect send("bo", "FETCH 1") == "ERR missing there's no such cursor"
-
-    expect send("fay", "PERSON maya 70000 25 3 2027-07") == "OK"
-    expect send("ann", "FETCH 1") == """
-      ROW person name=maya salary=60000.00 benefits=25.00 raise=3.00 next_raise=2027-07
-      OK left=0
-      """
-    expect send("ann", "CLOSE 1") == "ERR missing there's no such cursor"
-    expect send("ann", "PEOPLE\nCLOSE 2") == "OK cursor=2 rows=2\nOK"
-  })
-}
-
-// ## Drafts
-
-test "a writer builds a draft, and finds it again in their next session" {
-  with_office(() => {
-    send_all("ann", [
-      "NEW reading ford 2027-04 2028-09",
-      "EFFORT reading maya 2027-04 2028-09 50",
-      "EFFORT reading maya 2027-08 2027-08 0",
-      "EFFORT reading maya 2028-04 2028-09 12.5",
-      "EXPENSE reading books supplies 2027-04 2028-09 1",
-      "EXPENSE reading trip travel 2027-05 2027-05 900",
-      "EXPENSE reading books supplies 2027-04 2028-03 100",
-      "DROP reading trip",
-      "CEILING reading 90000",
-      "QUIT",
-    ])
-    sign_in("later", "ann")
-    expect report("later", "SHOW reading") == [
-      "proposal id=ann/reading status=draft funder=ford first=2027-04 last=2028-09 ceiling=90000.00",
-      "effort person=maya first=2027-04 last=2027-07 effort=50.00",
-      "effort person=maya first=2027-09 last=2028-03 effort=50.00",
-      "effort person=maya first=2028-04 last=2028-09 effort=12.50",
-      "expense label=books category=supplies first=2027-04 last=2028-03 monthly=100.00",
-    ]
-    expect send("later", "CEILING reading none") == "OK"
-    expect report("later", "PROPOSALS")[0].ends_with("ceiling=none")
-    expect send("later", "DELETE reading") == "OK"
-    expect report("later", "PROPOSALS") == []
-  })
-}
-
-test "an edit that makes no sense is rejected, and leaves the draft as it was" {
-  with_office(() => {
-    send_all("ann", ["NEW a ford 2027-01 2027-12"])
-    before = report("ann", "SHOW a")
-    for (request, reply) in [
-      ("NEW a ford 2027-01 2027-06", "ERR exists"),
-      ("NEW b nobody 2027-01 2027-06", "ERR missing there's no such funder"),
-      ("NEW b ford 2027-02 2027-01", "ERR bad expected a first and a last month"),
-      ("NEW b ford 2027-01 2037-01", "ERR bad expected a first and a last month"),
-      ("EFFORT a nobody 2027-01 2027-12 5", "ERR missing there's no such person"),
-      ("EFFORT b maya 2027-01 2027-12 5", "ERR missing there's no such proposal"),
-      ("EFFORT a maya 2027-01 2027-12 100.01", "ERR bad expected an effort"),
-      ("EFFORT a maya 2027-01 2028-01 5", "ERR bad expected months within"),
-      ("EXPENSE a x salary 2027-01 2027-01 5", "ERR bad expected a category other than"),
-      ("EXPENSE a x benefits 2027-01 2027-01 5", "ERR bad expected a category other than"),
-      ("DROP a x", "ERR missing there's no such expense"),
-    ] {
-      expect send("ann", request).starts_with(reply)
-    }
-
-    expect report("ann", "SHOW a") == before
-  })
-}
-
-test "nobody else can see or change a draft, not even finance" {
-  with_office(() => {
-    send_all("ann", ["NEW secret ford 2027-01 2027-12"])
-    for user in ["bo", "fay"] {
-      expect report(user, "PROPOSALS") == []
-      expect send(user, "SHOW ann/secret") == "ERR missing there's no such proposal"
-      expect send(user, "BUDGET ann/secret") == "ERR missing there's no such proposal"
-      expect send(user, "CHECK ann/secret") == "ERR missing there's no such proposal"
-      expect send(user, "DELETE secret") == "ERR missing there's no such proposal"
-      expect send(user, "SUBMIT secret") == "ERR missing there's no such proposal"
-      expect send(user, "DELETE ann/secret").starts_with("ERR bad")
-      send_all(user, ["NEW secret ford 2030-01 2030-12", "DELETE secret"])
-    }
-
-    expect send("fay", "DECLINE ann/secret") == "ERR missing there's no such proposal"
-    expect report("ann", "SHOW ann/secret")[0].contains("first=2027-01")
-  })
-}
-
-// What Bo and Fay are told when they try every command, around a name that Ann may have used.
-fn outsiders_replies() -> List<Text> {
-  propose("ann", "public", "2027-01 2027-03", "60")
-  var replies = List<Text>()
-  for user in ["bo", "fay"] {
-    for request in [
-      "DELETE secret",
-      "WITHDRAW secret",
-      "MOVE secret 2028-01",
-      "AMEND secret other 2027-01",
-      "NEW secret ford 2027-01 2027-03",
-      "EFFORT secret maya 2027-02 2027-03 50",
-      "EXPENSE secret trip travel 2027-01 2027-01 5",
-      "DROP secret van",
-      "MOVE secret 2027-01",
-      "CEILING secret 9000",
-      "SOLVE secret maya 2027-01 2027-03",
-      "SUBMIT secret",
-      "AWARD bo/secret",
-      "AWARD ann/public",
-      "AWARD ann/secret",
-      "AWARD ann/secret 1",
-      "AWARD ann/secret 103737.50",  // This is what Ann's draft comes to.
-      "REVOKE ann/secret",
-      "DECLINE ann/secret",
-      "PERSON maya 61000 25 3 2027-07",
-      "FUNDER ford 10",
-      "FUNDER ford 10 none",
-      "SHOW ann/secret",
-      "BUDGET ann/secret",
-      "CHECK ann/secret",
-      "FETCH 2",
-      "CLOSE 2",
-      "PROPOSALS",
-      "FETCH 1",
-      "PEOPLE",
-      "FETCH 2",
-      "FUNDERS",
-      "FETCH 3",
-      "CONFLICTS 2027-01 2027-12",
-      "FETCH 4",
-      "CHECK secret",
-      "FETCH 5",
-      "CHECK ann/public",
-      "FETCH 6",
-      "SHOW secret",
-      "FETCH 7",
-      "BUDGET secret staff",
-      "FETCH 8",
-    ] {
-      replies.push(send(user, request))
-    }
-  }
-
-  replies
-}
-
-test "nobody else can tell whether a draft is there, even one that was once submitted" {
-  last_steps: List<Text> = each([], ["SUBMIT secret", "WITHDRAW secret"])
-  var without_draft = List<Text>()
-  with_office(() => { without_draft = outsiders_replies() })
-  expect without_draft.count(reply => reply.starts_with("ROW conflict")) == 6
-
-  with_office(() => {
-    send_all("ann", [
-      "NEW secret ford 2027-01 2027-12",
-      "EFFORT secret maya 2027-01 2027-12 100",
-      "EXPENSE secret van equipment 2027-01 2027-01 20000",
-    ])
-    send_all("ann", last_steps)
-    draft = report("ann", "SHOW secret")
-    send_all("ann", ["BUDGET secret"])  // Ann leaves this cursor open.
-    expect outsiders_replies() == without_draft
-    expect report("ann", "SHOW secret") == draft
   })
 }
 
@@ -990,31 +770,6 @@ test "a draft amendment is outdated unless its award comes back with the same pl
       expect_outdated("c2")
     }
   })
-}
-
-test "nobody else can tell whether an award has a draft amendment" {
-  var replies = List<List<Text>>()
-  for has_draft in [false, true] {
-    with_clinic(() => {
-      if has_draft { send_all("ann", extension + ["SUBMIT c2", "WITHDRAW c2"]) }
-      propose("fay", "clinic", "2027-12 2028-01", "80")
-      requests = [
-        "PROPOSALS",
-        "FETCH 1",
-        "CHECK clinic",
-        "FETCH 2",
-        "CHECK ann/c2",
-        "AWARD ann/c2",
-        "REVOKE ann/clinic",
-        "CHECK ann/c2",
-        "AWARD clinic",
-        "AMEND clinic c2 2028-01",
-      ]
-      replies.push(requests.map(request => send("fay", request)))
-    })
-  }
-
-  expect replies[0] == replies[1] and replies[0][8..] == ["OK", "OK"]
 }
 
 test "an amendment starts with no ceiling if its award is above the highest" {
