@@ -1,11 +1,8 @@
 // These tests run the real main on a simulated network, disk and clock. Those here are about
 // connections and request lines, and src/scenes/ has a file for each other topic.
 import server/scenarios { checkpoint, send_sigterm, write_bytes }
-import ./row_fields { cents_in }
-import ./samples { Salary }
-import ./units { Amount, Effort, Rate, two_places }
 import ./scenes/client { report, restart, send, send_all, sign_in, status_of, totals }
-import ./scenes/office { extension, propose, reading_draft, with_clinic, with_office }
+import ./scenes/office { extension, propose, with_clinic, with_office }
 
 with scenarios
 
@@ -97,380 +94,6 @@ test "a dot for thousands is refused, and saves nothing" {
     expect send("ann", "SUBMIT k") == "OK total=41868.75"
     expect send("fay", "AWARD ann/k 41868.750") == refusal
     expect send("fay", "AWARD ann/k 41868.75") == "OK"
-  })
-}
-
-// ## Budgets
-
-test "a budget is shown by the proposal's own grant years" {
-  with_office(() => {
-    send_all("ann", reading_draft)
-    expect report("ann", "BUDGET reading") == [
-      "year year=1 first=2027-04 last=2028-03 salary=30675.00 benefits=7668.75 equipment=20000.00"
-        + " supplies=300.00 eligible=38643.75 overhead=3864.38 total=62508.13",
-      "year year=2 first=2028-04 last=2028-09 salary=15681.75 benefits=3920.44"
-        + " supplies=300.00 eligible=19902.19 overhead=1990.22 total=21892.41",
-      "total first=2027-04 last=2028-09 salary=46356.75 benefits=11589.19 equipment=20000.00"
-        + " supplies=600.00 eligible=58545.94 overhead=5854.60 total=84400.54",
-    ]
-    expect report("ann", "BUDGET reading months")[1]
-      == "month year=1 month=2027-05 salary=2500.00 benefits=625.00 equipment=20000.00"
-        + " eligible=3125.00 overhead=312.50 total=23437.50"
-  })
-}
-
-test "the figures that are sent agree to the cent" {
-  with_office(() => {
-    send_all("fay", ["PERSON lee 47123.45 21.37 2.71 2027-09", "FUNDER ford 13.33 equipment"])
-    send_all("ann", reading_draft + ["EFFORT reading lee 2027-06 2028-08 33.33"])
-    by_month = report("ann", "BUDGET reading months")
-    by_person = report("ann", "BUDGET reading staff")
-    total = by_month.last() else panic("a budget ends with its total")
-    expect total.starts_with("total ")
-
-    staff_fields: List<Text> = ["salary", "benefits"]
-    all_fields = staff_fields + ["equipment", "supplies", "eligible", "overhead", "total"]
-    for (lines, kind, fields) in [
-      (by_month, "month", all_fields),
-      (by_month, "year", all_fields),
-      (by_person, "staff", staff_fields),
-    ] {
-      column = lines.filter(row => row.starts_with(kind))
-      for field in fields {
-        expect column.sum(row => cents_in(row, field)) == cents_in(total, field)
-      }
-    }
-  })
-}
-
-test "a draft follows changes to pay and to its funder's terms" {
-  with_office(() => {
-    send_all("ann", ["NEW a ford 2027-01 2027-01", "EFFORT a lee 2027-01 2027-01 100"])
-    expect report("ann", "BUDGET a")[1].ends_with("eligible=4800.00 overhead=480.00 total=5280.00")
-    send_all("fay", ["PERSON lee 12000 20 0 2027-07", "FUNDER ford 50 benefits"])
-    expect report("ann", "BUDGET a")[1].ends_with("eligible=1000.00 overhead=500.00 total=1700.00")
-  })
-}
-
-// ## Solving
-
-test "the effort that's solved for fills the ceiling, and the draft is left to its writer" {
-  with_office(() => {
-    send_all("ann", reading_draft)
-    solve = "SOLVE reading lee 2027-04 2028-03"
-    expect send("ann", solve) == "ERR missing there's no such ceiling"
-
-    // A year of Lee costs 48,000 * 1.2 * 1.1 = 63,360, and 15,599.46 is left.
-    send_all("ann", ["CEILING reading 100000"])
-    expect send("ann", solve) == "OK effort=24.62 total=99999.77 free=100.00"
-    expect report("ann", "BUDGET reading")[2].ends_with("total=84400.54")
-    send_all("ann", ["EFFORT reading lee 2027-04 2028-03 24.62"])
-    expect report("ann", "BUDGET reading")[2].ends_with("total=99999.77")
-    expect send("ann", solve) == "OK effort=24.62 total=99999.77 free=100.00"
-
-    send_all("ann", ["CEILING reading 1000000"])
-    expect send("ann", solve) == "OK effort=100.00 total=147760.54 free=100.00"
-    send_all("ann", ["CEILING reading 84400.54"])
-    expect send("ann", solve) == "OK effort=0.00 total=84400.54 free=100.00"
-    send_all("ann", ["CEILING reading 84400.53"])
-    expect send("ann", solve) == "ERR ceiling total=84400.54 ceiling=84400.53"
-  })
-}
-
-// ## Submitting
-
-test "a submitted proposal is seen by everyone, and its budget stays as it was sent" {
-  with_office(() => {
-    send_all("ann", reading_draft)
-    sent = report("ann", "BUDGET reading months")
-    expect send("ann", "SUBMIT reading") == "OK total=84400.54"
-    send_all("fay", ["PERSON maya 90000 30 5 2027-01", "FUNDER ford 50 none"])
-    for request in [
-      "EFFORT reading maya 2027-04 2027-04 1",
-      "DROP reading van",
-      "CEILING reading 1",
-      "DELETE reading",
-      "SUBMIT reading",
-    ] {
-      expect send("ann", request) == "ERR status the proposal's status is pending"
-    }
-
-    expect report("bo", "BUDGET ann/reading months") == sent
-    expect report("bo", "PROPOSALS")[0].starts_with("proposal id=ann/reading status=pending")
-  })
-}
-
-test "a proposal that's withdrawn or declined is its writer's draft again" {
-  (user, request) = each(("ann", "WITHDRAW reading"), ("fay", "DECLINE ann/reading"))
-  with_office(() => {
-    send_all("ann", reading_draft + ["SUBMIT reading"])
-    expect send("bo", "DECLINE ann/reading").starts_with("ERR forbidden")
-    expect send("bo", "WITHDRAW reading").starts_with("ERR missing")
-    expect send(user, request) == "OK"
-    expect report("bo", "PROPOSALS") == []
-    expect send("ann", "WITHDRAW reading") == "ERR status the proposal's status is draft"
-    expect send("ann", "DROP reading van") == "OK"
-  })
-}
-
-test "a proposal can't be submitted over its ceiling" {
-  with_office(() => {
-    send_all("ann", reading_draft + ["CEILING reading 84400.53"])
-    expect send("ann", "SUBMIT reading") == "ERR ceiling total=84400.54 ceiling=84400.53"
-    send_all("ann", ["CEILING reading 84400.54", "SUBMIT reading"])
-  })
-}
-
-// ## Awards
-
-test "awards can fill a person's time, but not pass it, even for one month" {
-  with_office(() => {
-    propose("ann", "a", "2027-01 2027-12", "60")
-    propose("bo", "fits", "2027-07 2028-06", "40")
-    propose("bo", "over", "2027-12 2028-11", "0.01")
-    propose("bo", "later", "2028-07 2029-06", "100")
-    expect send("ann", "AWARD ann/a").starts_with("ERR forbidden")
-    send_all("fay", ["AWARD ann/a", "AWARD bo/fits", "AWARD bo/later"])
-    expect send("fay", "AWARD bo/over")
-      == "ERR overcommitted person=maya month=2027-12 awarded=100.00 wanted=0.01"
-
-    send_all("fay", ["REVOKE ann/a"])
-    expect send("fay", "AWARD bo/over").starts_with("ERR overcommitted person=maya month=2028-07")
-    send_all("fay", ["REVOKE bo/later", "AWARD bo/over"])
-  })
-}
-
-test "an award can't be repeated, edited or withdrawn" {
-  with_office(() => {
-    propose("ann", "a", "2027-01 2027-12", "10")
-    expect send("fay", "REVOKE ann/a") == "ERR status the proposal's status is pending"
-    expect send("fay", "AWARD ann/a") == "OK"
-    for (user, request) in [
-      ("fay", "AWARD ann/a"),
-      ("fay", "DECLINE ann/a"),
-      ("ann", "WITHDRAW a"),
-      ("ann", "DELETE a"),
-      ("ann", "EFFORT a maya 2027-01 2027-12 100"),
-    ] {
-      expect send(user, request) == "ERR status the proposal's status is awarded"
-    }
-  })
-}
-
-test "overhead on a category that has been excluded since has to go before the award" {
-  with_office(() => {
-    send_all("ann", reading_draft + ["SUBMIT reading"])
-    propose("bo", "no-supplies", "2027-01 2027-12", "10")
-    send_all("fay", ["FUNDER ford 10 equipment supplies", "AWARD bo/no-supplies"])
-    expect send("fay", "AWARD ann/reading")
-      == "ERR stale this charges overhead on supplies, which the funder now excludes"
-    expect send("ann", "WITHDRAW reading") == "OK"
-    expect send("ann", "SUBMIT reading") == "OK total=84340.54"
-    expect send("fay", "AWARD ann/reading") == "OK"
-  })
-}
-
-// ## Awards that name a total
-
-// Ann submits `reading` at 8,373.75, and then again with nine times as much of Maya's time.
-fn submit_and_enlarge() {
-  send_all("ann", ["NEW reading ford 2027-01 2027-12", "EFFORT reading maya 2027-01 2027-12 10"])
-  expect send("ann", "SUBMIT reading") == "OK total=8373.75"
-  send_all("ann", ["WITHDRAW reading", "EFFORT reading maya 2027-01 2027-12 90"])
-  expect send("ann", "SUBMIT reading") == "OK total=75363.75"
-}
-
-test "a budget isn't awarded if its total differs from the one that finance names" {
-  with_office(() => {
-    submit_and_enlarge()
-    for total in ["8373.75", "75363.74", "75363.76"] {
-      expect send("fay", "AWARD ann/reading {total}")
-        == "ERR mismatch total=75363.75 expected={total}"
-    }
-
-    expect status_of("fay", "ann/reading") == "pending"
-  })
-}
-
-test "the total to name is the one that was submitted, whatever has happened to pay since" {
-  with_office(() => {
-    submit_and_enlarge()
-    send_all("fay", ["PERSON maya 72000 25 3 2028-07"])
-    expect send("fay", "AWARD ann/reading 89100") == "ERR mismatch total=75363.75 expected=89100.00"
-    expect send("fay", "AWARD ann/reading 75363.75") == "OK"
-
-    restart()
-    expect status_of("fay", "ann/reading") == "awarded"
-    expect send("fay", "AWARD ann/reading 1") == "ERR status the proposal's status is awarded"
-  })
-}
-
-test "a mismatch comes after forbidden, missing and status, and before overcommitted and stale" {
-  with_office(() => {
-    submit_and_enlarge()
-    send_all("fay", ["PERSON maya 72000 25 3 2028-07", "AWARD ann/reading 75363.75"])
-    send_all("ann", ["NEW youth ford 2027-01 2027-12", "EFFORT youth maya 2027-01 2027-12 20"])
-    for request in ["AWARD ann/youth 19800", "AWARD ann/youth 1", "AWARD ann/nothing 1"] {
-      expect send("fay", request) == "ERR missing there's no such proposal"
-    }
-
-    send_all("fay", ["NEW own ford 2027-01 2027-12"])
-    expect send("fay", "AWARD own 1") == "ERR status the proposal's status is draft"
-
-    mismatch = "ERR mismatch total=19800.00 expected=19000.00"
-    expect send("ann", "SUBMIT youth") == "OK total=19800.00"
-    expect send("fay", "AWARD ann/youth 19000") == mismatch
-    expect send("fay", "AWARD ann/youth 19800")
-      == "ERR overcommitted person=maya month=2027-01 awarded=90.00 wanted=20.00"
-
-    send_all("fay", ["FUNDER ford 10 equipment benefits"])
-    expect send("fay", "AWARD ann/youth 19000") == mismatch
-    expect send("fay", "AWARD ann/youth 19800.0")
-      == "ERR stale this charges overhead on benefits, which the funder now excludes"
-    expect send("ann", "AWARD ann/youth 19000") == "ERR forbidden only finance staff can do that"
-  })
-}
-
-test "a malformed total awards nothing" {
-  with_office(() => {
-    send_all("fay", ["PERSON maya 72000 25 3 2028-07"])
-    propose("ann", "youth", "2027-01 2027-12", "20")
-    for total in ["19800.001", "-1", "none", "19,800", "99999999999999999999"] {
-      expect send("fay", "AWARD ann/youth {total}")
-        == "ERR bad expected a number with up to two decimal places"
-    }
-
-    expect send("fay", "AWARD ann/youth 19800 1") == "ERR usage AWARD writer/proposal [total]"
-    expect status_of("fay", "ann/youth") == "pending"
-  })
-}
-
-test "a total can be 0, or above the highest ceiling" {
-  with_office(() => {
-    send_all("ann", ["NEW empty ford 2027-01 2027-12"])
-    expect send("ann", "SUBMIT empty") == "OK total=0.00"
-    expect send("fay", "AWARD ann/empty 0.01") == "ERR mismatch total=0.00 expected=0.01"
-    send_all("fay", ["AWARD ann/empty 0", "REVOKE ann/empty", "AWARD ann/empty"])
-
-    send_all("fay", ["FUNDER big 200"])
-    send_all("ann", ["NEW huge big 2027-01 2036-12"])
-    for i in 1..=28 {
-      send_all("ann", ["EXPENSE huge e{i} other 2027-01 2036-12 100000000"])
-    }
-
-    expect send("ann", "SUBMIT huge") == "OK total=1008000000000.00"
-    expect send("fay", "AWARD ann/huge 0") == "ERR mismatch total=1008000000000.00 expected=0.00"
-    expect send("fay", "AWARD ann/huge 1008000000000") == "OK"
-  })
-}
-
-test "a resubmission that costs exactly the same is awarded" {
-  with_office(() => {
-    propose("ann", "a", "2027-01 2027-02", "10")
-    was_read = totals("fay", "ann/a")[1]
-    _ = resubmit(["EFFORT a maya 2027-01 2027-01 20", "EFFORT a maya 2027-02 2027-02 0"])
-    expect send("fay", "AWARD ann/a {was_read}") == "OK"
-  })
-}
-
-// What can happen to a pending proposal between finance's reading it and awarding it.
-type Interlude =
-  | resubmit
-  | change_effort(Effort)
-  | change_expense(Amount)
-  | change_pay(Salary)
-  | change_overhead(Rate)
-
-type Interludes = List<Interlude> where it.size <= 6
-
-// Withdraws `a`, edits it and submits it again. Returns the total that SUBMIT gives.
-fn resubmit(edits: List<Text>) -> Text {
-  send_all("ann", ["WITHDRAW a"] + edits)
-  send("ann", "SUBMIT a").strip_prefix("OK total=") else panic("it has no ceiling")
-}
-
-test "whatever has happened since finance read a total, only that total is awarded" (
-  interludes: Interludes,
-) {
-  with_office(() => {
-    propose("ann", "a", "2027-01 2027-12", "10")
-    was_read = totals("fay", "ann/a")[1]
-    var sent = copy was_read
-    for interlude in interludes {
-      match interlude {
-        :resubmit => sent = resubmit([])
-        :change_effort(effort) =>
-          sent = resubmit(["EFFORT a maya 2027-01 2027-12 {two_places(effort)}"])
-        :change_expense(amount) =>
-          sent = resubmit(["EXPENSE a van equipment 2027-01 2027-01 {two_places(amount)}"])
-        :change_pay(salary) => send_all("fay", ["PERSON maya {two_places(salary)} 25 3 2027-07"])
-        :change_overhead(rate) => send_all("fay", ["FUNDER ford {two_places(rate)} equipment"])
-      }
-    }
-
-    if sent != was_read {
-      expect send("fay", "AWARD ann/a {was_read}")
-        == "ERR mismatch total={sent} expected={was_read}"
-    }
-
-    expect send("fay", "AWARD ann/a {sent}") == "OK"
-    expect status_of("fay", "ann/a") == "awarded"
-    expect totals("fay", "ann/a")[1] == sent
-  })
-}
-
-// ## Conflicts
-
-test "conflicts are the months in which pending proposals could take more than all of someone" {
-  with_office(() => {
-    propose("ann", "won", "2027-01 2027-12", "50")
-    send_all("fay", ["AWARD ann/won"])
-    propose("ann", "exact", "2027-06 2028-01", "50")
-    expect report("bo", "CONFLICTS 2027-01 2036-12") == []
-
-    propose("bo", "more", "2027-12 2028-11", "50.01")
-    december = "conflict person=maya month=2027-12 awarded=50.00 pending=100.01 total=150.01"
-      + " proposals=ann/exact,ann/won,bo/more"
-    january = "conflict person=maya month=2028-01 awarded=0.00 pending=100.01 total=100.01"
-      + " proposals=ann/exact,bo/more"
-    expect report("bo", "CONFLICTS 2027-01 2036-12") == [december, january]
-    expect report("bo", "CONFLICTS 2028-01 2028-01 maya") == [january]
-    expect report("bo", "CONFLICTS 2027-01 2036-12 lee") == []
-    expect send("bo", "CONFLICTS 2027-01 2036-12 nobody") == "ERR missing there's no such person"
-
-    send_all("fay", ["DECLINE bo/more"])
-    expect report("bo", "CONFLICTS 2027-01 2036-12") == []
-  })
-}
-
-test "a writer can check a draft before submitting it, and nobody else sees it counted" {
-  with_office(() => {
-    propose("bo", "a", "2027-01 2027-02", "60")
-    propose("bo", "b", "2027-01 2027-01", "60")
-    send_all("ann", ["NEW mine ford 2027-01 2027-12", "EFFORT mine maya 2027-02 2027-12 41"])
-    expect report("ann", "CHECK mine") == [
-      "conflict person=maya month=2027-02 awarded=0.00 pending=101.00 total=101.00 proposals=ann/mine,bo/a",
-    ]
-    expect report("ann", "CHECK mine 2026-01 2028-12 maya") == report("ann", "CHECK mine")
-    expect report("ann", "CHECK mine 2027-01 2027-12 lee") == []
-    expect send("ann", "CHECK mine 2027-01 2027-12 nobody") == "ERR missing there's no such person"
-    expect send("bo", "CHECK ann/mine 2027-01 2027-12 maya")
-      == "ERR missing there's no such proposal"
-    expect report("bo", "CHECK a") == [
-      "conflict person=maya month=2027-01 awarded=0.00 pending=120.00 total=120.00 proposals=bo/a,bo/b",
-    ]
-  })
-}
-
-test "solving says how much of the person's time awards have left" {
-  with_office(() => {
-    propose("bo", "won", "2027-12 2028-06", "70")
-    propose("bo", "hoped", "2027-01 2027-12", "20")
-    send_all("fay", ["AWARD bo/won"])
-    send_all("ann", ["NEW a ford 2027-01 2027-12", "CEILING a 1000000"])
-    expect send("ann", "SOLVE a maya 2027-01 2027-12")
-      == "OK effort=100.00 total=83737.50 free=30.00"
-    expect send("ann", "SOLVE a maya 2027-01 2027-11").ends_with("free=100.00")
   })
 }
 
