@@ -1,7 +1,8 @@
 // These tests run the real main on a simulated network, disk and clock. Those here are about
 // connections and request lines, and src/scenes/ has a file for each other topic.
-import server/scenarios { checkpoint, send_sigterm, write_bytes }
-import ./scenes/client { report, send, send_all, sign_in }
+import server/scenarios { checkpoint, send_sigterm, wait, write_bytes }
+import ./scenes/client { report, send, send_all, sign_in, status_of }
+import ./scenes/office { with_office }
 
 with scenarios
 
@@ -51,7 +52,48 @@ test "a shutdown doesn't wait for an idle client" {
   })
 }
 
+// Expects the server to hang up after this long, to within a second, and to send nothing.
+fn expect_silent_hang_up(connection: Str, unfinished_line: Str, delay: Duration) {
+  early = write_bytes(connection, unfinished_line, delay - 1s)
+  expect early.bytes().is_empty() and not early.is_closed()
+  late = write_bytes(connection, "", 2s)
+  expect late.bytes().is_empty() and late.is_closed()
+}
+
+test "a client has a minute to sign in, and can then be silent for longer" {
+  with_server(() => {
+    expect_silent_hang_up("stranger", "", 60s)
+    wait(30s)
+    expect send("ann", "QUIT") == "OK bye"
+  })
+}
+
 // ## Request lines
+
+test "a line that's left unfinished for 30 s ends the connection, and isn't run" {
+  with_office(() => {
+    send_all("ann", ["NEW a ford 2027-04 2028-09"])
+    expect_silent_hang_up("ann", "DELETE a", 30s)
+    sign_in("later", "ann")
+    expect status_of("later", "a") == "draft"
+  })
+}
+
+test "a line can have 1,024 bytes before its newline" {
+  with_office(() => {
+    send_all("ann", ["NEW a ford 2027-04 2028-09"])
+    expect send("ann", "CEILING a none".pad_end(1_024)) == "OK"
+  })
+}
+
+test "a command and a view can be in any case of letters, but `none` can't" {
+  with_office(() => {
+    send_all("ann", ["new a ford 2027-04 2028-09", "Effort a maya 2027-04 2028-09 50"])
+    expect send("ann", "CEILING a NONE")
+      == "ERR bad expected a number with up to two decimal places"
+    expect report("ann", "budget a STAFF") == report("ann", "BUDGET a staff")
+  })
+}
 
 test "a malformed command is explained, and the session goes on" {
   with_server(() => {

@@ -1,8 +1,8 @@
 // Changing an award by AMEND. The tests of moving an amendment are in moves.tests.
-import server/scenarios
+import server/scenarios { start }
 import ../main { with_server }
-import ./client { report, restart, send, send_all, status_of, totals }
-import ./office { extension, propose, with_clinic }
+import ./client { report, restart, send, send_all, sign_in, status_of, totals }
+import ./office { extension, hire_a_hundred, propose, with_clinic, with_office }
 
 with scenarios
 
@@ -123,6 +123,40 @@ test "only someone who isn't on the award gets today's pay, which is fixed at SU
     send_all(user, [request])
     expect report("ann", "SHOW c2")[0].ends_with("amends=ann/clinic from=2027-01")
     expect send("ann", "SUBMIT c2") == "OK total=17985.00"
+  })
+}
+
+// Ann's award `big` has the most people that a proposal can, for two months.
+fn with_full_award(scenario: fn()) {
+  with_office(() => {
+    hire_a_hundred()
+    send_all("ann", ["NEW big ford 2027-01 2027-02"])
+    send_all("ann", List.filled_by(100, i => "EFFORT big p{i} 2027-01 2027-02 10"))
+    expect send("ann", "SUBMIT big") == "OK total=22000.00"
+    send_all("fay", ["AWARD ann/big"])
+    scenario()
+  })
+}
+
+test "someone who's only in closed months still counts toward an amendment's 100 people" {
+  with_full_award(() => {
+    send_all("ann", ["AMEND big big2 2027-02", "EFFORT big2 p0 2027-02 2027-02 0"])
+    for request in ["EFFORT big2 maya 2027-02 2027-02 1", "SOLVE big2 maya 2027-02 2027-02"] {
+      expect send("ann", request) == "ERR full there's no room for more staff"
+    }
+
+    expect send("ann", "DELETE big2") == "OK"
+  })
+}
+
+test "only an award's own writer can amend it, and they can with a new token" {
+  with_full_award(() => {
+    start(["TOKENS=ann:a-new-token-for-ann,fay:token-of-sixteen-fay"])
+    expect send("old", "LOGIN token-of-sixteen-ann") == "ERR login that token isn't valid"
+    sign_in("finance", "fay")
+    expect send("finance", "AMEND big big2 2027-02") == "ERR missing there's no such proposal"
+    send_all("new", ["LOGIN a-new-token-for-ann", "AMEND big big2 2027-02"])
+    expect send("new", "SUBMIT big2") == "OK total=22000.00"
   })
 }
 

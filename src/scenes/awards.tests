@@ -54,6 +54,22 @@ test "overhead on a category that has been excluded since has to go before the a
   })
 }
 
+test "`stale` names the first category at fault, whatever order FUNDER gave them in" {
+  with_office(() => {
+    send_all("ann", [
+      "NEW s ford 2027-01 2027-12",
+      "EXPENSE s rent other 2027-01 2027-12 500",
+      "EXPENSE s trip travel 2027-06 2027-06 1000",
+    ])
+    expect send("ann", "SUBMIT s") == "OK total=7700.00"
+    for (excluded, named) in [("other travel", "travel"), ("other", "other")] {
+      send_all("fay", ["FUNDER ford 10 {excluded}"])
+      expect send("fay", "AWARD ann/s")
+        == "ERR stale this charges overhead on {named}, which the funder now excludes"
+    }
+  })
+}
+
 // ## Awards that name a total
 
 // Ann submits `reading` at 8,373.75, and then again with nine times as much of Maya's time.

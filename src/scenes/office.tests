@@ -14,6 +14,11 @@ pub fn with_office(scenario: fn()) {
   })
 }
 
+// Adds p0 to p99, who each earn 1,000 a month.
+pub fn hire_a_hundred() {
+  send_all("fay", List.filled_by(100, i => "PERSON p{i} 12000 0 0 2027-07"))
+}
+
 // Its grant years begin in April, and Maya's raises come in July.
 pub const reading_draft: List<Text> = [
   "NEW reading ford 2027-04 2028-09",
