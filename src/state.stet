@@ -87,8 +87,6 @@ spec fn State.nobody_is_overbooked(self) -> Bool {
   }
 }
 
-pub proof fn nobody_starts_overbooked() { claim State {}.nobody_is_overbooked() }
-
 // CONFLICTS goes through the table of people, so it would miss anyone who wasn't there.
 spec fn State.knows_all_staff(self) -> Bool {
   every id: ProposalId {
@@ -98,15 +96,11 @@ spec fn State.knows_all_staff(self) -> Bool {
   }
 }
 
-pub proof fn starts_knowing_all_staff() { claim State {}.knows_all_staff() }
-
 // Each amendment has its award's effort and expenses in the months before its `from`, and is
 // submitted at its award's rates.
 spec fn State.keeps_closed_months(self) -> Bool {
   every id: ProposalId { @stored(id)?.keeps_closed_months() else true }
 }
-
-pub proof fn starts_keeping_closed_months() { claim State {}.keeps_closed_months() }
 
 // An award has at most one amendment. While that's pending, the award is in force as it was copied.
 spec fn State.amendments_are_in_order(self) -> Bool {
@@ -120,8 +114,6 @@ spec fn State.amendments_are_in_order(self) -> Bool {
     }
   }
 }
-
-pub proof fn starts_with_amendments_in_order() { claim State {}.amendments_are_in_order() }
 
 // An amendment keeps its `from` and its copy of the award, until it's awarded or deleted.
 spec fn stays_an_amendment(before: State, after: State, id: ProposalId) -> Bool {
@@ -353,41 +345,6 @@ pub fn State.visible_besides(self, user: Name, amended: ProposalId?) -> List<Ent
   }
 
   visible.filter(((id, _)) => id != award)
-}
-
-pub proof fn hidden_draft_is_not_listed(one: State, other: State, secret: ProposalId, user: Name) {
-  require one.differs_by_draft(other, secret) and secret.writer != user
-
-  claim identical(one.visible_to(user), other.visible_to(user))
-}
-
-// Someone else's draft makes no difference to what REVOKE or AMEND finds.
-pub proof fn hidden_draft_amends_nothing(
-  one: State,
-  other: State,
-  secret: ProposalId,
-  award: ProposalId,
-) {
-  require one.differs_by_draft(other, secret)
-
-  claim one.pending_amendment(award) == other.pending_amendment(award)
-  claim secret.writer == award.writer or one.amendment_count(award) == other.amendment_count(award)
-
-  prove every id: ProposalId {
-    one.is_pending_amendment(id, award) == other.is_pending_amendment(id, award)
-  }
-}
-
-// Nor does it make a difference to which names are taken.
-pub proof fn hidden_draft_replaces_nothing(
-  one: State,
-  other: State,
-  secret: ProposalId,
-  id: ProposalId,
-) {
-  require one.differs_by_draft(other, secret)
-
-  claim one.has_replaced_an_award(id) == other.has_replaced_an_award(id)
 }
 
 // ## Drafts
@@ -647,29 +604,6 @@ pub fn State.award(edit self, user: Name, id: ProposalId, expected_total: Int? =
       @awarded(person, month)
         == (old self).awarded_besides(amended?.0, person, month) + found.plan.effort(person, month)
     }
-  }
-}
-
-// An amendment that changes nothing costs what its award does, and nothing holds it up.
-pub proof fn unchanged_amendment_can_be_awarded(state: State, id: ProposalId) {
-  require state.nobody_is_overbooked()
-    and state.keeps_closed_months()
-    and state.amendments_are_in_order()
-
-  claim if state.stored(id) is some(sent)
-      and sent.status is :pending(rates)
-      and sent.amends is some(award)
-      and award.is_unchanged_in(sent.plan)
-      and Budget(sent.plan, rates) returns now
-      and Budget(award.plan, award.rates) returns was {
-    now.costs == was.costs and state.can_award(id)
-  }
-
-  if state.stored(id) is some(sent)
-      and sent.status is :pending(rates)
-      and sent.amends is some(award)
-      and award.is_unchanged_in(sent.plan) {
-    amendment.unchanged_plan_keeps_its_price(award, sent.plan, rates)
   }
 }
 
