@@ -1,0 +1,108 @@
+// Making an award, and taking it back.
+part of state
+
+pub spec fn State.is_awarded(self, id: ProposalId) -> Bool {
+  @stored(id)?.status is some(:awarded(_))
+}
+
+// Whether a pending or awarded budget has this total, at the rates that it was submitted with.
+pub spec fn State.comes_to(self, id: ProposalId, total: Int) -> Bool {
+  @stored(id) is some(found)
+    and found.status is :pending(rates) | :awarded(rates)
+    and Budget(found.plan, rates) returns budget
+    and budget.costs.total == total
+}
+
+spec fn State.can_award(self, id: ProposalId) -> Bool {
+  @stored(id) is some(found)
+    and found.status is :pending(rates)
+    and not @is_outdated(id)
+    and @suits_exclusions(found.plan, rates, found.amends)
+    and every person, assignment in found.plan.staff {
+      every i, wanted in assignment.efforts {
+        @awarded_besides(@amended_by(id), person, assignment.first + i) + wanted <= hundred_percent
+      }
+    }
+}
+
+pub fn State.award(edit self, user: Name, id: ProposalId, expected_total: Int? = none) {
+  claim if old @nobody_is_overbooked() { @nobody_is_overbooked() }
+  claim succeeds
+    == ((old self).can_award(id)
+      and if expected_total is some(total) { (old self).comes_to(id, total) } else { true })
+  claim if succeeds and expected_total is some(total) { @comes_to(id, total) }
+  claim if succeeds { @is_awarded(id) }
+
+  // Its staff's time takes the place of what any award that it amends had.
+  claim if succeeds and (old self).stored(id) is some(sent) {
+    every person: Name {
+      every month: Int {
+        @awarded(person, month)
+          == (old self).awarded_besides((old self).amended_by(id), person, month)
+            + sent.plan.effort(person, month)
+      }
+    }
+  }
+
+  claim if fails { identical(self, old self) }
+
+  // A wrong total for a pending proposal is refused as that, whatever else is in the way.
+  claim every total: Int {
+    if (old self).comes_to(id, total)
+        and not (old self).is_awarded(id)
+        and expected_total is some(expected)
+        and expected != total {
+      fails Rejection.mismatch(actual, named) and actual == total and named == expected
+    }
+  }
+
+  found = @proposal(user, id)
+  :pending(rates) = found.status else fail Rejection.status(found.status.word())
+  budget = Budget(found.plan, rates)
+  if expected_total is some(expected) and expected != budget.costs.total {
+    fail Rejection.mismatch(budget.costs.total, expected)
+  }
+
+  amended = @amended_award(id, found)
+  @check_exclusions(found.plan.funder, budget, rates.funder, found.costs_won())
+  check_staff_have_time(@visible_besides(user, amended?.0), found.plan)
+  prove every person: Name {
+    every month: Int {
+      found.plan.effort(person, month) == 0
+        or @awarded_besides(amended?.0, person, month) + found.plan.effort(person, month)
+          <= hundred_percent
+    }
+  }
+
+  if amended is some((award_id, award)) {
+    @proposals.put(award_id, Frozen.of(award.replaced_by(id.name)))
+  }
+
+  prove identical(@stored(id), some(found)) and amended?.0 == (old self).amended_by(id)
+  prove every person: Name {
+    every month: Int {
+      @awarded(person, month) == (old self).awarded_besides(amended?.0, person, month)
+    }
+  }
+
+  @proposals.put(id, Frozen.of(Proposal {
+    plan: found.plan,
+    status: :awarded(rates),
+    amends: none,
+  }))
+
+  prove every person: Name {
+    every month: Int {
+      @awarded(person, month)
+        == (old self).awarded_besides(amended?.0, person, month) + found.plan.effort(person, month)
+    }
+  }
+}
+
+// Takes back an award, which frees its staff's time and leaves the proposal pending.
+pub fn State.revoke(edit self, user: Name, id: ProposalId) {
+  found = @proposal(user, id)
+  :awarded(rates) = found.status else fail Rejection.status(found.status.word())
+  if @pending_amendment(id) is some(amendment) { fail Rejection.pending(amendment.text()) }
+  @proposals.put(id, Frozen.of(Proposal { ..found, status: :pending(rates) }))
+}
