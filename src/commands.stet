@@ -27,12 +27,12 @@ pub fn run_for_writer(edit state: State, id: ProposalId, command: WriterCommand)
 
   match command {
     :create(funder, period) => {
-      _ = state.funder(funder)
+      state.check_has_funder(funder)
       state.add_draft(id, Plan(funder, period))
     }
     :amend(award, from, last) => state.add_amendment(id, award, from, last)
     :assign(person, months, effort) => {
-      _ = state.pay(person)
+      state.check_has_person(person)
       state.edit_draft(id, draft => draft.assign(person, months, effort))
     }
     :set_expense(label, expense) => state.edit_draft(id, draft => draft.set_expense(label, expense))

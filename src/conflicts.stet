@@ -50,7 +50,7 @@ pub fn in_months(state: State, user: Name, months: Period, only: Name?) -> List<
 
   claim succeeds or fails :long or (only is some(person) and state.people.row(person) is none)
 
-  if only is some(person) { _ = state.pay(person) }
+  if only is some(person) { state.check_has_person(person) }
   people = if only is some(person) { [person] } else { state.people.all().keys() }
   rows_for_people(state.visible_to(user), people, months)
 }
@@ -120,9 +120,9 @@ pub fn of_proposal(
   claim if succeeds and state.stored(id)?.status is some(:draft) { not state.is_outdated(id) }
 
   proposal = state.proposal(user, id)
-  if proposal.status is :draft { _ = state.amended_award(id, proposal) }
+  if proposal.status is :draft { state.check_is_not_outdated(id, proposal) }
   plan = proposal.plan
-  if only is some(person) { _ = state.pay(person) }
+  if only is some(person) { state.check_has_person(person) }
   people = if only is some(person) { [person] } else { plan.staff.keys().sorted() }
   prove every person: Name {
     if plan.staff.has(person) and (only is none or only == person) { people.has(person) }

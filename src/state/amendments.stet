@@ -61,6 +61,10 @@ pub fn State.amended_award(self, id: ProposalId, proposal: Proposal) -> Entry? {
   fail Rejection.outdated
 }
 
+pub fn State.check_is_not_outdated(self, id: ProposalId, draft: Proposal) {
+  _ = @amended_award(id, draft)
+}
+
 // ## From an award to its amendment
 
 fn State.amendment_count(self, award: ProposalId) -> Int {

@@ -18,6 +18,8 @@ pub fn State.draft(self, id: ProposalId) -> Proposal {
   found
 }
 
+fn State.check_is_draft(self, id: ProposalId) { _ = @draft(id) }
+
 pub fn State.edit_draft(edit self, id: ProposalId, make_edit: fn(edit Proposal) fails Rejection) {
   var draft = @draft(id)
   make_edit(edit draft)
@@ -25,7 +27,7 @@ pub fn State.edit_draft(edit self, id: ProposalId, make_edit: fn(edit Proposal) 
 }
 
 pub fn State.delete_draft(edit self, id: ProposalId) {
-  _ = @draft(id)
+  @check_is_draft(id)
   @proposals.remove(id)
 }
 
@@ -76,7 +78,7 @@ pub fn State.submit(edit self, id: ProposalId) -> Int {
   }
 
   draft = @draft(id)
-  _ = @amended_award(id, draft)
+  @check_is_not_outdated(id, draft)
   rates = @current_rates(draft)
   budget = Budget(draft.plan, rates)
   @check_exclusions(draft.plan.funder, budget, rates.funder, draft.costs_won())

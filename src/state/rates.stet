@@ -1,13 +1,17 @@
 // People's pay and funders' terms, and which of them a draft is priced at.
 part of state
 
-pub fn State.pay(self, person: Name) -> Pay {
+fn State.pay(self, person: Name) -> Pay {
   @people.get(person) else fail Rejection.missing("person")
 }
 
-pub fn State.funder(self, name: Name) -> Funder {
+fn State.funder(self, name: Name) -> Funder {
   @funders.get(name) else fail Rejection.missing("funder")
 }
+
+pub fn State.check_has_person(self, person: Name) { _ = @pay(person) }
+
+pub fn State.check_has_funder(self, name: Name) { _ = @funder(name) }
 
 pub fn State.set_person(edit self, name: Name, pay: Pay) {
   if @people.size() >= max_people and not @people.has(name) { fail Rejection.full("people") }
