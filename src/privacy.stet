@@ -111,7 +111,9 @@ pub fn no_writer_command_tells(
       hidden_draft_amends_nothing(one, other, secret, id.sibling(award))
     }
 
-    if one.amended_by(id) is some(award) { prove identical(one.stored(award), other.stored(award)) }
+    if one.award_amended_by(id) is some(award) {
+      prove identical(one.stored(award), other.stored(award))
+    }
   }
 
   are_alike = writer_outcome(edit one, id, command) == writer_outcome(edit other, id, command)

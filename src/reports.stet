@@ -59,7 +59,7 @@ pub fn solve(state: State, id: ProposalId, person: Name, months: Period) -> Text
   }
 
   // Only the draft's own award is left out of the free time, and that award has to be in force.
-  claim before free_time(_, _, left_out, _, _) { left_out == state.amended_by(id) }
+  claim before free_time(_, _, left_out, _, _) { left_out == state.award_amended_by(id) }
   claim if succeeds { not state.is_outdated(id) }
 
   draft = state.draft(id)

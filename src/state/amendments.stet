@@ -34,7 +34,7 @@ pub fn State.add_amendment(edit self, id: ProposalId, award: Name, from: Month, 
 // ## From an amendment to its award
 
 // The award that this draft or pending amendment would replace.
-pub spec fn State.amended_by(self, id: ProposalId) -> ProposalId? {
+pub spec fn State.award_amended_by(self, id: ProposalId) -> ProposalId? {
   amendment = try @stored(id)?.amends
   id.sibling(amendment.award)
 }
@@ -68,13 +68,13 @@ pub fn State.check_is_not_outdated(self, id: ProposalId, draft: Proposal) {
 // ## From an award to its amendment
 
 fn State.amendment_count(self, award: ProposalId) -> Int {
-  claim (result > 0) == any id: ProposalId { @amended_by(id) == award }
+  claim (result > 0) == any id: ProposalId { @award_amended_by(id) == award }
 
   @proposals.count_by(it => it.amended, award)
 }
 
 spec fn State.is_pending_amendment(self, id: ProposalId, award: ProposalId) -> Bool {
-  @amended_by(id) == award and @stored(id)?.status is some(:pending(_))
+  @award_amended_by(id) == award and @stored(id)?.status is some(:pending(_))
 }
 
 // A draft is private, so it mustn't make a difference to REVOKE.

@@ -20,7 +20,8 @@ spec fn State.can_award(self, id: ProposalId) -> Bool {
     and @suits_exclusions(found.plan, rates, found.amends)
     and every person, assignment in found.plan.staff {
       every i, wanted in assignment.efforts {
-        @awarded_besides(@amended_by(id), person, assignment.first + i) + wanted <= hundred_percent
+        @awarded_besides(@award_amended_by(id), person, assignment.first + i) + wanted
+          <= hundred_percent
       }
     }
 }
@@ -38,7 +39,7 @@ pub fn State.award(edit self, user: Name, id: ProposalId, expected_total: Int? =
     every person: Name {
       every month: Int {
         @awarded(person, month)
-          == (old self).awarded_besides((old self).amended_by(id), person, month)
+          == (old self).awarded_besides((old self).award_amended_by(id), person, month)
             + sent.plan.effort(person, month)
       }
     }
@@ -78,7 +79,7 @@ pub fn State.award(edit self, user: Name, id: ProposalId, expected_total: Int? =
     @proposals.put(award_id, Frozen.of(award.replaced_by(id.name)))
   }
 
-  prove identical(@stored(id), some(found)) and amended?.0 == (old self).amended_by(id)
+  prove identical(@stored(id), some(found)) and amended?.0 == (old self).award_amended_by(id)
   prove every person: Name {
     every month: Int {
       @awarded(person, month) == (old self).awarded_besides(amended?.0, person, month)

@@ -68,7 +68,9 @@ spec fn State.amendments_are_in_order(self) -> Bool {
           or (each.status is :pending(_)
             and not @is_outdated(id)
             and @funders.row(each.plan.funder) is not none))
-        and every other: ProposalId { other == id or @amended_by(other) != @amended_by(id) }
+        and every other: ProposalId {
+          other == id or @award_amended_by(other) != @award_amended_by(id)
+        }
     }
   }
 }
@@ -91,7 +93,7 @@ spec fn hands_over_in_one_step(before: State, after: State, id: ProposalId) -> B
 
   match after.stored(id)?.status {
     some(:awarded(_)) => {
-      award = before.amended_by(id) else return true
+      award = before.award_amended_by(id) else return true
       after.stored(award)?.status is some(:replaced(_, by)) and by == id.name
     }
     some(:replaced(_, by)) => before.is_awarded(id)
