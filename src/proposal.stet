@@ -1,8 +1,6 @@
 // A proposal, who may see it, and which of its months may be edited.
 import ./amendment { Amendment }
-import ./budget { Budget }
 import ./calendar { Month, Period }
-import ./costs { Costs }
 import ./plan { Expense, Plan }
 import ./pricing { Rates }
 import ./rejection { Rejection }
@@ -41,12 +39,6 @@ pub fn Proposal.submitted_rates(self) -> Rates? {
 // Whether this is awarded with just the plan and rates that the amendment copied.
 pub fn Proposal.is_basis_of(self, amendment: Amendment) -> Bool {
   @status is :awarded(rates) and rates == amendment.rates and @plan == amendment.plan
-}
-
-// What the award that this amends comes to, or none if this isn't an amendment.
-pub fn Proposal.costs_won(self) -> Costs? {
-  amendment = try @amends
-  Budget(amendment.plan, amendment.rates).costs
 }
 
 pub fn Proposal.replaced_by(self, name: Name) -> Proposal {

@@ -1,4 +1,5 @@
 import ./samples { Line, Offset, Sample }
+import ./budget { Budget }
 
 // What's spent under each label in a month.
 fn spending(plan: Plan, month: Int) -> Set<Text> {

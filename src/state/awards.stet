@@ -65,7 +65,7 @@ pub fn State.award(edit self, user: Name, id: ProposalId, expected_total: Int? =
   }
 
   amended = @amended_award(id, found)
-  @check_exclusions(found.plan.funder, budget, rates.funder, found.costs_won())
+  @check_exclusions(found, rates, budget)
   check_staff_have_time(@visible_besides(user, amended?.0), found.plan)
   prove every person: Name {
     every month: Int {

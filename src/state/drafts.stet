@@ -72,7 +72,7 @@ pub fn State.submit(edit self, id: ProposalId) -> Int {
       and not (old self).is_outdated(id)
       and (old self).current_rates(unsent) returns rates
       and Budget(unsent.plan, rates) returns _
-      and unsent.costs_won() returns _ {
+      and (unsent.amends is not some(award) or Budget(award.plan, award.rates) returns _) {
     (fails Rejection.stale_amendment(_))
       == not (old self).suits_exclusions(unsent.plan, rates, unsent.amends)
   }
@@ -81,7 +81,7 @@ pub fn State.submit(edit self, id: ProposalId) -> Int {
   @check_is_not_outdated(id, draft)
   rates = @current_rates(draft)
   budget = Budget(draft.plan, rates)
-  @check_exclusions(draft.plan.funder, budget, rates.funder, draft.costs_won())
+  @check_exclusions(draft, rates, budget)
   total = budget.costs.total
   if draft.plan.ceiling is some(ceiling) and total > ceiling {
     fail Rejection.over_ceiling(total, ceiling)

@@ -21,21 +21,25 @@ spec fn State.suits_exclusions(self, plan: Plan, rates: Rates, amends: Frozen<Am
     }
 }
 
-// The funder may have excluded a category since these terms were fixed. An amendment can keep its
-// overhead on the costs that its award has `won`.
-fn State.check_exclusions(self, funder: Name, budget: Budget, terms: Funder, won: Costs?) {
-  claim succeeds
-    == (@funders.row(funder) is some(today) and every category in today.excluded {
-      not budget.charges_overhead_on(category, terms)
-        or (won is some(kept) and budget.costs.of(category) <= kept.of(category))
-    })
+// The funder may have excluded a category since the `rates` that gave this budget were fixed.
+fn State.check_exclusions(self, proposal: Proposal, rates: Rates, budget: Budget) {
+  proved require Budget(proposal.plan, rates) returns priced and identical(priced, budget)
 
-  submitted = budget.costs
-  for category in @funder(funder).excluded {
-    is_charged =
-      submitted.overhead > 0 and submitted.of(category) > 0 and not terms.excluded.has(category)
-    if not is_charged { continue }
-    kept = won else fail Rejection.stale(category.name)
-    if submitted.of(category) > kept.of(category) { fail Rejection.stale_amendment(category.name) }
+  claim succeeds == @suits_exclusions(proposal.plan, rates, proposal.amends)
+
+  excluded_today = @funder(proposal.plan.funder).excluded
+  charged = excluded_today.filter(category => bears_overhead(category, budget.costs, rates))
+  if proposal.amends is some(amendment) {
+    // An amendment keeps its overhead on as much as its award won.
+    won = Budget(amendment.plan, amendment.rates).costs
+    if charged.first_where(each => budget.costs.of(each) > won.of(each)) is some(category) {
+      fail Rejection.stale_amendment(category.name)
+    }
+  } else if charged.first() is some(category) {
+    fail Rejection.stale(category.name)
   }
+}
+
+fn bears_overhead(category: Category, amounts: Costs, rates: Rates) -> Bool {
+  amounts.overhead > 0 and amounts.of(category) > 0 and not rates.funder.excluded.has(category)
 }
