@@ -60,18 +60,45 @@ pub fn State.award(edit self, user: Name, id: ProposalId, expected_total: Int? =
   found = @proposal(user, id)
   :pending(rates) = found.status else fail Rejection.status(found.status.word())
   budget = Budget(found.plan, rates)
-  if expected_total is some(expected) and expected != budget.costs.total {
-    fail Rejection.mismatch(budget.costs.total, expected)
-  }
-
+  check_total(budget.costs.total, expected_total)
   amended = @amended_award(id, found)
   @check_exclusions(found, rates, budget)
-  check_staff_have_time(@visible_besides(user, amended?.0), found.plan)
-  prove every person: Name {
+  @check_staff_are_free(user, found.plan, amended?.0)
+  @record_award(id, found.plan, rates, amended)
+}
+
+fn check_total(total: Int, expected_total: Int?) {
+  if expected_total is some(expected) and expected != total {
+    fail Rejection.mismatch(total, expected)
+  }
+}
+
+// The plan's staff have to have the time, apart from what they give to an award that it replaces.
+fn State.check_staff_are_free(self, user: Name, plan: Plan, amended: ProposalId?) {
+  claim if succeeds {
+    every person: Name {
+      every month: Int {
+        plan.effort(person, month) == 0
+          or @awarded_besides(amended, person, month) + plan.effort(person, month)
+            <= hundred_percent
+      }
+    }
+  }
+
+  check_staff_have_time(@visible_besides(user, amended), plan)
+}
+
+// From now on it's an ordinary award, even if it was an amendment.
+fn State.record_award(edit self, id: ProposalId, plan: Plan, rates: Rates, amended: Entry?) {
+  proved require @stored(id)?.status is some(:pending(_))
+  proved require if amended is some((award_id, award)) {
+    identical(@stored(award_id), some(award)) and @is_awarded(award_id)
+  }
+
+  claim every person: Name {
     every month: Int {
-      found.plan.effort(person, month) == 0
-        or @awarded_besides(amended?.0, person, month) + found.plan.effort(person, month)
-          <= hundred_percent
+      @awarded(person, month)
+        == (old self).awarded_besides(amended?.0, person, month) + plan.effort(person, month)
     }
   }
 
@@ -79,25 +106,14 @@ pub fn State.award(edit self, user: Name, id: ProposalId, expected_total: Int? =
     @proposals.put(award_id, Frozen.of(award.replaced_by(id.name)))
   }
 
-  prove identical(@stored(id), some(found)) and amended?.0 == (old self).award_amended_by(id)
+  prove identical(@stored(id), (old self).stored(id))
   prove every person: Name {
     every month: Int {
       @awarded(person, month) == (old self).awarded_besides(amended?.0, person, month)
     }
   }
 
-  @proposals.put(id, Frozen.of(Proposal {
-    plan: found.plan,
-    status: :awarded(rates),
-    amends: none,
-  }))
-
-  prove every person: Name {
-    every month: Int {
-      @awarded(person, month)
-        == (old self).awarded_besides(amended?.0, person, month) + found.plan.effort(person, month)
-    }
-  }
+  @proposals.put(id, Frozen.of(Proposal { plan, status: :awarded(rates), amends: none }))
 }
 
 // Takes back an award, which frees its staff's time and leaves the proposal pending.
