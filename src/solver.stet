@@ -36,9 +36,6 @@ pub fn Unknown.total_at(self, effort: Effort) -> Int {
 // less, which is what lets this halve the range.
 pub fn Unknown.most_effort(self, ceiling: Ceiling) -> Effort? {
   claim if succeeds { (result is none) == (@total_at(0) > ceiling) }
-  claim if succeeds and result is some(effort) {
-    @total_at(effort) <= ceiling and (effort == hundred_percent or @total_at(effort + 1) > ceiling)
-  }
 
   // What's held to the ceiling is the budget's whole total, as it is for SUBMIT.
   claim if succeeds and result is some(effort) {

@@ -23,7 +23,6 @@ pub spec fn State.differs_by_draft(self, other: State, id: ProposalId) -> Bool {
 
 // Someone else's draft gets the same answer as a proposal that doesn't exist.
 pub fn State.proposal(self, user: Name, id: ProposalId) -> Frozen<Proposal> {
-  claim if succeeds and result.status is :draft { id.writer == user }
   claim succeeds == (@stored(id) is some(each) and (id.writer == user or each.status is not :draft))
   claim if succeeds { identical(@stored(id), some(result)) }
 
@@ -53,9 +52,8 @@ pub spec fn State.possible(self, person: Name, month: Int, also: ProposalId?) ->
 }
 
 pub fn State.visible_to(self, user: Name) -> List<Entry> {
-  claim every (id, each) in result { id.writer == user or each.status is not :draft }
-
-  // It has all of the rest, once each, so no effort is missed or counted twice.
+  // It has no other writer's draft, and has all of the rest once each, so no effort is missed or
+  // counted twice.
   claim identical(
     result,
     @proposals.entries().filter(((id, each)) => id.writer == user or each.status is not :draft),
