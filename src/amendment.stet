@@ -1,7 +1,6 @@
 // What makes a proposal an amendment, until it's awarded.
-import ./budget { Budget }
+import ./budget { Budget, matching_plans_cost_the_same }
 import ./calendar { Month, Period }
-import ./funder { Category }
 import ./plan { Expense, Plan }
 import ./pricing { Rates, matching_months_cost_the_same, price }
 import ./units { Name }
@@ -62,21 +61,8 @@ pub proof fn unchanged_plan_keeps_its_price(award: Amendment, plan: Plan, rates:
     now.costs == was.costs
   }
 
-  if Budget(plan, rates) returns now and Budget(award.plan, award.rates) returns was {
-    prove every i, year in now.years { year.costs == was.years[i].costs } by {
-      matching_months_cost_the_same(
-        plan,
-        rates,
-        award.plan,
-        award.rates,
-        year.period,
-        year.costs,
-        was.years[i].costs,
-      )
-    }
-
-    prove every category: Category { now.costs.of(category) == was.costs.of(category) }
-    prove now.costs.direct == was.costs.direct
+  if Budget(plan, rates) returns _ and Budget(award.plan, award.rates) returns _ {
+    matching_plans_cost_the_same(plan, rates, award.plan, award.rates)
   }
 }
 

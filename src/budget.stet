@@ -110,6 +110,40 @@ fn price_year(plan: Plan, rates: Rates, period: Period) -> Year {
   Year { period, months, costs: so_far }
 }
 
+// ## Comparing plans
+
+pub proof fn matching_plans_cost_the_same(
+  one: Plan,
+  one_rates: Rates,
+  other: Plan,
+  other_rates: Rates,
+) {
+  require one.period == other.period and one.matches(other, one.period.first, one.period.last)
+  require pricing.are_alike(one, one_rates, other, other_rates)
+
+  claim if Budget(one, one_rates) returns first and Budget(other, other_rates) returns second {
+    first.costs == second.costs
+      and every i, year in first.years { year.costs == second.years[i].costs }
+  }
+
+  if Budget(one, one_rates) returns first and Budget(other, other_rates) returns second {
+    prove every i, year in first.years { year.costs == second.years[i].costs } by {
+      pricing.matching_months_cost_the_same(
+        one,
+        one_rates,
+        other,
+        other_rates,
+        year.period,
+        year.costs,
+        second.years[i].costs,
+      )
+    }
+
+    prove every category: Category { first.costs.of(category) == second.costs.of(category) }
+    prove first.costs.direct == second.costs.direct
+  }
+}
+
 // A moved plan costs what any other does that has the same effort and expenses from the same start.
 pub proof fn moved_plan_costs_as_if_typed(original: Plan, moved: Plan, typed: Plan, rates: Rates) {
   require moved.has_schedule_of(original) and typed.has_schedule_of(original)
@@ -119,22 +153,7 @@ pub proof fn moved_plan_costs_as_if_typed(original: Plan, moved: Plan, typed: Pl
     one.costs == other.costs and every i, year in one.years { year.costs == other.years[i].costs }
   }
 
-  if Budget(moved, rates) returns one and Budget(typed, rates) returns other {
-    prove every i, year in one.years { year.costs == other.years[i].costs } by {
-      pricing.matching_months_cost_the_same(
-        moved,
-        rates,
-        typed,
-        rates,
-        year.period,
-        year.costs,
-        other.years[i].costs,
-      )
-    }
-
-    prove every category: Category { one.costs.of(category) == other.costs.of(category) }
-    prove one.costs.direct == other.costs.direct
-  }
+  matching_plans_cost_the_same(moved, rates, typed, rates)
 }
 
 // ## Exclusions that come later
