@@ -1,4 +1,6 @@
 // A proposal, who may see it, and which of its months may be edited.
+part proofs/proposal
+
 import ./amendment { Amendment }
 import ./calendar { Month, Period }
 import ./plan { Expense, Plan }
@@ -115,16 +117,6 @@ pub fn Proposal.move_to(edit self, first: Month) {
   }
 
   @plan = moved
-}
-
-// Any move can be undone, and that leaves the draft as it was, down to the order of its lines.
-// Nothing calls this proof.
-pub fn moving_back_restores(edit draft: Proposal, first: Month) {
-  claim succeeds and identical(draft, old draft)
-
-  start = draft.plan.period.first
-  draft.move_to(first) catch _ { return }
-  draft.move_to(start)
 }
 
 pub fn Proposal.check_is_open(self, months: Period) {
