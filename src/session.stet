@@ -2,11 +2,11 @@
 import cores
 import server/rules
 import ./commands
-import ./cursors { Cursors, Page }
+import ./cursors { Cursors }
 import ./proposal { ProposalId }
 import ./protocol { Request }
-import ./quota { Reservation }
 import ./rejection { Rejection }
+import ./reply { Reply }
 import ./reports
 import ./state { State, database }
 import ./units { Name }
@@ -17,10 +17,6 @@ pub unique type Session { pub readonly user: Name, role: Role, cursors: Cursors 
 
 pub fn Session.new(user: Name, role: Role) -> Session { Session { user, role } }
 
-// Keep a Reply until its text is sent, since `room` counts its rows toward the user's quota.
-pub unique type Reply { pub text: Text, pub room: Reservation? = none }
-
-// The reply's text doesn't have its last newline yet.
 pub fn Session.respond(edit self, request: Request) -> Reply {
   // It only ever acts as the user who signed in, and in their role.
   claim before commands.run_for_writer(_, id, _) { id.writer == old @user }
@@ -37,49 +33,43 @@ pub fn Session.respond(edit self, request: Request) -> Reply {
   // no cursor to hold it.
   claim if request is :open_cursor(_) and fails { read_state failed _ or Cursors.open failed _ }
 
-  text = match request {
+  match request {
     :write(name, command) => {
       id = ProposalId { writer: @user, name }
-      database.change(
+      line = database.change(
         rules.no_caller(),
         (state, _) => commands.run_for_writer(edit state, id, command),
       )
+      Reply(line)
     }
     :finance(command) => {
       if @role is not :finance { fail Rejection.forbidden("only finance staff can do that") }
-      database.change(
+      line = database.change(
         rules.no_caller(),
         (state, _) => commands.run_for_finance(edit state, @user, command),
       )
+      Reply(line)
     }
     :solve(name, person, months) => {
       id = ProposalId { writer: @user, name }
-      read_state(state => reports.solve(state, id, person, months))
+      Reply(read_state(state => reports.solve(state, id, person, months)))
     }
     :open_cursor(report) => {
       rows = read_state(state => reports.rows(state, @user, report))
       row_count = rows.size
-      "OK cursor={@cursors.open(@user, rows)} rows={row_count}"
+      Reply("OK cursor={@cursors.open(@user, rows)} rows={row_count}")
     }
-    :fetch(cursor, size) => return page_reply(@cursors.fetch(cursor, size))
+    :fetch(cursor, size) => Reply.of_page(@cursors.fetch(cursor, size))
     :close_cursor(cursor) => {
       @cursors.close(cursor)
-      "OK"
+      Reply("OK")
     }
-    :quit => "OK bye"
+    :quit => Reply("OK bye", ends_session: true)
   }
-
-  Reply { text }
 }
 
 // Reads the State at one moment. That can take seconds, so other sessions are served meanwhile.
 fn read_state<T: Copy + Owned>(look: pure fn(State) -> T fails Rejection) -> T {
   state = database.state()
   cores.compute(() => look(state)) else fail Rejection.busy
-}
-
-fn page_reply(take page: Page) -> Reply {
-  var text = ""
-  for row in page.rows { text.add("ROW {row}\n") }
-  Reply { text: text + "OK left={page.rows_left}", room: page.room }
 }

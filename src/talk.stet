@@ -6,7 +6,8 @@ import server/config
 import server/listener
 import ./protocol
 import ./rejection { Rejection }
-import ./session { Reply, Role, Session }
+import ./reply { Reply }
+import ./session { Role, Session }
 import ./units { Name }
 
 const max_line_size = 1_024
@@ -30,11 +31,10 @@ pub fn handle_connection(edit connection: listener.Connection, users: Users) {
     line = connection.read_line(max_line_size)
     if line.trim().is_empty() { continue }
 
-    var (reply, is_last) = answer(edit session, line)
-    reply.text.push('\n')  // in place, so that a large reply isn't held twice while it waits
+    reply = answer(edit session, line)
     connection.send(reply.text)
     connection.flush()  // The next request may already be here, and take seconds.
-    if is_last { return }
+    if reply.ends_session { return }
   }
 }
 
@@ -59,21 +59,17 @@ fn sign_in(edit connection: listener.Connection, users: Users) -> Session? {
   none
 }
 
-// Returns the reply, and whether to close the connection after it.
-fn answer(edit session: Session, line: [u8]) -> (Reply, Bool) {
-  {
-    request = protocol.parse(line, session.user)
-    (session.respond(request), request is :quit)
-  } catch e {
+fn answer(edit session: Session, line: [u8]) -> Reply {
+  session.respond(protocol.parse(line, session.user)) catch e {
     match e {
       // A client that's speaking another protocol mustn't have its later lines run as commands.
-      Rejection(reason) => (Reply { text: "ERR {reason}" }, reason is :unknown)
+      Rejection(reason) => Reply("ERR {reason}", ends_session: reason is :unknown)
       error.Error(failure) => {
         Log.line("can't save a change: {failure}")
         if failure.had_no_effect() {
-          (Reply { text: "ERR unsaved nothing changed, so try later" }, false)
+          Reply("ERR unsaved nothing changed, so try later")
         } else {
-          (Reply { text: "ERR down the change may or may not have been saved" }, true)
+          Reply("ERR down the change may or may not have been saved", ends_session: true)
         }
       }
     }
