@@ -1,6 +1,6 @@
 // A session's open cursors. Each holds the rows of one report as they were when it was opened, so
 // its pages agree with each other whatever changes meanwhile.
-import ./quota { Ledger, Quota, Reservation }
+import ./quota { Quota, Reservation }
 import ./rejection { Rejection }
 import ./units { Name }
 
@@ -43,46 +43,4 @@ pub fn Cursors.fetch(edit self, id: Int, size: PageSize) -> Page {
 
 pub fn Cursors.close(edit self, id: Int) {
   if @by_id.swap_remove(id) is none { fail Rejection.missing("cursor") }
-}
-
-test "pages of any size give each row once, in order" (rows: List<Text>, size: PageSize)
-    with Quota = Ledger() {
-  var cursors = Cursors(), seen = List<Text>()
-  id = cursors.open("ann", rows)
-  loop {
-    page = cursors.fetch(id, size)
-    expect page.rows.size == min(size, rows.size - seen.size)
-    seen.extend(page.rows)
-    expect page.rows_left == rows.size - seen.size
-    if page.rows_left == 0 { break }
-  }
-
-  expect seen == rows
-  expect cursors.fetch(id, size) fails :missing(_)
-}
-
-test "closing a cursor makes room for another" with Quota = Ledger() {
-  var cursors = Cursors()
-  for id in 1..=8 { expect cursors.open("ann", ["row"]) == id }
-  expect cursors.open("ann", ["row"]) fails :full(_)
-  cursors.close(3)
-  expect cursors.open("ann", ["row"]) == 9
-}
-
-test "a cursor gives its room back when it's closed, read to the end or left behind" {
-  with Quota = Ledger() {
-    whole_quota: List<Text> = ["x".repeat(quota.max_bytes_per_user)]
-    var first = Cursors(), second = Cursors()
-    id = first.open("ann", whole_quota)
-    expect second.open("ann", ["row"]) fails :full(_)
-    expect second.open("bo", ["row"]) succeeds
-
-    match each(0..3) {
-      0 => first.close(id)
-      1 => _ = first.fetch(id, 1)
-      else => first = Cursors()
-    }
-
-    expect second.open("ann", whole_quota) succeeds
-  }
 }

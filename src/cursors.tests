@@ -1,3 +1,49 @@
+import ./quota { Ledger }
+
+test "pages of any size give each row once, in order" (rows: List<Text>, size: PageSize)
+    with Quota = Ledger() {
+  var cursors = Cursors(), seen = List<Text>()
+  id = cursors.open("ann", rows)
+  loop {
+    page = cursors.fetch(id, size)
+    expect page.rows.size == min(size, rows.size - seen.size)
+    seen.extend(page.rows)
+    expect page.rows_left == rows.size - seen.size
+    if page.rows_left == 0 { break }
+  }
+
+  expect seen == rows
+  expect cursors.fetch(id, size) fails :missing(_)
+}
+
+test "closing a cursor makes room for another" with Quota = Ledger() {
+  var cursors = Cursors()
+  for id in 1..=8 { expect cursors.open("ann", ["row"]) == id }
+  expect cursors.open("ann", ["row"]) fails :full(_)
+  cursors.close(3)
+  expect cursors.open("ann", ["row"]) == 9
+}
+
+// ## A user's room
+
+test "a cursor gives its room back when it's closed, read to the end or left behind" {
+  with Quota = Ledger() {
+    whole_quota: List<Text> = ["x".repeat(quota.max_bytes_per_user)]
+    var first = Cursors(), second = Cursors()
+    id = first.open("ann", whole_quota)
+    expect second.open("ann", ["row"]) fails :full(_)
+    expect second.open("bo", ["row"]) succeeds
+
+    match each(0..3) {
+      0 => first.close(id)
+      1 => _ = first.fetch(id, 1)
+      else => first = Cursors()
+    }
+
+    expect second.open("ann", whole_quota) succeeds
+  }
+}
+
 type Few = Int where 1 <= it <= 3
 type Step = open(rows: List<Text>) | fetch(which: Size, size: Few) | close(which: Size)
 
