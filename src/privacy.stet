@@ -139,7 +139,17 @@ pub fn no_finance_command_tells(
   proof hidden_draft_is_not_listed(one, other, secret, user)
   proof {
     if command is :revoke(award) { hidden_draft_amends_nothing(one, other, secret, award) }
+    if command is :award(id, _) and id != secret {
+      prove identical(one.stored(id), other.stored(id))
+    }
   }
 
-  finance_outcome(edit one, user, command) == finance_outcome(edit other, user, command)
+  are_alike = finance_outcome(edit one, user, command) == finance_outcome(edit other, user, command)
+  prove are_alike by { cases command }
+  prove one.has_same_origin(other) by { cases command }
+  prove every id: ProposalId { id == secret or identical(one.stored(id), other.stored(id)) } by {
+    cases command
+  }
+
+  are_alike
 }

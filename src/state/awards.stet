@@ -95,6 +95,10 @@ fn State.record_award(edit self, id: ProposalId, plan: Plan, rates: Rates, amend
     identical(@stored(award_id), some(award)) and @is_awarded(award_id)
   }
 
+  claim every other: ProposalId {
+    other == id or other == amended?.0 or identical(@stored(other), (old self).stored(other))
+  }
+
   claim every person: Name {
     every month: Int {
       @awarded(person, month)

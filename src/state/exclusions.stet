@@ -23,9 +23,9 @@ spec fn State.suits_exclusions(self, plan: Plan, rates: Rates, amends: Frozen<Am
 
 // The funder may have excluded a category since the `rates` that gave this budget were fixed.
 fn State.check_exclusions(self, proposal: Proposal, rates: Rates, budget: Budget) {
-  proved require Budget(proposal.plan, rates) returns priced and identical(priced, budget)
-
-  claim succeeds == @suits_exclusions(proposal.plan, rates, proposal.amends)
+  claim if Budget(proposal.plan, rates) returns priced and identical(priced, budget) {
+    succeeds == @suits_exclusions(proposal.plan, rates, proposal.amends)
+  }
 
   excluded_today = @funder(proposal.plan.funder).excluded
   charged = excluded_today.filter(category => bears_overhead(category, budget.costs, rates))

@@ -8,6 +8,11 @@ pub spec fn State.is_hidden_from(self, user: Name, id: ProposalId) -> Bool {
   id.writer != user and @stored(id)?.status is some(:draft)
 }
 
+pub spec fn State.has_same_origin(self, other: State) -> Bool {
+  identical(self, State { ..other, proposals: @proposals })
+    and @proposals.has_same_origin(other.proposals)
+}
+
 // The people, the funders and every other proposal are the same in both.
 pub spec fn State.differs_only_at(self, other: State, id: ProposalId) -> Bool {
   identical(self, State { ..other, proposals: @proposals })
