@@ -140,7 +140,6 @@ pub proof fn matching_plans_cost_the_same(
     }
 
     prove every category: Category { first.costs.of(category) == second.costs.of(category) }
-    prove first.costs.direct == second.costs.direct
   }
 }
 

@@ -145,11 +145,9 @@ pub fn no_finance_command_tells(
   }
 
   are_alike = finance_outcome(edit one, user, command) == finance_outcome(edit other, user, command)
-  prove are_alike by { cases command }
-  prove one.has_same_origin(other) by { cases command }
-  prove every id: ProposalId { id == secret or identical(one.stored(id), other.stored(id)) } by {
-    cases command
-  }
+  prove are_alike
+  prove one.has_same_origin(other)
+  prove every id: ProposalId { id == secret or identical(one.stored(id), other.stored(id)) }
 
   are_alike
 }
