@@ -1,15 +1,13 @@
-import ./samples { Sample }
-
-const january = 2027 * 12
+import ./samples { Sample, january }
 
 fn months(first: Int, last: Int) -> Period {
   Period { first: january + first, last: january + last }
 }
 
-type Offset = Int where 0 <= it < 6
+type HalfYearMonth = Int where 0 <= it < 6
 
 test "each month has the last effort that was assigned to it" (
-  steps: List<(Bool, Offset, Offset, Effort)>,
+  steps: List<(Bool, HalfYearMonth, HalfYearMonth, Effort)>,
 ) {
   var plan = Plan("ford", months(0, 5)), expected = Map<(Name, Int), Effort>()
   for (is_maya, one_end, other_end, effort) in steps {

@@ -6,8 +6,10 @@ import ./plan { Expense, Plan }
 import ./pricing { Rates }
 import ./units { Amount, Effort, Rate }
 
+pub const january = 2027 * 12
+
 // Random plans run for 30 months from April 2027, so their last grant year is short.
-pub const start = 2027 * 12 + 3
+pub const start = january + 3
 pub const length = 30
 
 pub type Offset = Int where 0 <= it < length

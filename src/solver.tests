@@ -1,16 +1,14 @@
 import ./funder { Funder }
 import ./pay { Pay }
 import ./plan { Expense }
-import ./samples { Sample }
+import ./samples { Offset, Sample, january }
 import ./units { Rate }
 
-const january = 2027 * 12
-
-type Salary = Int where 0 <= it <= 300_000_00
-type Offset = Int where 0 <= it < 15
+type ModestSalary = Int where 0 <= it <= 300_000_00
+type PlanMonth = Int where 0 <= it < 15  // counted from January
 
 // Maya works a tenth of her time for 15 months, and her effort from `from` on is to be found.
-fn unknown(salary: Salary, benefits: Rate, funder: Funder, from: Offset) -> Unknown {
+fn unknown(salary: ModestSalary, benefits: Rate, funder: Funder, from: PlanMonth) -> Unknown {
   var plan = Plan("ford", Period { first: january, last: january + 14 })
   plan.assign("maya", plan.period, 10_00)
   pay = Pay { salary, benefits, raise: 3_00, next_raise: january + 6 }
@@ -19,10 +17,10 @@ fn unknown(salary: Salary, benefits: Rate, funder: Funder, from: Offset) -> Unkn
 }
 
 test "no effort that fits is more than the answer" (
-  salary: Salary,
+  salary: ModestSalary,
   benefits: Rate,
   funder: Funder,
-  from: Offset,
+  from: PlanMonth,
   effort: Effort,
 ) {
   question = unknown(salary, benefits, funder, from)
@@ -33,8 +31,8 @@ test "no effort that fits is more than the answer" (
 
 test "the answer is the most that fits beside other people and expenses" (
   sample: Sample,
-  one_end: samples.Offset,
-  other_end: samples.Offset,
+  one_end: Offset,
+  other_end: Offset,
   effort: Effort,
 ) {
   months = samples.between(one_end, other_end)

@@ -1,9 +1,8 @@
 import ./calendar { Period }
 import ./funder { Category }
 import ./plan { Expense }
-import ./samples { Offset, Sample }
+import ./samples { Offset, Sample, january }
 
-const january = 2027 * 12
 const half_year = Period { first: january, last: january + 5 }
 const reading = ProposalId { writer: "ann", name: "reading" }
 
