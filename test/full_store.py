@@ -3,17 +3,16 @@
 from concurrent.futures import ThreadPoolExecutor
 
 from harness import Client, running_server
+from office import DECADE, draft_requests, office_requests, staff
 
-STAFF = [f"person-{i}" for i in range(100)]
-DECADE = "2027-01 2036-12"
+STAFF = staff(100)
 MEMORY = "64M"
 
 
 def fill_with_drafts(session):
     ann = Client("ann")
     for name in (f"draft-{session}-{i}" for i in range(100)):
-        efforts = [f"EFFORT {name} {person} {DECADE} 30" for person in STAFF]
-        for request in [f"NEW {name} ford {DECADE}", *efforts]:
+        for request in draft_requests(name, STAFF, DECADE, 30):
             reply = ann.ask(request)
             if reply != "OK":
                 assert reply.startswith("ERR unsaved"), (request, reply)
@@ -29,8 +28,8 @@ def check_reports():
 
 
 with running_server(["ann", "bo"], STET_MEMORY=MEMORY):
-    Client("fay").run(["FUNDER ford 10", *(f"PERSON {each} 60000 25 3 2027-07" for each in STAFF)])
-    Client("bo").run([f"NEW reading ford {DECADE}", f"EFFORT reading person-0 {DECADE} 50"])
+    Client("fay").run(office_requests(STAFF))
+    Client("bo").run(draft_requests("reading", staff(1), DECADE, 50))
     with ThreadPoolExecutor(8) as pool:
         list(pool.map(fill_with_drafts, range(8)))
     check_reports()

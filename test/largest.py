@@ -8,11 +8,11 @@ import time
 from concurrent.futures import ThreadPoolExecutor
 
 from harness import Client, fields, running_server
+from office import draft_requests, effort_requests, long_name, office_requests, staff, submit_rivals
 
 RIVALS = int(os.environ.get("RIVALS", 200))
 WRITERS = [f"writer-{i}" for i in range(20)]
-STAFF = [f"person-{i}" for i in range(100)]
-DECADE = "2190-01 2199-12"
+LAST_DECADE = "2190-01 2199-12"
 
 
 def cents(row, field):
@@ -21,12 +21,11 @@ def cents(row, field):
 
 def check_largest_budget(finance, writer):
     """Everything is at its limit: the months, the lines, the amounts and the count of raises."""
-    finance.run(["FUNDER ford 200 equipment"])
-    finance.run(f"PERSON person-{i} 98000000 200 0.01 2000-01" for i in range(2000))
+    highest_pay = "98000000 200 0.01 2000-01"
+    finance.run(office_requests(staff(2000), highest_pay, terms="200 equipment"))
     assert finance.ask("PERSON another 1 0 0 2000-01").startswith("ERR full")
-    writer.run([f"NEW big ford {DECADE}"])
-    writer.run(f"EFFORT big {person} {DECADE} 100" for person in STAFF)
-    writer.run(f"EXPENSE big e{i} travel {DECADE} 100000000" for i in range(500))
+    writer.run(draft_requests("big", staff(100), LAST_DECADE, 100))
+    writer.run(f"EXPENSE big e{i} travel {LAST_DECADE} 100000000" for i in range(500))
 
     *rows, total = writer.report("BUDGET big months")
     assert cents(total, "travel") == 500 * 120 * 100_000_000_00
@@ -49,11 +48,11 @@ def check_largest_budget(finance, writer):
     assert finance.timed(f"AWARD big {amount}") == "OK"
     finance.run(["REVOKE big", "DECLINE big"])
 
-    writer.run(f"EXPENSE big e{i} travel {DECADE} 0" for i in range(500))
+    writer.run(f"EXPENSE big e{i} travel {LAST_DECADE} 0" for i in range(500))
     ceiling = cents(writer.report("BUDGET big")[-1], "total") - 1
     writer.run([f"CEILING big {ceiling // 100}.{ceiling % 100:02}"])
     with ThreadPoolExecutor(1) as pool:
-        solving = pool.submit(writer.timed, f"SOLVE big person-0 {DECADE}")
+        solving = pool.submit(writer.timed, f"SOLVE big person-0 {LAST_DECADE}")
         time.sleep(0.1)
         assert len(finance.report("FUNDERS")) == 1
         assert solving.result().startswith("OK effort=99.99 ")
@@ -63,9 +62,8 @@ def check_largest_budget(finance, writer):
 
 def check_largest_amendment(finance):
     """Amends all that a proposal can hold, and then swaps every person for one who's not on it."""
-    finance.run([f"NEW won ford {DECADE}"])
-    finance.run(f"EFFORT won person-{i} {DECADE} 100" for i in range(100, 200))
-    finance.run(f"EXPENSE won {i:032} travel {DECADE} 100000000" for i in range(500))
+    finance.run(draft_requests("won", staff(100, first=100), LAST_DECADE, 100))
+    finance.run(f"EXPENSE won {i:032} travel {LAST_DECADE} 100000000" for i in range(500))
     submitted = finance.ask("SUBMIT won")
     finance.run(["AWARD won", "FUNDER ford 1 travel salary"])
 
@@ -79,26 +77,19 @@ def check_largest_amendment(finance):
     assert finance.timed(f"AWARD same {fields(submitted)['total']}") == "OK"
 
     assert finance.timed("AMEND same other 2190-01 2199-11") == "OK"
-    finance.run(f"EFFORT other person-{i} 2190-01 2199-11 0" for i in range(100, 200))
-    finance.run(f"EFFORT other person-{i} 2190-01 2199-11 100" for i in range(200, 300))
+    finance.run(effort_requests("other", staff(100, first=100), "2190-01 2199-11", 0))
+    finance.run(effort_requests("other", staff(100, first=200), "2190-01 2199-11", 100))
     assert finance.timed("SUBMIT other").startswith("OK")
     assert finance.timed("AWARD other") == "OK"
 
 
-def submit_rivals(writer):
-    client = Client(writer)
-    for i in range(RIVALS // len(WRITERS)):
-        name = f"a-proposal-with-a-long-name-{i}"
-        client.run([f"NEW {name} ford {DECADE}"])
-        client.run(f"EFFORT {name} {person} {DECADE} 30" for person in STAFF[:10])
-        client.run([f"SUBMIT {name}"])
-
-
 def check_crowd(finance):
+    share = RIVALS // len(WRITERS)
     with ThreadPoolExecutor(len(WRITERS)) as pool:
-        list(pool.map(submit_rivals, WRITERS))
+        clients = map(Client, WRITERS)
+        list(pool.map(lambda client: submit_rivals(client, share, staff(10), LAST_DECADE), clients))
         assert len(finance.report("PROPOSALS")) == RIVALS + 1
-        assert finance.timed(f"CONFLICTS {DECADE}").startswith("ERR long")
+        assert finance.timed(f"CONFLICTS {LAST_DECADE}").startswith("ERR long")
         assert finance.timed("CHECK fay/big").startswith("ERR long")
         assert len(finance.report("CONFLICTS 2190-01 2190-01 person-0")) == 1
         assert len(finance.report("CHECK fay/big 2190-01 2190-01 person-0")) == 1
@@ -107,7 +98,7 @@ def check_crowd(finance):
         finance.run(["REVOKE fay/big"])
 
         # Each takes 30% of the same people, so just three can win.
-        awards = [f"AWARD {writer}/a-proposal-with-a-long-name-0" for writer in WRITERS]
+        awards = [f"AWARD {writer}/{long_name(0)}" for writer in WRITERS]
         replies = list(pool.map(lambda award: Client("fay").ask(award), awards))
         assert replies.count("OK") == 3, replies
         assert all(reply == "OK" or reply.startswith("ERR overcommitted") for reply in replies)

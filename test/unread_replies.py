@@ -3,17 +3,10 @@
 import time
 
 from harness import Client, running_server
+from office import NO_ROOM, check_room_comes_back, overcommit_everyone, staff
 
-STAFF = [f"person-{i}" for i in range(10)]
 MONTHS = "2027-01 2035-04"
 REPORT = f"CONFLICTS {MONTHS}"  # This has 1,000 rows, and about 2.4 MB.
-
-
-def overcommit_everyone(finance):
-    finance.run(["FUNDER ford 10", *(f"PERSON {each} 60000 25 3 2027-07" for each in STAFF)])
-    for name in (f"a-proposal-with-a-long-name-{i}" for i in range(66)):
-        efforts = [f"EFFORT {name} {person} {MONTHS} 30" for person in STAFF]
-        finance.run([f"NEW {name} ford {MONTHS}", *efforts, f"SUBMIT {name}"])
 
 
 def fetch_without_reading():
@@ -23,19 +16,9 @@ def fetch_without_reading():
     return ann
 
 
-def check_room_comes_back():
-    """Once her dropped connections are noticed, one session can hold 8 of the reports."""
-    ann, opened, deadline = Client("ann"), 0, time.monotonic() + 20
-    while opened < 8:
-        assert time.monotonic() < deadline, f"there's only room for {opened}"
-        opened += ann.ask(REPORT).startswith("OK")
-
-
 with running_server(["ann", "bo"], STET_MEMORY="256M"):
-    overcommit_everyone(Client("fay"))
+    overcommit_everyone(staff(10), MONTHS, proposals=66)
     sessions = [fetch_without_reading() for _ in range(70)]
     assert len(Client("bo").report(REPORT)) == 1_000
-    assert Client("ann").ask(REPORT) == "ERR full there's no room for more cursors"
-    for session in sessions:
-        session.hang_up()
-    check_room_comes_back()
+    assert Client("ann").ask(REPORT) == NO_ROOM
+    check_room_comes_back(sessions, REPORT)
