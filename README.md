@@ -10,11 +10,28 @@ which pending proposals could overcommit someone. It saves each change before it
     export TOKENS=ann:change-this-token-ann,fay:change-this-token-fay
     tmp/main --listen 127.0.0.1:7400 --finance fay
 
-`TOKENS` lists everyone who may sign in. Make each token from 16 random bytes. Every user can write
-proposals, and those named by `--finance` (which can be repeated) also set pay and funders' terms,
-and record awards. The data goes in the folder that `DATA` names, or in `data`. There's no TLS, so
-listen on this machine or behind a tunnel. Data from before amendments opens as it is, but a build
-from before them can't open the data afterwards, so back it up before you upgrade.
+`TOKENS` lists everyone who may sign in, as `name:token` pairs. Every user can write proposals.
+Those named by `--finance`, which can be repeated, also set pay and funders' terms, and record
+awards. There's no TLS, so listen on this machine or behind a tunnel.
+
+- Make each token from 16 random bytes, written as hex. A token with a space is accepted at startup,
+  but can't sign in.
+- Only an award's own writer can amend it. So when a writer leaves, keep their name in `TOKENS`, and
+  give it a new token.
+
+### Keeping the data safe
+
+The data goes in the folder that `DATA` names, or in `data`. If that folder is missing, the server
+starts empty. So after the first run, set `DATA_THERE=1`, which makes it refuse to start empty.
+
+To back up, stop the server cleanly with SIGTERM, wait for it to exit, and then copy its folder. The
+clean stop is what lets it notice a copy that's incomplete. After a clean stop, a log that's cut
+short is refused with exit code 4. After a crash, it opens without the writes that it lost.
+
+Data from before amendments opens as it is, but a build from before them can't open the data
+afterwards, so back it up before you upgrade.
+
+## Drafting a proposal
 
 Connect with any client that sends lines, such as `nc 127.0.0.1 7400`. Here `>` marks what you send.
 Fay sets up a person and a funder, and awards a project at the total in the funder's letter:
@@ -153,6 +170,7 @@ An amendment starts as a copy of its award, with the award's total as its ceilin
   a closed month, or put any into one. The server doesn't look at today's date, so only `from`
   protects months that are already spent. An amendment from its award's first month can change any
   of them, or put off the whole grant.
+- Someone who's only in its closed months still counts toward its limit of 100 people.
 - The award still counts in full, so CONFLICTS and CHECK count only what the amendment adds to it.
   SOLVE's `free` and AWARD's `overcommitted` leave the award out.
 - AWARD replaces the award in one step, and a total that you name is that of the whole amended
