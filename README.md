@@ -1,10 +1,14 @@
 # Grant Budget Draft Server
 
-A TCP server on which grant writers draft budgets in private. It applies raises, benefits and each
-funder's overhead rate, solves for the most effort that fits a ceiling, and shows the months in
-which pending proposals could overcommit someone. It saves each change before it confirms it.
+Grant writers at a nonprofit often promise the same employee's time to several funders. This server
+lets each writer draft budgets in private, and checks them against what has already been won or
+asked for. It applies raises, benefits and each funder's overhead rate, solves for the most effort
+that fits an award's ceiling, and shows the months in which pending proposals could overcommit
+someone. Clients send it lines of text over TCP, and it saves each change before it confirms it.
 
 ## Running it
+
+Build the server, and start it for a writer named Ann, and for Fay in finance:
 
     stet build
     export TOKENS=ann:change-this-token-ann,fay:change-this-token-fay
@@ -33,90 +37,101 @@ afterwards, so back it up before you upgrade.
 
 ## Drafting a proposal
 
-Connect with any client that sends lines, such as `nc 127.0.0.1 7400`. Here `>` marks what you send.
-Fay sets up a person and a funder, and awards a project at the total in the funder's letter:
+Connect with any client that sends lines, such as `nc 127.0.0.1 7400`. The examples here run in
+order on the new server above, with one connection for Fay and one for Ann. `fay>` and `ann>` mark
+what each of them types.
 
-    > LOGIN change-this-token-fay
+Fay enters Maya, who earns 60,000 a year with 25% in benefits, and gets a 3% raise each July. She
+also enters the funder Ford, which pays 10% overhead on everything but equipment. Then she records a
+project that takes 60% of Maya's time, and awards it at the total in the funder's letter:
+
+    fay> LOGIN change-this-token-fay
     OK user=fay role=finance
-    > PERSON maya 60000 25 3 2027-07
+    fay> PERSON maya 60000 25 3 2027-07
     OK
-    > FUNDER ford 10 equipment
+    fay> FUNDER ford 10 equipment
     OK
-    > NEW clinic ford 2026-07 2027-05
+    fay> NEW clinic ford 2026-07 2027-05
     OK
-    > EFFORT clinic maya 2026-07 2027-05 60
+    fay> EFFORT clinic maya 2026-07 2027-05 60
     OK
-    > SUBMIT clinic
+    fay> SUBMIT clinic
     OK total=45375.00
-    > AWARD clinic 45375
+    fay> AWARD clinic 45375
     OK
 
-Ann then drafts a proposal whose grant years begin in April, and finds that it overlaps Fay's:
+Ann drafts a proposal whose grant years begin in April. She asks how much of Maya's time fits its
+ceiling, settles on half, and reads the budget. A report opens a cursor, and FETCH gives its rows:
 
-    > LOGIN change-this-token-ann
+    ann> LOGIN change-this-token-ann
     OK user=ann role=writer
-    > NEW reading ford 2027-04 2028-09
+    ann> NEW reading ford 2027-04 2028-09
     OK
-    > EXPENSE reading van equipment 2027-05 2027-05 20000
+    ann> EXPENSE reading van equipment 2027-05 2027-05 20000
     OK
-    > CEILING reading 85000
+    ann> CEILING reading 85000
     OK
-    > SOLVE reading maya 2027-04 2028-09
+    ann> SOLVE reading maya 2027-04 2028-09
     OK effort=50.98 total=84989.85 free=40.00
-    > EFFORT reading maya 2027-04 2028-09 50
+    ann> EFFORT reading maya 2027-04 2028-09 50
     OK
-    > BUDGET reading
+    ann> BUDGET reading
     OK cursor=1 rows=3
-    > FETCH 1
+    ann> FETCH 1
     ROW year year=1 first=2027-04 last=2028-03 salary=30675.00 benefits=7668.75 equipment=20000.00 eligible=38343.75 overhead=3834.38 total=62178.13
     ROW year year=2 first=2028-04 last=2028-09 salary=15681.75 benefits=3920.44 eligible=19602.19 overhead=1960.22 total=21562.41
     ROW total first=2027-04 last=2028-09 salary=46356.75 benefits=11589.19 equipment=20000.00 eligible=57945.94 overhead=5794.60 total=83740.54
     OK left=0
-    > CHECK reading
+
+She checks the draft, and finds two months in which it and Fay's project would overcommit Maya:
+
+    ann> CHECK reading
     OK cursor=2 rows=2
-    > FETCH 2
+    ann> FETCH 2
     ROW conflict person=maya month=2027-04 awarded=60.00 pending=50.00 total=110.00 proposals=ann/reading,fay/clinic
     ROW conflict person=maya month=2027-05 awarded=60.00 pending=50.00 total=110.00 proposals=ann/reading,fay/clinic
     OK left=0
 
-If the start slips to November, she moves the draft. Its effort and expenses go with it and the
-conflict is gone, but more of it now comes after Maya's raises:
+The start slips to November, so she moves the draft. Its effort and expenses go with it and the
+conflict is gone, but more of it now comes after Maya's raises. She submits it, and when Ford says
+yes, Fay awards it:
 
-    > MOVE reading 2027-11
+    ann> MOVE reading 2027-11
     OK
-    > SUBMIT reading
+    ann> SUBMIT reading
     OK total=84793.45
+    fay> AWARD ann/reading 84793.45
+    OK
 
 ### Extending an award
 
-Say that the only proposal is Ann's award `health`, which takes 60% of Maya's time and 500 a month
-in rent through 2027, and comes to 56,842.50. The funder gives her three more months, and no more
-money. She amends the award from October, which closes the months before that:
+Ann's award now ends in April 2029. Later, Ford gives her three more months, and no more money. She
+amends the award from January 2029, which closes the months before that, and spreads what's left
+over the longer period:
 
-    > AMEND health health-2 2027-10 2028-03
+    ann> AMEND reading reading-2 2029-01 2029-07
     OK
-    > EXPENSE health-2 rent other 2027-01 2028-03 500
+    ann> EFFORT reading-2 maya 2028-12 2029-07 28
+    ERR locked the months before 2029-01 are closed
+    ann> SOLVE reading-2 maya 2029-01 2029-07
+    OK effort=28.44 total=84788.58 free=100.00
+    ann> EFFORT reading-2 maya 2029-01 2029-07 28
     OK
-    > EFFORT health-2 maya 2027-09 2028-03 25
-    ERR locked the months before 2027-10 are closed
-    > SOLVE health-2 maya 2027-10 2028-03
-    OK effort=26.11 total=56839.75 free=100.00
-    > EFFORT health-2 maya 2027-10 2028-03 25
-    OK
-    > SUBMIT health-2
-    OK total=56368.13
+    ann> SUBMIT reading-2
+    OK total=84562.97
 
-The award keeps Maya's time until Fay awards the amendment in its place:
+The award keeps Maya's time, and can't be revoked, until Fay awards the amendment in its place:
 
-    > REVOKE ann/health
-    ERR pending amendment=ann/health-2
-    > AWARD ann/health-2 56368.13
+    fay> REVOKE ann/reading
+    ERR pending amendment=ann/reading-2
+    fay> AWARD ann/reading-2 84562.97
     OK
-    > PROPOSALS
-    OK cursor=1 rows=2
-    > FETCH 1
-    ROW proposal id=ann/health status=replaced funder=ford first=2027-01 last=2027-12 ceiling=none by=ann/health-2
-    ROW proposal id=ann/health-2 status=awarded funder=ford first=2027-01 last=2028-03 ceiling=56842.50
+    fay> PROPOSALS
+    OK cursor=1 rows=3
+    fay> FETCH 1
+    ROW proposal id=ann/reading status=replaced funder=ford first=2027-11 last=2029-04 ceiling=85000.00 by=ann/reading-2
+    ROW proposal id=ann/reading-2 status=awarded funder=ford first=2027-11 last=2029-07 ceiling=84793.45
+    ROW proposal id=fay/clinic status=awarded funder=ford first=2026-07 last=2027-05 ceiling=none
     OK left=0
 
 ## The protocol

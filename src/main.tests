@@ -6,12 +6,17 @@ import ./scenes/office { with_office }
 
 with scenarios
 
-const tokens = "TOKENS=ann:token-of-sixteen-ann,bo:token-of-sixteen-bo,fay:token-of-sixteen-fay"
+// Starts a server with this setting of TOKENS, and with Fay in finance. Nobody is signed in.
+pub fn with_fresh_server(tokens: Str, scenario: fn()) {
+  settings = [tokens, "--listen", "127.0.0.1:8090", "--finance", "fay"]
+  scenarios.run(main, settings: settings, scenario)
+}
 
 // Starts a server for the writers Ann and Bo, and for Fay in finance. Each is signed in on a
 // connection that has their name.
 pub fn with_server(scenario: fn()) {
-  scenarios.run(main, settings: [tokens, "--listen", "127.0.0.1:8090", "--finance", "fay"], () => {
+  tokens = "TOKENS=ann:token-of-sixteen-ann,bo:token-of-sixteen-bo,fay:token-of-sixteen-fay"
+  with_fresh_server(tokens, () => {
     for user in ["ann", "bo", "fay"] { sign_in(user, user) }
     scenario()
   })
