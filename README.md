@@ -181,18 +181,19 @@ An amendment starts as a copy of its award, with the award's total as its ceilin
 - The months before `from` are closed. EFFORT and SOLVE give `ERR locked` if they name one, and so
   do EXPENSE and DROP if they'd change one. To change an expense from `from` on, end it the month
   before, and add the rest under another label.
-- MOVE leaves `from` where it is, and gives `ERR locked` if it would take effort or spending out of
-  a closed month, or put any into one. The server doesn't look at today's date, so only `from`
-  protects months that are already spent. An amendment from its award's first month can change any
-  of them, or put off the whole grant.
+- MOVE leaves `from` where it is, even outside the new period. It gives `ERR locked` if it would
+  take effort or spending out of a closed month, or put any into one.
+- The server doesn't look at today's date, so only `from` protects months that are already spent. An
+  amendment from its award's first month can change any of them, or put off the whole grant.
 - Someone who's only in its closed months still counts toward its limit of 100 people.
-- The award still counts in full, so CONFLICTS and CHECK count only what the amendment adds to it.
-  SOLVE's `free` and AWARD's `overcommitted` leave the award out.
+- The award still counts in full, so CONFLICTS and CHECK count only what the amendment adds to it,
+  for each person and month. SOLVE's `free` and AWARD's `overcommitted` leave the award out.
 - AWARD replaces the award in one step, and a total that you name is that of the whole amended
   budget. The old award can still be read, and its row ends `by=writer/name`. That name stays
   taken for that writer, so NEW and AMEND give `ERR exists` even once the proposal is deleted.
 - SUBMIT and AWARD both refuse it as `stale` if it spends more than the award in a category that it
-  charges overhead on and that the funder now excludes. BUDGET and SOLVE don't check that.
+  charges overhead on and that the funder now excludes. It keeps the award's terms, so resubmitting
+  doesn't help. BUDGET and SOLVE don't check that.
 - A draft doesn't stop REVOKE. Its SUBMIT, SOLVE and CHECK give `ERR outdated` whenever its award
   isn't awarded with just the plan and rates that were copied.
 
@@ -210,92 +211,122 @@ After `ERR down` or no reply, a write may or may not have been saved, so look be
 the connection has only just dropped, the write may still be on its way to the disk. Any other `ERR`
 changed nothing. NOTES.md has the rules for rounding, and the limits.
 
-## What's proved
+## What's proved, and what's only tested
 
-The numbers are those of the rules in NOTES.md. The proofs cover the operations behind the commands.
-The steps around those are only tested, for every rule:
+The compiler proves each statement below for every input, apart from those marked as only tested.
+`stet prove --thorough` checks the proofs, and `stet test --thorough --scripts` runs the tests.
+
+The proofs cover the operations behind the commands. These steps around them are only tested:
 
 - reading a request, and passing its proposal, person, months and amounts to the right operation
 - saving a draft once it has been edited or moved
 - printing and paging the answer, and the limits on sizes
 
-1. **Awards.** No sequence of commands leaves anyone with awards for more than all of their time in
-   a month. A pending proposal is refused its award only if it would overbook someone, or for an
-   exclusion (rule 2) or a wrong total (rule 8). An AWARD that succeeds is recorded, and no writer's
-   command can make an award or undo one.
-2. **Overhead.** A year's overhead is the funder's rate on just the categories that aren't excluded,
-   to the nearest cent. A month's is less than a cent from that rate. A draft is priced, solved and
-   submitted at today's terms and pay, except that an amendment keeps its award's terms, and the pay
-   of those on the award. A submitted budget keeps its rates, even after a new exclusion. Nothing is
-   awarded with overhead on a category that its funder excludes at that time, except an amendment
-   that spends no more there than its award.
-   *Only tested:* which way a month's overhead is rounded.
-3. **Totals.** A budget has each of its plan's grant years and months. Its salaries, raises,
-   benefits and expenses are what the plan comes to, rounded as NOTES.md says. The months add up to
-   their year and the years to the whole, for each category, for overhead and for the total. Each
-   total is its categories plus its overhead. Pricing refuses a plan only if raises take a salary
-   over the limit in a month that's worked.
-   *Only tested:* editing a plan's expenses, and that the rows of the `staff` view add up.
-4. **Solving.** The effort that's solved for fits the ceiling, and no larger one does. If the solver
-   finds that none fits, none does. *Only tested:* that a valid SOLVE isn't refused for another
-   reason.
-5. **Conflicts.** CONFLICTS has a row for each person and month asked about in which all writers'
-   awarded and pending effort is over 100%, and adds no others. An amendment counts for what it adds
-   to its award, and a replaced award for nothing. CHECK does the same for the conflicts that one
-   proposal has a part in, even if it's a draft. Building either report fails only if it's too long,
-   the user can see no such person or proposal, or the amendment is outdated. SOLVE's `free` is what
-   awards leave of the person's busiest month, not counting an award that the draft amends. SOLVE
-   and CHECK refuse a draft that's outdated.
-   *Only tested:* the rows' order, that none is repeated, their lists of proposals, and that `free`
-   is for the person and months that were named.
-6. **Privacy.** No report, SOLVE or write gives a different reply or refusal because of another
-   writer's draft, whether it's there or what's in it, and no write changes that draft. A session
-   acts only as its own user, and runs finance commands only in that role. This doesn't cover how
-   long a reply takes, or a server that runs short of memory or disk, which all drafts share.
-   *Only tested:* that sign-in finds the right user and role, and that cursors aren't shared.
-7. **Saved data.** No command changes a submitted proposal's plan or rates, or deletes it, before
-   it's a draft again, and none changes a replaced award at all. That's also checked as each change
-   is saved.
-   *Only tested:* that each kind of write, once confirmed, survives crashes and power failures.
-8. **A named total.** No command makes an award but an AWARD of that proposal. If it names a total,
-   the budget that's awarded comes to just that, at the rates that it was submitted with. Any other
-   total for a pending proposal is refused as a mismatch, with both figures, and changes nothing.
-   *Only tested:* an AWARD that races with a resubmission, which relies on the store making one
-   change at a time.
-9. **The right total.** An award goes through with the right total just when it would with none.
-10. **Totals and drafts.** Whatever total it names, an AWARD of another writer's draft gets the same
-    reply as one of a proposal that doesn't exist.
-11. **Closed months.** An amendment starts with its award's effort and expenses, up to its own end.
-    No command, even MOVE, changes them in a month before its `from`. Any run of those months costs
-    what it does in the award, in each category and in overhead. This ends once it's awarded: it's
-    then an ordinary award, and another amendment, or revoking and withdrawing it, can reopen them.
-    *Only tested:* that BUDGET's rows for the closed months are the same as the award's, that an
-    edit of open months isn't refused, and the first month and ceiling that AMEND gives it.
-12. **Time that's counted once.** An award has at most one amendment, and while that's pending, the
-    award stays in force with the plan and rates that were copied. It's replaced in just the change
-    that awards the amendment, whose effort takes the place of the award's.
-    *Only tested:* that a crash leaves all of that change or none, which relies on the store.
-13. **An unchanged amendment.** A pending amendment with its award's period, effort and expenses
-    costs what the award does, and passes all of AWARD's checks, whatever has been excluded since.
-    *Only tested:* that AMEND followed by SUBMIT gives such an amendment.
-14. **A moved draft.** It starts in the month that was named, and keeps its length, funder and
-    ceiling. Counting from its start, each month has just the effort and spending that it had. At
-    the same rates, it costs what it would if it had been typed with those dates, in each grant year
-    and in all. A draft that isn't an amendment is refused only if it would end after 2199-12.
-    *Only tested:* that an amendment is `locked` only if a closed month would change.
-15. **Moving back.** A draft that has just been moved can always be moved back, and is then exactly
-    as it was. A move to the month that it starts in changes nothing.
-16. **Exclusions.** No command changes a funder's exclusions but a FUNDER that names categories or
-    `none`, and they're then just those. Any FUNDER that succeeds sets the rate.
-17. **Stale submissions.** No command submits a proposal that AWARD would call `stale` at that
-    moment. A draft that can be priced and isn't outdated is refused as a stale amendment just when
-    AWARD's rule on exclusions would stop it, whatever its ceiling.
-    *Only tested:* the refusal's words, and which category it names.
-18. **Successors' names.** No command gives a new proposal a name that one of its writer's replaced
-    awards gives as its `by`. By rule 7, that award never changes or goes away.
-    *Only tested:* that any other deleted name can be used again.
+The proofs rely on the store's library working as it's documented, and making one change at a time.
+They say nothing of a request that panics, or a write that's refused for lack of memory or disk.
 
-The proofs rely on the store's library working as it's documented. They say nothing of a request
-that panics, or a write that's refused for lack of memory or disk. Three things are tested on the
-built server: the largest proposal and amendment don't overflow, reports still work when drafts fill
-the memory, and one user's cursors and unread replies leave room for everyone else's.
+### Nobody is promised twice
+
+- No sequence of commands gives anyone awards for more than all of their time in a month.
+- CONFLICTS has a row for each person and month asked about in which all writers' awarded and
+  pending effort is over 100%, and adds no others. CHECK does the same for the conflicts that one
+  proposal has a part in, even if it's a draft. Building either report fails only if it's too long,
+  the user can see no such person or proposal, or the amendment is outdated.
+- A grant's time is counted once. An amendment counts for what it adds to its award, and a replaced
+  award for nothing.
+- SOLVE's `free` is what awards leave of the person's busiest month, not counting an award that the
+  draft amends.
+
+It's only tested that the conflicts come in order, aren't repeated and list the right proposals, and
+that `free` is for the person and months that were named.
+
+### A budget's figures are right
+
+- A budget has each of its proposal's grant years and months. Its salaries, raises, benefits and
+  expenses are what the proposal comes to, with each person's salary and benefits rounded once for
+  each grant year. Pricing fails only if raises take a salary over the limit in a month that's
+  worked.
+- The months add up to their year and the years to the whole, for each category, for overhead and
+  for the total. Each total is its categories plus its overhead.
+- A draft is priced, solved and submitted at today's terms and pay, except that an amendment keeps
+  its award's terms, and the pay of those on the award.
+- The effort that SOLVE gives fits the ceiling, and no larger one does. If it finds that none fits,
+  none does.
+- A moved draft starts in the month that was named, and keeps its length, funder and ceiling.
+  Counting from its start, each month has just the effort and spending that it had. At the same
+  rates, it costs what it would if it had been typed with those dates, in each grant year and in
+  all.
+- A move can always be undone straight away, and the draft is then exactly as it was. A move to the
+  month that it already starts in changes nothing. Unless it's an amendment, a draft's move is
+  refused only if it would end after 2199-12.
+
+It's only tested that EXPENSE and DROP make the edit that was asked for, that the rows of the
+`staff` view add up, and that a valid SOLVE isn't refused for another reason.
+
+### Overhead follows the funder's terms
+
+- A year's overhead is the funder's rate on just the categories that aren't excluded, to the nearest
+  cent. A month's is less than a cent from that rate.
+- Nothing is submitted or awarded with overhead on a category that its funder excludes at that time,
+  except an amendment that spends no more there than its award. SUBMIT calls an amendment `stale`
+  just when it breaks that rule, whatever its ceiling, so long as it can be priced and isn't
+  outdated.
+- No command changes a funder's exclusions but a FUNDER that names categories or `none`, and they're
+  then just those. Any FUNDER that succeeds sets the rate.
+
+It's only tested which way a month's overhead is rounded, and what a `stale` refusal says.
+
+### Finance awards the budget that was submitted
+
+- No command changes a submitted proposal's contents or rates, or deletes it, before it's a draft
+  again, and none changes a replaced award at all. That's also checked as each change is saved.
+- Only an AWARD of a proposal makes it an award, and one that succeeds is recorded. No writer's
+  command can make an award or undo one.
+- If AWARD names a total, the budget that's awarded comes to just that, at the rates that it was
+  submitted with. Any other total for a pending proposal is refused as a mismatch, with both
+  figures, and changes nothing.
+- A pending proposal that can be priced is refused its award only if it would overbook someone,
+  doesn't suit its funder's exclusions or has another total than the one named. So an AWARD goes
+  through with the right total just when it would with none.
+
+An AWARD that races with a resubmission is only tested.
+
+### An amendment leaves the past alone
+
+- An amendment starts with its award's effort and expenses, up to its own end. No command, even
+  MOVE, changes them in a month before its `from`, and any run of those months costs what it does in
+  the award, in each category and in overhead. This ends once it's awarded. It's then an ordinary
+  award, and another amendment, or revoking and withdrawing it, can reopen them.
+- An award has at most one amendment. While that's pending, the award stays in force as it was
+  copied, and it's replaced in just the change that awards the amendment. SOLVE and CHECK refuse a
+  draft that's outdated.
+- A pending amendment with its award's period, effort and expenses costs what the award does, and
+  passes all of AWARD's checks, whatever has been excluded since.
+- No new proposal gets a name that one of its writer's replaced awards gives as its `by`.
+
+These things about amendments are only tested:
+
+- AMEND gives the right first month and ceiling, and SUBMIT straight afterwards gives an amendment
+  that changes nothing.
+- BUDGET's rows for the closed months are the same as the award's.
+- An edit of open months isn't refused, and MOVE is `locked` only if a closed month would change.
+- Any other deleted name can be used again.
+
+### Drafts are private
+
+- No report, SOLVE or write gives a different reply or refusal because of another writer's draft,
+  whether it's there or what's in it, and no write changes that draft. So an AWARD of it gets the
+  same reply as one of a proposal that doesn't exist, whatever total it names.
+- A session acts only as its own user, and runs finance commands only in that role.
+
+This doesn't cover how long a reply takes, or a server that runs short of memory or disk, which all
+drafts share. It's only tested that sign-in finds the right user and role, and that cursors aren't
+shared.
+
+### Crashes and heavy use are only tested
+
+Simulations test that each kind of write, once confirmed, survives crashes and power failures, and
+that a crash leaves all of a change or none, even one that replaces an award. Scripts test on the
+built server that the largest proposal and amendment don't overflow, that reports still work when
+drafts fill the memory, and that one user's cursors and unread replies leave room for everyone
+else's.
