@@ -225,7 +225,7 @@ The proofs cover the operations behind the commands. These steps around them are
 The proofs rely on the store's library working as it's documented, and making one change at a time.
 They say nothing of a request that panics, or a write that's refused for lack of memory or disk.
 
-### Nobody is promised twice
+### Nobody's time is awarded twice
 
 - No sequence of commands gives anyone awards for more than all of their time in a month.
 - CONFLICTS has a row for each person and month asked about in which all writers' awarded and
@@ -291,7 +291,7 @@ It's only tested which way a month's overhead is rounded, and what a `stale` ref
 
 An AWARD that races with a resubmission is only tested.
 
-### An amendment leaves the past alone
+### An amendment leaves its closed months alone
 
 - An amendment starts with its award's effort and expenses, up to its own end. No command, even
   MOVE, changes them in a month before its `from`, and any run of those months costs what it does in
