@@ -117,6 +117,10 @@ pub fn no_writer_command_tells(
   }
 
   are_alike = writer_outcome(edit one, id, command) == writer_outcome(edit other, id, command)
+
+  // These two read other proposals, and the search runs out unless each is proved by itself.
+  prove if command is :amend(_, _, _) { are_alike }
+  prove if command is :submit { are_alike }
   prove are_alike by { cases command }
   prove identical(one.stored(id), other.stored(id)) by { cases command }
   prove one.differs_only_at(old one, id) and other.differs_only_at(old other, id)
